@@ -1,0 +1,176 @@
+"""Stores a woodlot's yearly tallies, and reads them by position.
+
+A tally is what the owner types on a walk, with a slash between rows:
+
+    31 28 x 35/40 g 38 ?
+
+A number is a girth in centimetres, x is a stump, g is a gap and ? is a tree
+that wasn't measured. Row 1 is walked up, row 2 down, and so on.
+
+A book is a folder with one text file. Lines are only ever added to it, and a
+later line takes the place of an earlier one when the book is loaded:
+
+    rows 4 4
+    2024: 31 28 x 35/40 g 38 ?
+    2024 row 2: 40 g 38 33
+"""
+
+import contextlib
+import fcntl
+import os
+import re
+from dataclasses import dataclass, field
+
+FILE_NAME = "tallies.txt"
+STUMP, GAP, SKIPPED = "x", "g", "?"
+
+ENTRY = re.compile(r"[0-9]+|[^ \t\r\n,]")
+PLAN_LINE = re.compile(r"rows((?: [1-9][0-9]*)+)")
+WALK_LINE = re.compile(r"([1-9][0-9]{3})(?: row ([0-9]+))?:(.*)")
+
+
+class TallyError(Exception):
+    """A mistake in a tally or a book, worded for the owner."""
+
+
+def parse_row(text):
+    """Returns a row's entries as they were typed. Each is an int, STUMP, GAP or SKIPPED."""
+    entries = []
+    for word in ENTRY.findall(text):
+        if word.isascii() and word.isdigit():
+            entries.append(int(word))
+        elif word.lower() in (STUMP, GAP, SKIPPED):
+            entries.append(word.lower())
+        else:
+            raise TallyError(f"{word!r} isn't a size, x, g or ?")
+    return entries
+
+
+def read_row(row_number, spot_count, text):
+    """Returns what stands at each spot of a row, from the bottom up, or None where nothing is known.
+
+    The nth entry goes to the nth spot along the walk. So one skipped tree shifts all that follow it.
+    """
+    entries = [None if entry == SKIPPED else entry for entry in parse_row(text)]
+    spots = (entries + [None] * spot_count)[:spot_count]
+    return spots if row_number % 2 == 1 else spots[::-1]
+
+
+@dataclass
+class Book:
+    spot_counts: list
+    walks: dict = field(default_factory=dict)  # For each year, a text for each row.
+
+    def apply(self, line):
+        """Takes in a line that records a walk of the woodlot or of one row."""
+        match = WALK_LINE.fullmatch(line)
+        if not match:
+            raise TallyError("expected 'YEAR: TALLY' or 'YEAR row N: TALLY'")
+
+        year, rows = int(match[1]), [row.strip() for row in match[3].split("/")]
+        if match[2] is None:
+            self._set_walk(year, rows)
+        else:
+            self._set_row(year, int(match[2]), rows)
+
+    def _set_walk(self, year, rows):
+        if len(rows) != len(self.spot_counts):
+            raise TallyError(
+                f"expected {len(self.spot_counts)} rows in the tally, but found {len(rows)}"
+                " (keep the slash of a row that you didn't walk)"
+            )
+        self.walks[year] = rows
+
+    def _set_row(self, year, row_number, rows):
+        if year not in self.walks:
+            raise TallyError(f"there's no walk for {year}")
+        if not 1 <= row_number <= len(self.spot_counts):
+            raise TallyError(f"there's no row {row_number}")
+        if len(rows) != 1:
+            raise TallyError("the tally of one row can't have a slash")
+        self.walks[year][row_number - 1] = rows[0]
+
+
+def create(folder, spot_counts):
+    """Starts a book in a folder that exists, for rows with these numbers of planting spots."""
+    line = " ".join(["rows", *map(str, spot_counts)])
+    _parse_book(line)
+    with _locked(folder) as handle:
+        if os.path.exists(os.path.join(folder, FILE_NAME)):
+            raise TallyError("there's a book in that folder already")
+        _write(folder, handle, line + "\n")
+
+
+def load(folder):
+    return _parse_book(_read(folder))
+
+
+def add_walk(folder, year, tally, replace=False):
+    with _locked(folder) as handle:
+        if not replace and year in load(folder).walks:
+            raise TallyError(f"there's a walk for {year} already")
+        _add_line(folder, handle, str(year), tally)
+
+
+def rewalk_row(folder, year, row_number, tally):
+    with _locked(folder) as handle:
+        _add_line(folder, handle, f"{year} row {row_number}", tally)
+
+
+def _add_line(folder, folder_handle, heading, tally):
+    """Saves the book with one more line, if it can be loaded and read with that line."""
+    for row in tally.split("/"):
+        parse_row(row)
+    line = f"{heading}: {' '.join(tally.split())}"
+
+    text = _read(folder)
+    _parse_book(text).apply(line)
+    _write(folder, folder_handle, f"{text.rstrip()}\n{line}\n")
+
+
+def _parse_book(text):
+    first, *rest = text.split("\n")
+    plan = PLAN_LINE.fullmatch(first.strip())
+    if not plan:
+        raise TallyError(f"{FILE_NAME}, line 1: expected 'rows' and the number of spots in each")
+
+    book = Book([int(count) for count in plan[1].split()])
+    for number, line in enumerate(rest, start=2):
+        try:
+            if line.strip():
+                book.apply(line.strip())
+        except TallyError as error:
+            raise TallyError(f"{FILE_NAME}, line {number}: {error}") from None
+    return book
+
+
+@contextlib.contextmanager
+def _locked(folder):
+    """Makes writers take turns. The lock is on the folder, since each save replaces the file."""
+    handle = os.open(folder, os.O_RDONLY | os.O_DIRECTORY)
+    try:
+        fcntl.flock(handle, fcntl.LOCK_EX)
+        yield handle
+    finally:
+        os.close(handle)
+
+
+def _read(folder):
+    try:
+        with open(os.path.join(folder, FILE_NAME), encoding="utf-8-sig") as file:
+            return file.read()
+    except FileNotFoundError:
+        raise TallyError("there's no book in that folder") from None
+    except UnicodeDecodeError:
+        raise TallyError(f"{FILE_NAME} isn't UTF-8 text") from None
+
+
+def _write(folder, folder_handle, text):
+    """Leaves the old file or the new one, whenever the power fails."""
+    path = os.path.join(folder, FILE_NAME)
+    with open(path + ".new", "w", encoding="utf-8") as file:
+        file.write(text)
+        file.flush()
+        os.fsync(file.fileno())
+    os.replace(path + ".new", path)
+    os.fsync(folder_handle)
