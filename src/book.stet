@@ -1,0 +1,21 @@
+// The book in which walks are saved. book.py answers the port, by calling legacy/tallybook.py.
+import grants
+
+pub type Year = Int where 1000 <= it <= 9999, "needs four digits"
+pub type SpotCount = Size where it >= 1, "has to be at least 1"
+
+// What was typed for one row in one year.
+pub data Walk { year: Year, tally: Text }
+
+// The walks are in order of their years.
+pub data SavedRow { spot_count: SpotCount, walks: List<Walk> }
+
+// The change was refused, or the book couldn't be read or saved.
+pub data BookError { message: Text }
+
+pub port Book {
+  create(folder: grants.Writable, spot_counts: [SpotCount]) fails BookError
+  add_walk(folder: grants.Writable, year: Year, tally: Str, replaces: Bool) fails BookError
+  rewalk_row(folder: grants.Writable, year: Year, row_number: Int, tally: Str) fails BookError
+  load(folder: grants.Readable) readonly -> List<SavedRow> fails BookError
+}

@@ -1,0 +1,39 @@
+#!/bin/sh
+# Saves walks through the built program and the real Python module.
+set -eu
+. "$(dirname "$0")/checks.sh"
+
+woodlot lot init 3 2
+woodlot lot add 2024 '31 28 x/40'
+woodlot lot rewalk 2024 2 '40 g'
+woodlot lot add 2024 --replace '31 29 x/40 g'
+
+expect_refusal 1 "there's a book in that folder already" lot init 5
+expect_refusal 1 "there's a walk for 2024 already" lot add 2024 '1/2'
+expect_refusal 1 "expected 2 rows in the tally, but found 1" lot add 2025 '36 33 x'
+expect_refusal 1 "isn't a size, x, g or ?" lot add 2025 '36.5/45'
+expect_refusal 1 "there's no row 3" lot rewalk 2024 3 '40'
+expect_refusal 1 "there's no walk for 2025" lot rewalk 2025 1 '40'
+expect_refusal 1 "there's no book in that folder" other add 2024 '1/2'
+expect_refusal 2 "needs four digits" lot add 25 '1/2'
+expect_refusal 2 "has to be at least 1" other init 3 0
+
+diff - lot/tallies.txt <<'END'
+rows 3 2
+2024: 31 28 x/40
+2024 row 2: 40 g
+2024: 31 29 x/40 g
+END
+
+# Of walks that are saved at the same time, none is lost, and each year is accepted just once.
+woodlot busy init 1
+for year in 2001 2002 2003 2004 2005 2006; do
+  for girth in 10 20; do
+    { "$PROGRAM" busy add $year $girth 2>> refused && echo "$year: $girth" >> accepted; } &
+  done
+done
+wait
+test "$(wc -l < accepted)" = 6
+test "$(grep -c "there's a walk for .* already" refused)" = 6
+sort accepted > expected
+tail -n +2 busy/tallies.txt | sort | diff expected -
