@@ -3,7 +3,9 @@
 import contextlib
 
 import tallybook
-from stet import BookError, SavedRow, Walk
+from stet import BookError, Mark, SavedRow, Walk
+
+MARKS = {tallybook.STUMP: Mark.stump, tallybook.GAP: Mark.gap, None: Mark.unmeasured}
 
 
 @contextlib.contextmanager
@@ -38,3 +40,9 @@ def load(folder):
         SavedRow(spot_count, [Walk(year, rows[index]) for year, rows in walks])
         for index, spot_count in enumerate(book.spot_counts)
     ]
+
+
+def read_row(row_number, spot_count, tally):
+    with reporting_errors():
+        spots = tallybook.read_row(row_number, spot_count, tally)
+    return [Mark.girth(spot) if isinstance(spot, int) else MARKS[spot] for spot in spots]

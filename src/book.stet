@@ -1,5 +1,7 @@
-// The book in which walks are saved. book.py answers the port, by calling legacy/tallybook.py.
+// The book in which walks are saved, and the old reader. book.py answers both ports, by calling
+// legacy/tallybook.py.
 import grants
+import ./tally { Mark }
 
 pub type Year = Int where 1000 <= it <= 9999, "needs four digits"
 pub type SpotCount = Size where it >= 1, "has to be at least 1"
@@ -10,7 +12,7 @@ pub data Walk { year: Year, tally: Text }
 // The walks are in order of their years.
 pub data SavedRow { spot_count: SpotCount, walks: List<Walk> }
 
-// The change was refused, or the book couldn't be read or saved.
+// A change or a tally was refused, or the book couldn't be read or saved.
 pub data BookError { message: Text }
 
 pub port Book {
@@ -18,4 +20,10 @@ pub port Book {
   add_walk(folder: grants.Writable, year: Year, tally: Str, replaces: Bool) fails BookError
   rewalk_row(folder: grants.Writable, year: Year, row_number: Int, tally: Str) fails BookError
   load(folder: grants.Readable) readonly -> List<SavedRow> fails BookError
+}
+
+pub port OldReader {
+  // Returns a mark for each spot, from the bottom of the row up. Rows count from 1.
+  read_row(row_number: Int, spot_count: SpotCount, tally: Str) readonly -> List<Mark>
+    fails BookError
 }

@@ -3,6 +3,7 @@ import grants
 import io
 import system
 import ./book { Book, SpotCount, Year }
+import ./tally
 
 // Keeps a woodlot's yearly tallies, and works out each tree's history from them.
 //
@@ -34,9 +35,14 @@ fn run(command: Command, folder: Path) {
       io.make_folders(folder)
       Book.create(grants.writable(folder), spot_counts)
     }
-    :add(year, tally, options) =>
-      Book.add_walk(grants.writable(folder), year, tally, options.replace)
-    :rewalk(year, row, tally) => Book.rewalk_row(grants.writable(folder), year, row, tally)
+    :add(year, text, options) => {
+      tally.check(text)
+      Book.add_walk(grants.writable(folder), year, text, options.replace)
+    }
+    :rewalk(year, row_number, text) => {
+      tally.check(text)
+      Book.rewalk_row(grants.writable(folder), year, row_number, text)
+    }
   }
 }
 
@@ -45,6 +51,7 @@ fn main() -> u8 {
   run(options.command, options.book.path()) catch failure {
     message = match failure {
       book.BookError(e) => e.message
+      tally.TallyError(e) => "{e}"
       io.Error(e) => "{e}"
     }
 

@@ -12,6 +12,7 @@ expect_refusal 1 "there's a book in that folder already" lot init 5
 expect_refusal 1 "there's a walk for 2024 already" lot add 2024 '1/2'
 expect_refusal 1 "expected 2 rows in the tally, but found 1" lot add 2025 '36 33 x'
 expect_refusal 1 "isn't a size, x, g or ?" lot add 2025 '36.5/45'
+expect_refusal 1 "too many digits" lot add 2025 '9223372036854775808/45'
 expect_refusal 1 "there's no row 3" lot rewalk 2024 3 '40'
 expect_refusal 1 "there's no walk for 2025" lot rewalk 2025 1 '40'
 expect_refusal 1 "there's no book in that folder" other add 2024 '1/2'
