@@ -1,0 +1,44 @@
+// What can become of a planting spot between two walks.
+import ./tally { Girth, Mark }
+
+// These are all girths, in centimetres.
+pub const max_yearly_growth = 15
+const tape_error = 2
+const mature_girth = 30
+
+pub type YearsAgo = Int where 1 <= it < 9000  // Years have four digits.
+
+// What an earlier walk found at a spot.
+pub data Sighting { years_ago: YearsAgo, mark: Mark }
+
+// What the earlier walks say about one spot.
+pub data Past {
+  was_stump_last_year: Bool = false,
+
+  // The latest sighting that wasn't doubted, and the latest doubted one since. Either may be the
+  // wrong one, so a new size may follow from either. With neither, nothing is known of the spot.
+  sightings: List<Sighting> = [],
+}
+
+// A stump may sprout, but it can't be a mature tree in a year. No alignment may say that it is.
+pub fn Past.rules_out(self, mark: Mark) -> Bool {
+  claim result == (@was_stump_last_year and mark is :girth(girth) and girth >= 30)
+
+  @was_stump_last_year and mark is :girth(girth) and girth >= mature_girth
+}
+
+// A mark that isn't plausible may still be right, or be a typing mistake for the right tree.
+pub fn Past.is_plausible(self, mark: Mark) -> Bool {
+  if @rules_out(mark) { return false }
+  @sightings.is_empty() or @sightings.any(sighting => sighting.can_become(mark))
+}
+
+pub fn Sighting.can_become(self, mark: Mark) -> Bool {
+  :girth(girth) = mark else return true  // Any tree can be felled or die.
+  -tape_error <= @growth_to(girth) <= max_yearly_growth * @years_ago
+}
+
+// A sprout or a new seedling grows from nothing.
+pub fn Sighting.growth_to(self, girth: Girth) -> Int {
+  if @mark is :girth(earlier) { girth - earlier } else { girth }
+}
