@@ -1,0 +1,89 @@
+// Which entry of one walk belongs to which spot of a row. Spots count from the bottom of the row,
+// and stops count from wherever the walk began.
+import ./tally { Mark }
+
+pub type Direction = up | down
+
+// Rows count from 1.
+pub fn Direction.usual_for(row_number: Int) -> Direction {
+  claim (result == :up) == (row_number % 2 != 0)
+
+  if row_number % 2 == 0 { :down } else { :up }
+}
+
+pub fn Direction.opposite(self) -> Direction {
+  if self == :up { :down } else { :up }
+}
+
+// For each stop, the index of the entry that belongs to it, if any does.
+pub type Matches = List<Size?>
+
+pub spec fn are_in_order(matches: [Size?], entry_count: Int) -> Bool {
+  (every stop in 0..matches.size {
+    if matches[stop] is some(entry) { entry < entry_count }
+  })
+    and every later in 0..matches.size {
+      every earlier in 0..later {
+        if matches[earlier] is some(first) and matches[later] is some(second) { first < second }
+      }
+    }
+}
+
+// A spot has no size of its own, only an index into what was typed. So no size can be made up.
+pub type Reading {
+  pub readonly entries: List<Mark>,
+  pub readonly direction: Direction,
+  pub readonly matches: Matches,
+}
+  claim are_in_order(@matches, @entries.size)
+
+pub fn Reading.new(
+  take entries: List<Mark>,
+  direction: Direction,
+  take matches: Matches,
+) -> Reading {
+  proved require are_in_order(matches, entries.size)
+
+  Reading { entries, direction, matches }
+}
+
+pub fn Reading.spot_count(self) -> Size { @matches.size }
+
+// Returns the index of the entry that belongs to a spot.
+pub fn Reading.entry_at(self, spot: Size) -> Size? {
+  require spot < @spot_count()
+
+  @matches[if @direction == :up { spot } else { @spot_count() - 1 - spot }]
+}
+
+pub fn Reading.mark_at(self, spot: Size) -> Mark {
+  require spot < @spot_count()
+
+  // **No size is invented.**
+  claim result == if @entry_at(spot) is some(entry) { @entries[entry] } else { :unmeasured }
+  claim result == :unmeasured or @entries.has(result)
+
+  entry = @entry_at(spot) else return :unmeasured
+  @entries[entry]
+}
+
+// Returns the indexes of the entries that belong to no spot.
+pub fn Reading.unplaced(self) -> List<Size> {
+  claim every entry in 0..@entries.size { result.has(entry) != @matches.has(entry) }
+
+  var unplaced = List<Size>()
+  for entry in 0..@entries.size {
+    if not @matches.has(entry) { unplaced.push(entry) }
+  }
+
+  unplaced
+}
+
+// **A measurement belongs to at most one tree, and matches never cross.**
+pub proof fn spots_take_entries_in_walking_order(reading: Reading, lower: Size, upper: Size) {
+  require lower < upper < reading.spot_count()
+  claim if reading.entry_at(lower) is some(entry) { reading.entry_at(upper) != entry }
+  claim if reading.entry_at(lower) is some(below) and reading.entry_at(upper) is some(above) {
+    (below < above) == (reading.direction == :up)
+  }
+}

@@ -1,0 +1,15 @@
+fn marks(reading: Reading) -> List<Mark> {
+  List.filled_by(reading.spot_count(), spot => reading.mark_at(spot))
+}
+
+test "spots count from the bottom of the row, whichever way it was walked" {
+  entries = tally.parse_row("31 99 x")
+  expect marks(Reading(entries, :up, [0, none, 2])) == tally.parse_row("31 ? x")
+  expect marks(Reading(entries, :down, [0, none, 2])) == tally.parse_row("x ? 31")
+}
+
+test "an entry that no spot took is unplaced" {
+  expect Reading(tally.parse_row("31 99 x"), :down, [0, none, 2]).unplaced() == [1]
+}
+
+expect Direction.usual_for(1) == :up and Direction.usual_for(2) == :down
