@@ -1,0 +1,108 @@
+// A row's walks, each read in the light of those before it.
+import ./book { SavedRow, SpotCount, Year }
+import ./growth { Past, Sighting }
+import ./placing
+import ./reading { Direction, Reading }
+import ./tally { Mark }
+
+// One year's walk of one row.
+pub data Visit {
+  year: Year,
+  reading: Reading,
+  doubted: List<Bool>,  // for each spot, whether its mark should be checked
+}
+
+pub type Row {
+  pub readonly number: Int,
+  pub readonly spot_count: SpotCount,
+  pub readonly visits: List<Visit> = [],
+}
+  claim every visit in @visits {
+    visit.reading.spot_count() == @spot_count and visit.doubted.size == @spot_count
+  }
+  claim every later in 0..@visits.size {
+    every earlier in 0..later { @visits[earlier].year < @visits[later].year }
+  }
+
+  // **A recorded stump is never a mature tree the next year.**
+  claim every before in @visits {
+    every after in @visits {
+      if after.year == before.year + 1 {
+        every spot in 0..@spot_count {
+          if before.reading.mark_at(spot) == :stump
+              and after.reading.mark_at(spot) is :girth(girth) {
+            girth < 30
+          }
+        }
+      }
+    }
+  }
+
+pub fn Row.new(number: Int, spot_count: SpotCount) -> Row { Row { number, spot_count } }
+
+// A book that was edited by hand may hold a tally that can't be read.
+pub data DamagedWalk { year: Year, row_number: Int, error: tally.TallyError }
+
+pub fn Row.read(number: Int, saved: SavedRow) -> Row {
+  var row = Row(number, saved.spot_count)
+  for walk in saved.walks {
+    entries = tally.parse_row(walk.tally) catch error {
+      fail DamagedWalk { year: walk.year, row_number: number, error }
+    }
+
+    // allow(slow-guard): The order of the years comes from Python, and a book has few of them.
+    row.add_walk(walk.year, entries)
+  }
+
+  row
+}
+
+pub fn Row.add_walk(edit self, year: Year, entries: [Mark]) {
+  require @is_before(year)
+
+  // Earlier years are never rewritten, and the new one holds just what was typed.
+  claim @number == old @number and @spot_count == old @spot_count
+  claim @visits.size == old @visits.size + 1 and @visits[..@visits.size - 1] == old @visits
+  claim @visits.last() is some(visit) and visit.year == year and visit.reading.entries == entries
+
+  // **A complete walk is read by position.**
+  spec usual = Direction.usual_for(old @number)
+  claim if placing.is_complete(old @pasts(year), entries, usual) {
+    @visits.last() is some(visit) and every spot in 0..@spot_count {
+      visit.reading.mark_at(spot) == entries[placing.entry_by_position(spot, @spot_count, usual)]
+    }
+  }
+
+  pasts = @pasts(year)
+  reading = placing.read(pasts, entries, Direction.usual_for(@number))
+  doubted = List.filled_by(@spot_count, spot => not pasts[spot].is_plausible(reading.mark_at(spot)))
+  @visits.push(Visit { year, reading, doubted })
+}
+
+pub fn Row.is_before(self, year: Year) -> Bool { @visits.all(visit => visit.year < year) }
+
+// Returns what a walk in `year` can expect at each spot.
+fn Row.pasts(self, year: Year) -> List<Past> {
+  require @is_before(year)
+
+  List.filled_by(@spot_count, spot => Past {
+    was_stump_last_year: @visits.last() is some(last)
+      and last.year + 1 == year
+      and last.reading.mark_at(spot) == :stump,
+    sightings: @sightings(spot, year),
+  })
+}
+
+fn Row.sightings(self, spot: Size, year: Year) -> List<Sighting> {
+  var sightings = List<Sighting>()
+  for visit in reverse @visits {
+    mark = visit.reading.mark_at(spot)
+    if mark == :unmeasured { continue }
+
+    sighting = Sighting { years_ago: year - visit.year, mark }
+    if not visit.doubted[spot] { return sightings + [sighting] }
+    if sightings.is_empty() { sightings.push(sighting) }
+  }
+
+  sightings
+}

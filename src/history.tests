@@ -1,0 +1,77 @@
+import ./book { OldReader }
+
+// Reads walks of row 1 from consecutive years, and describes the last. A doubted mark has a !.
+fn last_of(spot_count: SpotCount, tallies: [Str]) -> Text {
+  var row = Row(1, spot_count)
+  for index, text in tallies { row.add_walk(2020 + index, tally.parse_row(text)) }
+
+  visit = row.visits.last() else panic("there's at least one tally")
+  List
+    .filled_by(spot_count, spot => {
+      "{if visit.doubted[spot] { "!" } else { "" }}{visit.reading.mark_at(spot)}"
+    })
+    .join(" ")
+}
+
+test "a first walk is read by position if it has an entry for every spot" {
+  expect last_of(4, ["31 x g ?"]) == "31 x g ?"
+  expect last_of(4, ["31 x g"]) == "? ? ? ?"
+}
+
+test "a mistyped size is kept and doubted, and doesn't spoil the next year" {
+  expect last_of(3, ["20 43 60", "25 84 65"]) == "25 !84 65"
+  expect last_of(3, ["20 43 60", "25 84 65", "30 53 70"]) == "30 53 70"
+}
+
+test "a mistake in the first walk is outvoted by the next two" {
+  expect last_of(3, ["20 84 60", "25 53 65"]) == "25 !53 65"
+  expect last_of(3, ["20 84 60", "25 53 65", "30 58 70"]) == "30 58 70"
+}
+
+test "a stump may sprout, but isn't a mature tree the next year" {
+  expect last_of(3, ["20 x 60", "25 9 65"]) == "25 9 65"
+  expect last_of(3, ["20 x 60", "25 45 65"]) == "25 ? 65"
+}
+
+test "a stump that was entered by mistake doesn't hide the tree for good" {
+  expect last_of(3, ["20 x 60", "25 45 65", "30 50 70"]) == "30 !50 70"
+  expect last_of(3, ["20 x 60", "25 45 65", "30 50 70", "35 55 75"]) == "35 55 75"
+}
+
+test "growth is judged over all the years since a tree was measured" {
+  expect last_of(2, ["20 40", "25 ?", "30 70"]) == "30 70"
+  expect last_of(2, ["20 40", "25 ?", "30 71"]) == "30 !71"
+}
+
+// What happens at a spot in a year. A number is the growth in centimetres.
+type Growth = Int where -2 <= it <= 15
+type Event = grew(Growth) | felled | died | passed_over
+type Life { first_girth: u8, events: [Event; 4] }
+type Lives = List<Life> where 1 <= it.size <= 20
+
+test "complete walks read just as they do in the old reader" (lives: Lives, is_even_row: Bool) {
+  var row = Row(if is_even_row { 2 } else { 1 }, lives.size)
+  var girths = lives.map(life => Int(life.first_girth))
+  for season in 0..4 {
+    var words = List<Text>()
+    for stop, life in lives {
+      girths[stop] = match life.events[season] {
+        :grew(growth) => max(girths[stop] + growth, 0)
+        :felled | :died => 0
+        :passed_over => girths[stop]
+      }
+
+      words.push(match life.events[season] {
+        :grew(_) => "{girths[stop]}"
+        :felled => "x"
+        :died => "g"
+        :passed_over => "?"
+      })
+    }
+
+    text = words.join(" ")
+    row.add_walk(2020 + season, tally.parse_row(text))
+    marks = List.filled_by(lives.size, spot => row.visits[season].reading.mark_at(spot))
+    expect marks == OldReader.read_row(row.number, row.spot_count, text)
+  }
+}
