@@ -2,7 +2,9 @@ import cli
 import grants
 import io
 import system
-import ./book { Book, SpotCount, Year }
+import ./book { Book, SavedRow, SpotCount, Year }
+import ./history { Row }
+import ./report
 import ./tally
 
 // Keeps a woodlot's yearly tallies, and works out each tree's history from them.
@@ -19,6 +21,7 @@ type Command =
   | init(spots: SpotCounts)                    // start a book, given each row's planting spots
   | add(year: Year, tally: Text, AddOptions)   // save a year's walk
   | rewalk(year: Year, row: Int, tally: Text)  // save one row that was walked again
+  | report                                     // print each tree's history
 
 data AddOptions {
   replace: Bool,  // use this walk in place of the one saved for that year
@@ -28,6 +31,10 @@ type SpotCounts = List<SpotCount> where it.size > 0
 
 Options is cli.Cli { book as "BOOK", command as "COMMAND" }
 AddOptions is cli.Cli
+
+fn read_rows(saved: [SavedRow]) -> List<Row> {
+  List.filled_by(saved.size, index => Row.read(index + 1, saved[index]))
+}
 
 fn run(command: Command, folder: Path) {
   match command {
@@ -43,6 +50,7 @@ fn run(command: Command, folder: Path) {
       tally.check(text)
       Book.rewalk_row(grants.writable(folder), year, row_number, text)
     }
+    :report => io.write_stdout(report.text(read_rows(Book.load(grants.readable(folder)))))
   }
 }
 
@@ -52,6 +60,7 @@ fn main() -> u8 {
     message = match failure {
       book.BookError(e) => e.message
       tally.TallyError(e) => "{e}"
+      history.DamagedWalk(e) => "the saved walk of row {e.row_number} in {e.year}: {e.error}"
       io.Error(e) => "{e}"
     }
 

@@ -1,0 +1,31 @@
+#!/bin/sh
+# Reads a saved book through the built program and the real Python module.
+set -eu
+. "$(dirname "$0")/checks.sh"
+
+# Years may be added in any order, and a row that's walked again takes the place of the first try.
+woodlot lot init 3 2
+woodlot lot add 2025 '25 x 65/45'
+woodlot lot add 2024 '20 40 60/40 g'
+woodlot lot rewalk 2025 2 '45 g'
+woodlot lot report
+diff - out <<'END'
+Row 1
+tree  2024  2025
+   1    20    25
+   2    40     x
+   3    60    65
+
+Row 2
+tree  2024  2025
+   1     g     g
+   2    40    45
+
+Girths are in cm. x stump, g gap, ? unmeasured, ! doubtful
+END
+
+expect_refusal 1 "there's no book in that folder" other report
+echo '2026: 30 x 70/5o g' >> lot/tallies.txt
+expect_refusal 1 "the saved walk of row 2 in 2026: 'o' isn't a size" lot report
+echo 'nonsense' >> lot/tallies.txt
+expect_refusal 1 "tallies.txt, line 6" lot report
