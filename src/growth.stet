@@ -33,6 +33,11 @@ pub fn Past.is_plausible(self, mark: Mark) -> Bool {
   @sightings.is_empty() or @sightings.any(sighting => sighting.can_become(mark))
 }
 
+// Whether no tree stood here when the spot was last seen.
+pub fn Past.is_known_gap(self) -> Bool {
+  @sightings.last() is some(latest) and latest.mark is :stump | :gap
+}
+
 pub fn Sighting.can_become(self, mark: Mark) -> Bool {
   :girth(girth) = mark else return true  // Any tree can be felled or die.
   -tape_error <= @growth_to(girth) <= max_yearly_growth * @years_ago

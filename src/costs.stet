@@ -1,0 +1,63 @@
+// How unlikely each part of an alignment is. Costs add up, and 7 more means about half as likely.
+import ./growth { Past, Sighting }
+import ./tally { Mark }
+
+pub type Cost = Int where 0 <= it <= 100
+
+// The girth that a typical tree of the row has gained each year, in centimetres. It depends on the
+// species, the age and the rains, so an alignment is tried at each of these.
+pub type Pace = Int where 0 <= it <= growth.max_yearly_growth
+pub const paces: [Pace] = [0, 2, 4, 6, 8, 10, 12, 14]
+
+// One alignment is clearly better than another if it's cheaper by this much.
+pub const margin: Cost = 20
+
+// This is above the margin, so the usual direction stands where the sizes can't tell.
+pub const reversal: Cost = 25
+
+// An entry that belongs to no spot, such as one that was typed twice.
+pub const stray_entry: Cost = 70
+
+// This is below a skipped tree and a stray entry together, so a mistyped size stays with its tree.
+const implausible: Cost = 60
+
+// The cost of walking past a spot without making an entry.
+pub fn skip(past: Past) -> Cost {
+  if past.is_known_gap() { 5 } else { 30 }
+}
+
+// The cost of giving an entry to a spot, or none if that's ruled out.
+pub fn pair(past: Past, mark: Mark, pace: Pace) -> Cost? {
+  claim (result is none) == past.rules_out(mark)
+
+  if past.rules_out(mark) { return none }
+  if past.sightings.is_empty() { return 20 }
+
+  var cheapest = implausible
+  for sighting in past.sightings {
+    if sighting.can_become(mark) { cheapest = min(cheapest, change(sighting, mark, pace)) }
+  }
+
+  cheapest
+}
+
+fn change(earlier: Sighting, mark: Mark, pace: Pace) -> Cost {
+  if earlier.mark is :girth(_) and mark is :girth(girth) {
+    // Trees drift apart over the years, so each centimetre off the pace then counts for less.
+    off_pace = (earlier.growth_to(girth) - pace * earlier.years_ago).abs()
+    return min(10 * off_pace / (earlier.years_ago + 1), 45)
+  }
+
+  change_of_kind(earlier.mark, mark)
+}
+
+table change_of_kind(earlier: Mark, later: Mark) -> Cost {
+  :girth(_) | :unmeasured => 0
+  :girth(_) | :stump      => 25  // felled
+  :girth(_) | :gap        => 35  // died or uprooted
+  :stump    | :stump      => 0
+  :stump    | :gap        => 15  // rotted
+  :gap      | :gap        => 0
+  :gap      | :stump      => 45  // overlooked before
+  _         | _           => 30  // sprouted or replanted
+}
