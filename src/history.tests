@@ -71,7 +71,7 @@ test "complete walks read just as they do in the old reader" (lives: Lives, is_e
 
     text = words.join(" ")
     row.add_walk(2020 + season, tally.parse_row(text))
-    marks = List.filled_by(lives.size, spot => row.visits[season].reading.mark_at(spot))
-    expect marks == OldReader.read_row(row.number, row.spot_count, text)
+    expect row.visits[season].reading.marks()
+      == OldReader.read_row(row.number, row.spot_count, text)
   }
 }

@@ -1,4 +1,6 @@
 // Decides how one walk of one row is read. `pasts` has an item for each spot, from the bottom up.
+import ./alignment
+import ./costs { Pace }
 import ./growth { Past }
 import ./reading { Direction, Matches, Reading }
 import ./tally { Mark }
@@ -27,16 +29,105 @@ pub fn read(pasts: [Past], entries: [Mark], usual: Direction) -> Reading {
     }
   }
 
-  if entries.size == pasts.size {
-    return Reading(entries, usual, by_position(along(pasts, usual), entries))
+  stops = along(pasts, usual)
+  is_full = entries.size == stops.size
+  if is_full and all_plausible(stops, entries) {
+    return Reading(entries, usual, by_position(stops, entries))
   }
 
-  Reading(entries, usual, List.filled(pasts.size, none))
+  guesses = all_guesses(pasts, entries, usual)
+  best = guesses.min_by(guess => guess.cost) else panic("there's a guess for each pace")
+  limit = best.cost + costs.margin
+
+  // A mistyped size isn't reason enough to move the others.
+  if is_full and cost_by_position(stops, entries) < limit {
+    return Reading(entries, usual, by_position(stops, entries))
+  }
+
+  var matches = alignment.cheapest(along(pasts, best.direction), entries, best.pace)
+  proposal = Reading(entries, best.direction, matches)
+  spec proposed = matches
+  for guess in guesses.filter(guess => guess.cost < limit) {
+    for stop in disputed_stops(proposal, pasts, guess, limit) {
+      invariant is_part_of(matches, proposed)
+
+      matches[stop] = none
+    }
+  }
+
+  Reading(entries, best.direction, matches)
+}
+
+spec fn is_part_of(part: [Size?], whole: [Size?]) -> Bool {
+  part.size == whole.size
+    and every stop in 0..part.size { part[stop] is none or part[stop] == whole[stop] }
+}
+
+// One way that the walk might have gone. `cost` is that of its best alignment, with
+// `direction_cost`.
+data Guess { direction: Direction, pace: Pace, direction_cost: Int, cost: Int }
+
+fn all_guesses(pasts: [Past], entries: [Mark], usual: Direction) -> List<Guess> {
+  var guesses = List<Guess>()
+  for direction in [usual, usual.opposite()] {
+    stops = along(pasts, direction)
+    direction_cost = if direction == usual { 0 } else { costs.reversal }
+    for pace in costs.paces {
+      cost = direction_cost + alignment.lowest_cost(stops, entries, pace)
+      guesses.push(Guess { direction, pace, direction_cost, cost })
+    }
+  }
+
+  guesses
+}
+
+// Returns the stops of `proposal` that `rival` could fill differently for less than `limit`.
+// They're left unmeasured, since a size on the wrong tree would mislead every later year.
+fn disputed_stops(proposal: Reading, pasts: [Past], rival: Guess, limit: Int) -> List<Size> {
+  stops = alignment.disputed_stops(
+    along(pasts, rival.direction),
+    proposal.entries,
+    rival.pace,
+    along(proposal.marks(), rival.direction),
+    limit - rival.direction_cost,
+  )
+
+  if rival.direction == proposal.direction { return stops }
+  stops.map(stop => pasts.size - 1 - stop)
 }
 
 // Puts the spots in the order that a walk reaches them.
-fn along(pasts: [Past], direction: Direction) -> List<Past> {
-  if direction == :up { copy pasts } else { pasts.reversed() }
+fn along<T: Copy>(spots: [T], direction: Direction) -> List<T> {
+  if direction == :up { copy spots } else { spots.reversed() }
+}
+
+fn all_plausible(stops: [Past], entries: [Mark]) -> Bool {
+  require entries.size == stops.size
+
+  for stop, past in stops {
+    if not past.is_plausible(entries[stop]) { return false }
+  }
+
+  true
+}
+
+// Returns the cost of reading a full walk by position, at the pace that suits it best.
+fn cost_by_position(stops: [Past], entries: [Mark]) -> Int {
+  require entries.size == stops.size
+
+  totals = costs.paces.map(pace => {
+    var total = 0
+    for stop, past in stops {
+      total += match costs.pair(past, entries[stop], pace) {
+        some(cost) => cost
+        none => costs.skip(past) + costs.stray_entry
+      }
+    }
+
+    total
+  })
+
+  totals.min() else panic("there's a total for each pace")
 }
 
 fn by_position(stops: [Past], entries: [Mark]) -> Matches {

@@ -67,6 +67,8 @@ pub fn Reading.mark_at(self, spot: Size) -> Mark {
   @entries[entry]
 }
 
+pub fn Reading.marks(self) -> List<Mark> { List.filled_by(@spot_count(), spot => @mark_at(spot)) }
+
 // Returns the indexes of the entries that belong to no spot.
 pub fn Reading.unplaced(self) -> List<Size> {
   claim every entry in 0..@entries.size { result.has(entry) != @matches.has(entry) }

@@ -1,11 +1,7 @@
-fn marks(reading: Reading) -> List<Mark> {
-  List.filled_by(reading.spot_count(), spot => reading.mark_at(spot))
-}
-
 test "spots count from the bottom of the row, whichever way it was walked" {
   entries = tally.parse_row("31 99 x")
-  expect marks(Reading(entries, :up, [0, none, 2])) == tally.parse_row("31 ? x")
-  expect marks(Reading(entries, :down, [0, none, 2])) == tally.parse_row("x ? 31")
+  expect Reading(entries, :up, [0, none, 2]).marks() == tally.parse_row("31 ? x")
+  expect Reading(entries, :down, [0, none, 2]).marks() == tally.parse_row("x ? 31")
 }
 
 test "an entry that no spot took is unplaced" {

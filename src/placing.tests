@@ -1,0 +1,76 @@
+import ./growth { Sighting }
+
+fn pasts_of(last_year: Str) -> List<Past> {
+  tally.parse_row(last_year).map(mark => Past {
+    was_stump_last_year: mark == :stump,
+    sightings: if mark == :unmeasured { [] } else { [Sighting { years_ago: 1, mark }] },
+  })
+}
+
+// Places a walk of a row that's usually walked up, and returns its marks from the bottom.
+fn placed(last_year: Str, walk: Str) -> Text {
+  read(pasts_of(last_year), tally.parse_row(walk), :up).marks().map(mark => "{mark}").join(" ")
+}
+
+test "a skipped tree is unmeasured, and the others keep their places" {
+  expect placed("20 45 31 60 38", "50 36 65 43") == "? 50 36 65 43"
+  expect placed("20 45 31 60 38", "25 50 65 43") == "25 50 ? 65 43"
+  expect placed("20 45 31 60 38", "25 50 36") == "25 50 36 ? ?"
+  expect placed("20 45 31 60 38", "") == "? ? ? ? ?"
+}
+
+test "known gaps and stumps needn't be entered, even among trees of one size" {
+  expect placed("30 g 30 x 30", "35 36 34") == "35 ? 36 ? 34"
+}
+
+test "a new stump takes the place of the tree that's missing" {
+  expect placed("20 45 31 60 38", "25 x 36 43") == "25 x 36 ? 43"
+}
+
+test "a row that was walked the other way is turned round" {
+  expect placed("20 45 31 60 38", "43 65 36 50 25") == "25 50 36 65 43"
+  expect placed("20 45 31 60 38", "43 65 50 25") == "25 50 ? 65 43"
+  expect placed("x 40 40 40", "45 45 45 x") == "x 45 45 45"
+}
+
+test "a row that's usually walked down is aligned from the top" {
+  pasts = pasts_of("20 45 31 60 38")
+  text = each("43 65 50 25", "25 50 65 43")
+  expect read(pasts, tally.parse_row(text), :down).marks() == tally.parse_row("25 50 ? 65 43")
+}
+
+test "an entry that was typed twice is used once" {
+  expect placed("20 45 31", "25 50 50 36") == "25 50 36"
+}
+
+test "a skip and a double entry don't hide each other" {
+  expect placed("20 45 31 60 38 70", "25 36 65 43 75 75") == "25 ? 36 65 43 75"
+}
+
+test "a size that two trees could have goes to neither" {
+  expect placed("20 45 45 70", "25 50 75") == "25 ? ? 75"
+  expect placed("30 35 40", "38 43") == "? ? ?"
+}
+
+test "sizes stay unplaced when the direction is in doubt" {
+  expect placed("30 60 34 g", "39 65 35") == "? 65 ? ?"
+}
+
+test "a mistyped size stays with its tree" {
+  expect placed("20 45 31 60 38", "25 500 36 65") == "25 500 36 65 ?"
+  expect placed("20 45 31", "25 9223372036854775807 36") == "25 9223372036854775807 36"
+}
+
+test "a mature tree is never put on last year's stump" {
+  expect placed("x", "45") == "?"
+  expect placed("20 x 40", "25 45") == "25 ? 45"
+}
+
+test "any walk can be read against any past" (
+  pasts: List<Past>,
+  entries: List<Mark>,
+  usual: Direction,
+) {
+  reading = read(pasts, entries, usual)
+  expect reading.matches.count(entry => entry is not none) + reading.unplaced().size == entries.size
+}
