@@ -5,11 +5,18 @@ import ./placing
 import ./reading { Direction, Reading }
 import ./tally { Mark }
 
+// What a walk leaves to check at one spot.
+pub type Status =
+  | settled
+  | missed   // A tree may stand here, and it has no size.
+  | doubted  // The mark may be mistyped, or belong to another tree.
+
 // One year's walk of one row.
 pub data Visit {
   year: Year,
   reading: Reading,
-  doubted: List<Bool>,  // for each spot, whether its mark should be checked
+  statuses: List<Status>,  // one for each spot
+  may_be_reversed: Bool,
 }
 
 pub type Row {
@@ -18,7 +25,7 @@ pub type Row {
   pub readonly visits: List<Visit> = [],
 }
   claim every visit in @visits {
-    visit.reading.spot_count() == @spot_count and visit.doubted.size == @spot_count
+    visit.reading.spot_count() == @spot_count and visit.statuses.size == @spot_count
   }
   claim every later in 0..@visits.size {
     every earlier in 0..later { @visits[earlier].year < @visits[later].year }
@@ -75,8 +82,18 @@ pub fn Row.add_walk(edit self, year: Year, entries: [Mark]) {
 
   pasts = @pasts(year)
   reading = placing.read(pasts, entries, Direction.usual_for(@number))
-  doubted = List.filled_by(@spot_count, spot => not pasts[spot].is_plausible(reading.mark_at(spot)))
-  @visits.push(Visit { year, reading, doubted })
+  may_be_reversed = placing.may_be_reversed(pasts, entries, Direction.usual_for(@number))
+  statuses =
+    List.filled_by(@spot_count, spot => status(pasts[spot], reading.mark_at(spot), may_be_reversed))
+  @visits.push(Visit { year, reading, statuses, may_be_reversed })
+}
+
+fn status(past: Past, mark: Mark, may_be_reversed: Bool) -> Status {
+  if mark == :unmeasured {
+    return if past.is_known_gap() { :settled } else { :missed }
+  }
+
+  if may_be_reversed or not past.is_plausible(mark) { :doubted } else { :settled }
 }
 
 pub fn Row.is_before(self, year: Year) -> Bool { @visits.all(visit => visit.year < year) }
@@ -100,7 +117,7 @@ fn Row.sightings(self, spot: Size, year: Year) -> List<Sighting> {
     if mark == :unmeasured { continue }
 
     sighting = Sighting { years_ago: year - visit.year, mark }
-    if not visit.doubted[spot] { return sightings + [sighting] }
+    if visit.statuses[spot] != :doubted { return sightings + [sighting] }
     if sightings.is_empty() { sightings.push(sighting) }
   }
 

@@ -8,7 +8,7 @@ fn last_of(spot_count: SpotCount, tallies: [Str]) -> Text {
   visit = row.visits.last() else panic("there's at least one tally")
   List
     .filled_by(spot_count, spot => {
-      "{if visit.doubted[spot] { "!" } else { "" }}{visit.reading.mark_at(spot)}"
+      "{if visit.statuses[spot] == :doubted { "!" } else { "" }}{visit.reading.mark_at(spot)}"
     })
     .join(" ")
 }
@@ -41,6 +41,11 @@ test "a stump that was entered by mistake doesn't hide the tree for good" {
 test "growth is judged over all the years since a tree was measured" {
   expect last_of(2, ["20 40", "25 ?", "30 70"]) == "30 70"
   expect last_of(2, ["20 40", "25 ?", "30 71"]) == "30 !71"
+}
+
+test "a complete walk that fits better reversed is doubted, and doesn't spoil the next year" {
+  expect last_of(4, ["30 32 34 36", "42 40 38 36"]) == "!42 !40 !38 !36"
+  expect last_of(4, ["30 32 34 36", "42 40 38 36", "39 41 43 45"]) == "39 41 43 45"
 }
 
 // What happens at a spot in a year. A number is the growth in centimetres.

@@ -21,7 +21,7 @@ type Command =
   | init(spots: SpotCounts)                    // start a book, given each row's planting spots
   | add(year: Year, tally: Text, AddOptions)   // save a year's walk
   | rewalk(year: Year, row: Int, tally: Text)  // save one row that was walked again
-  | report                                     // print each tree's history
+  | report                                     // print the histories, and rows to walk again
 
 data AddOptions {
   replace: Bool,  // use this walk in place of the one saved for that year

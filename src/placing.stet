@@ -58,6 +58,16 @@ pub fn read(pasts: [Past], entries: [Mark], usual: Direction) -> Reading {
   Reading(entries, best.direction, matches)
 }
 
+// Among similar trees, a reversed row can pass for a complete one. `read` then has to agree with
+// the old reader, so the most that can be done is to warn the owner.
+pub fn may_be_reversed(pasts: [Past], entries: [Mark], usual: Direction) -> Bool {
+  stops = along(pasts, usual)
+  if entries.size != stops.size or not all_plausible(stops, entries) { return false }
+
+  cost_reversed = costs.reversal + cost_by_position(stops.reversed(), entries)
+  cost_reversed + costs.margin <= cost_by_position(stops, entries)
+}
+
 spec fn is_part_of(part: [Size?], whole: [Size?]) -> Bool {
   part.size == whole.size
     and every stop in 0..part.size { part[stop] is none or part[stop] == whole[stop] }

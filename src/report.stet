@@ -1,6 +1,6 @@
 // Words the rows' histories for the owner.
 import unicode
-import ./history { Row, Visit }
+import ./history { Row, Status, Visit }
 import ./reading { Direction }
 
 const key = "Girths are in cm. x stump, g gap, ? unmeasured, ! doubtful\n"
@@ -15,7 +15,7 @@ pub fn text(rows: [Row]) -> Text {
     report.add("\n")
   }
 
-  report + key
+  "{report}{key}\n{rows_to_walk_again(rows)}"
 }
 
 fn history_table(row: Row) -> Text {
@@ -29,7 +29,7 @@ fn history_table(row: Row) -> Text {
 
 fn cell(visit: Visit, spot: Size) -> Text {
   mark = visit.reading.mark_at(spot)
-  if visit.doubted[spot] { "!{mark}" } else { "{mark}" }
+  if visit.statuses[spot] == :doubted { "!{mark}" } else { "{mark}" }
 }
 
 // Says what the table can't show.
@@ -44,4 +44,48 @@ fn remarks(visit: Visit, usual: Direction) -> Text {
   }
 
   remarks
+}
+
+// Only the latest walk counts, since it's too late to measure an earlier year again.
+fn rows_to_walk_again(rows: [Row]) -> Text {
+  var lines = ""
+  for row in rows {
+    latest = row.visits.last() else continue
+    reasons = reasons_to_walk_again(latest)
+    if not reasons.is_empty() { lines.add("  row {row.number}: {reasons.join("; ")}\n") }
+  }
+
+  if lines.is_empty() { "No row needs walking again.\n" } else { "Worth walking again:\n{lines}" }
+}
+
+fn reasons_to_walk_again(visit: Visit) -> List<Text> {
+  entries = visit.reading.entries
+  if entries.is_empty() and visit.statuses.has(:missed) { return ["not walked"] }
+
+  var reasons = List<Text>()
+  if trees_with(visit, :missed) is some(trees) { reasons.push("{trees} unmeasured") }
+
+  if visit.may_be_reversed {
+    reasons.push("may have been walked the other way")
+  } else if trees_with(visit, :doubted) is some(trees) {
+    reasons.push("unlikely growth at {trees}")
+  }
+
+  unplaced = visit.reading.unplaced().count(entry => entries[entry] is :girth(_))
+  if unplaced > 0 {
+    reasons.push("{unplaced.with_noun("size", "sizes")} not placed")
+  }
+
+  reasons
+}
+
+// Names the trees that have a status, as in "trees 2, 5", or returns none if there aren't any.
+fn trees_with(visit: Visit, wanted: Status) -> Text? {
+  var numbers = List<Text>()
+  for spot, status in visit.statuses {
+    if status == wanted { numbers.push("{spot + 1}") }
+  }
+
+  if numbers.is_empty() { return none }
+  "{if numbers.size == 1 { "tree" } else { "trees" }} {numbers.join(", ")}"
 }

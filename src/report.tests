@@ -24,5 +24,35 @@ test "each tree has a line, and each year a column" {
 
     Girths are in cm. x stump, g gap, ? unmeasured, ! doubtful
 
+    Worth walking again:
+      row 1: 1 size not placed
+      row 2: unlikely growth at tree 1
+
     """
+}
+
+test "a reversed row is remarked on" {
+  expect text([row_of(1, 3, ["20 40 60", "65 45 25"])]).contains("2025: walked the other way\n")
+}
+
+fn reasons(spot_count: book.SpotCount, tallies: [Str]) -> Text {
+  latest = row_of(1, spot_count, tallies).visits.last() else panic("there's at least one tally")
+  reasons_to_walk_again(latest).join("; ")
+}
+
+test "a row is worth walking again if a tree has no size that can be trusted" {
+  expect reasons(3, ["20 40 60", ""]) == "not walked"
+  expect reasons(3, ["20 40 60", "25 65"]) == "tree 2 unmeasured"
+  expect reasons(3, ["20 40 60", "? 45 ?"]) == "trees 1, 3 unmeasured"
+  expect reasons(3, ["20 40 60", "25 4 65"]) == "unlikely growth at tree 2"
+  expect reasons(3, ["20 40"]) == "trees 1, 2, 3 unmeasured; 2 sizes not placed"
+  expect reasons(4, ["30 32 34 36", "42 40 38 36"]) == "may have been walked the other way"
+}
+
+test "it isn't if every standing tree was measured the last time" {
+  expect reasons(3, ["20 40 60", "65 45 25"]) == ""
+  expect reasons(4, ["20 x g 60", "25 65"]) == ""
+  expect reasons(4, ["20 x x 60", "25 x 65"]) == ""
+  expect reasons(2, ["x g", ""]) == ""
+  expect reasons(3, ["20 40 60", "25 65", "30 50 70"]) == ""
 }

@@ -22,6 +22,8 @@ tree  2024  2025
    2    40    45
 
 Girths are in cm. x stump, g gap, ? unmeasured, ! doubtful
+
+No row needs walking again.
 END
 
 expect_refusal 1 "there's no book in that folder" other report
