@@ -33,9 +33,9 @@ pub fn Past.is_plausible(self, mark: Mark) -> Bool {
   @sightings.is_empty() or @sightings.any(sighting => sighting.can_become(mark))
 }
 
-// Whether no tree stood here when the spot was last seen.
+// Whether no tree stood here when the spot was last seen. One doubted sighting isn't enough.
 pub fn Past.is_known_gap(self) -> Bool {
-  @sightings.last() is some(latest) and latest.mark is :stump | :gap
+  not @sightings.is_empty() and @sightings.all(sighting => sighting.mark is :stump | :gap)
 }
 
 pub fn Sighting.can_become(self, mark: Mark) -> Bool {

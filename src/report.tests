@@ -56,3 +56,9 @@ test "it isn't if every standing tree was measured the last time" {
   expect reasons(2, ["x g", ""]) == ""
   expect reasons(3, ["20 40 60", "25 65", "30 50 70"]) == ""
 }
+
+test "a stump from a walk that may have been reversed doesn't excuse a skipped tree" {
+  tallies: [Str] = ["30 32 34 36 38", "x 42 40 38 36", "? 41 43 45 47"]
+  expect reasons(5, tallies[..2]) == "may have been walked the other way"
+  expect reasons(5, tallies) == "tree 1 unmeasured"
+}
