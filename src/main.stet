@@ -3,6 +3,7 @@ import grants
 import io
 import system
 import ./book { Book, SavedRow, SpotCount, Year }
+import ./comparison
 import ./history { Row }
 import ./report
 import ./tally
@@ -22,6 +23,7 @@ type Command =
   | add(year: Year, tally: Text, AddOptions)   // save a year's walk
   | rewalk(year: Year, row: Int, tally: Text)  // save one row that was walked again
   | report                                     // print the histories, and rows to walk again
+  | compare                                    // list where the old reader differs
 
 data AddOptions {
   replace: Bool,  // use this walk in place of the one saved for that year
@@ -51,6 +53,7 @@ fn run(command: Command, folder: Path) {
       Book.rewalk_row(grants.writable(folder), year, row_number, text)
     }
     :report => io.write_stdout(report.text(read_rows(Book.load(grants.readable(folder)))))
+    :compare => io.write_stdout(comparison.text(Book.load(grants.readable(folder))))
   }
 }
 

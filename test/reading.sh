@@ -26,8 +26,18 @@ Girths are in cm. x stump, g gap, ? unmeasured, ! doubtful
 No row needs walking again.
 END
 
+woodlot lot compare
+echo 'The old reader agrees on every tree.' | diff - out
+woodlot lot add 2026 '30 70/50 g'
+woodlot lot compare
+diff - out <<'END'
+row  year  tree  old  new
+  1  2026     2   70    ?
+  1  2026     3    ?   70
+END
+
 expect_refusal 1 "there's no book in that folder" other report
 echo '2026: 30 x 70/5o g' >> lot/tallies.txt
 expect_refusal 1 "the saved walk of row 2 in 2026: 'o' isn't a size" lot report
 echo 'nonsense' >> lot/tallies.txt
-expect_refusal 1 "tallies.txt, line 6" lot report
+expect_refusal 1 "tallies.txt, line 7" lot report

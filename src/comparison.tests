@@ -1,0 +1,24 @@
+import ./book { Walk }
+
+fn saved(first: Str, second: Str) -> SavedRow {
+  SavedRow {
+    spot_count: 3,
+    walks: [Walk { year: 2024, tally: first }, Walk { year: 2025, tally: second }],
+  }
+}
+
+test "the readers agree on complete walks, even one with a mistyped size" {
+  expect text([saved("20 40 60", "25 x 65"), saved("g 43 60", "g 84 ?")])
+    == "The old reader agrees on every tree.\n"
+}
+
+test "each tree on which they differ has a line" {
+  expect text([saved("20 40 60", "25 65"), saved("20 40 60", "65 45 25")]) == """
+    row  year  tree  old  new
+      1  2025     2   65    ?
+      1  2025     3    ?   65
+      2  2025     1   25   65
+      2  2025     3   65   25
+
+    """
+}
