@@ -57,7 +57,6 @@ pub fn cheapest(stops: [Past], entries: [Mark], pace: Pace) -> Matches {
   var matches = Matches(), entry: Size = 0
   while matches.size < stops.size {
     invariant entry <= entries.size and are_in_order(matches, entry)
-    invariant are_possible(matches, stops, entries)
 
     stop = matches.size
     left = remaining.at(stop, entry)

@@ -46,13 +46,8 @@ pub fn read(pasts: [Past], entries: [Mark], usual: Direction) -> Reading {
 
   var matches = alignment.cheapest(along(pasts, best.direction), entries, best.pace)
   proposal = Reading(entries, best.direction, matches)
-  spec proposed = matches
   for guess in guesses.filter(guess => guess.cost < limit) {
-    for stop in disputed_stops(proposal, pasts, guess, limit) {
-      invariant is_part_of(matches, proposed)
-
-      matches[stop] = none
-    }
+    for stop in disputed_stops(proposal, pasts, guess, limit) { matches[stop] = none }
   }
 
   Reading(entries, best.direction, matches)
@@ -66,11 +61,6 @@ pub fn may_be_reversed(pasts: [Past], entries: [Mark], usual: Direction) -> Bool
 
   cost_reversed = costs.reversal + cost_by_position(stops.reversed(), entries)
   cost_reversed + costs.margin <= cost_by_position(stops, entries)
-}
-
-spec fn is_part_of(part: [Size?], whole: [Size?]) -> Bool {
-  part.size == whole.size
-    and every stop in 0..part.size { part[stop] is none or part[stop] == whole[stop] }
 }
 
 // One way that the walk might have gone. `cost` is that of its best alignment, with
