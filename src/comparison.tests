@@ -12,6 +12,19 @@ test "the readers agree on complete walks, even one with a mistyped size" {
     == "The old reader agrees on every tree.\n"
 }
 
+test "they agree on a faultless walk of fast-growing trees" {
+  row = SavedRow {
+    spot_count: 6,
+    walks: [
+      Walk { year: 2024, tally: "14 19 22 26 17 24" },
+      Walk { year: 2025, tally: "31 36 38 43 34 41" },
+      Walk { year: 2026, tally: "47 53 55 60 50 58" },
+    ],
+  }
+
+  expect text([row]) == "The old reader agrees on every tree.\n"
+}
+
 test "each tree on which they differ has a line" {
   expect text([saved("20 40 60", "25 65"), saved("20 40 60", "65 45 25")]) == """
     row  year  tree  old  new

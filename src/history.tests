@@ -43,6 +43,11 @@ test "growth is judged over all the years since a tree was measured" {
   expect last_of(2, ["20 40", "25 ?", "30 71"]) == "30 !71"
 }
 
+test "growth is doubted above twice the lower middle gain, and always above 30 cm a year" {
+  expect last_of(6, ["20 60 35 80 50 100", "28 69 44 90 68 119"]) == "28 69 44 90 68 !119"
+  expect last_of(5, ["20 70 40 100 55", "38 88 58 130 86"]) == "38 88 58 130 !86"
+}
+
 test "a complete walk that fits better reversed is doubted, and doesn't spoil the next year" {
   expect last_of(4, ["30 32 34 36", "42 40 38 36"]) == "!42 !40 !38 !36"
   expect last_of(4, ["30 32 34 36", "42 40 38 36", "39 41 43 45"]) == "39 41 43 45"
