@@ -15,7 +15,7 @@ fn plant(edit rng: random.Rng, spread: F64) -> Tree {
 
 fn Tree.grow(edit self, edit rng: random.Rng, rains: F64) {
   :girth(girth) = @mark else return
-  growth = (rains + @vigor + 1.5 * rng.normal()).round().to_int_clamped(-1, 15)
+  growth = (rains + @vigor + 1.5 * rng.normal()).round().to_int_clamped(-1, 30)
   @mark = if rng.chance(0.04) { :stump } else { :girth(max(girth + growth, 0)) }
 }
 
@@ -27,14 +27,15 @@ fn notice(edit rng: random.Rng, trees: [Tree]) -> List<Mark> {
   })
 }
 
-// `spread` is the standard deviation of the first year's girths.
-fn score_rows(spread: F64) -> Score {
+// `spread` is the standard deviation of the first year's girths. In each year, a typical tree gains
+// within 3 cm of `pace`.
+fn score_rows(spread: F64, pace: F64) -> Score {
   var rng = random.new(1), score = Score {}
   for _ in 0..200 {
     var trees = List.filled_by(20, _ => plant(edit rng, spread)), row = Row(1, 20)
     row.add_walk(2020, trees.map(tree => tree.mark))
     for year in 2021..2027 {
-      rains = 3.0 + 6.0 * rng.float()
+      rains = pace - 3.0 + 6.0 * rng.float()
       for edit tree in trees { tree.grow(edit rng, rains) }
 
       truth = notice(edit rng, trees)
@@ -53,14 +54,16 @@ fn score_rows(spread: F64) -> Score {
   score
 }
 
+const paces: [F64] = [6.0, 14.0, 21.0]
+
 test "among varied trees, most sizes reach their own tree and very few reach another" {
-  score = score_rows(8.0)
+  score = score_rows(8.0, each(paces))
   expect score.right * 100 >= score.entered * 89
   expect score.wrong * 1000 <= score.entered * 3
 }
 
 test "among trees that are nearly alike, sizes are left unplaced far more often than misplaced" {
-  score = score_rows(1.0)
+  score = score_rows(1.0, each(paces))
   expect score.right * 100 >= score.entered * 50
   expect score.wrong * 100 <= score.entered * 3
 }

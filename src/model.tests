@@ -1,0 +1,129 @@
+// Checks whole histories against the rules on growth as the owner gave them. The model reads only
+// what a report shows, and shares no code with growth.stet.
+import ./book { OldReader }
+import ./history { Row }
+import ./tally { Mark }
+
+data Earlier { years: Int, mark: Mark, is_doubted: Bool }
+
+// Lists a spot's entries before `year`, other than ?, with the latest first.
+fn earlier_entries(row: Row, spot: Size, year: Int) -> List<Earlier> {
+  entries = row.visits.reversed().map(visit => Earlier {
+    years: year - visit.year,
+    mark: visit.reading.mark_at(spot),
+    is_doubted: visit.statuses[spot] == :doubted,
+  })
+
+  entries.filter(entry => entry.years > 0 and entry.mark != :unmeasured)
+}
+
+fn model_limit(row: Row, year: Int, marks: [Mark]) -> Int {
+  var gains = List<Int>()
+  for spot, mark in marks {
+    latest = earlier_entries(row, spot, year).first() else continue
+    if mark is :girth(now) and latest.mark is :girth(before) {
+      gains.push((now - before).floor_div(latest.years))
+    }
+  }
+
+  if gains.size < 2 { return 15 }
+  middle = gains.filter(gain => 2 * gains.count(other => other <= gain) >= gains.size).min()
+    else panic("the largest gain passes the filter")
+  min(max(2 * middle, 15), 30)
+}
+
+// Says of each mark whether it's plausible, if the walk in `year` is read as `marks`.
+fn model_plausible(row: Row, year: Int, marks: [Mark]) -> List<Bool> {
+  limit = model_limit(row, year, marks)
+  List.filled_by(marks.size, spot => {
+    :girth(now) = marks[spot] else return true
+    entries = earlier_entries(row, spot, year)
+    latest = entries.first() else return true
+    if latest.mark == :stump and latest.years == 1 and now >= 30 { return false }
+
+    follows(now, latest, limit)
+      or entries.first_where(entry => not entry.is_doubted) is some(trusted)
+        and follows(now, trusted, limit)
+  })
+}
+
+fn follows(now: Int, earlier: Earlier, limit: Int) -> Bool {
+  before = if earlier.mark is :girth(girth) { girth } else { 0 }
+  before - 2 <= now <= before + limit * earlier.years
+}
+
+// Each tree gains its season's pace, give or take a little, so many gains fall near the limit.
+type Pace = Int where 0 <= it <= 32
+type Years = Int where 1 <= it <= 3
+type Offset = Int where -4 <= it <= 10
+data Season { years: Years, pace: Pace, is_reversed: Bool }
+type Event = kept_pace | grew(Offset) | mistyped(u8) | felled | died | passed_over | skipped
+data Life { first_girth: u8, events: [Event; 4] }
+type Lives = List<Life> where 1 <= it.size <= 8
+
+// Grows a tree for a season, and returns its entry, if it got one.
+fn grow(edit girth: Int, season: Season, event: Event) -> Mark? {
+  offset = if event is :grew(extra) { extra } else { 0 }
+  girth = if event is :felled | :died { 0 } else { girth + season.pace * season.years + offset }
+  girth = max(girth, 0)
+
+  match event {
+    :kept_pace | :grew(_) => Mark.girth(girth)
+    :mistyped(size) => Mark.girth(size)
+    :felled => Mark.stump
+    :died => Mark.gap
+    :passed_over => Mark.unmeasured
+    :skipped => none
+  }
+}
+
+test "at any pace, complete walks read as in the old reader, and just the unlikely sizes get a !" (
+  lives: Lives,
+  seasons: [Season; 4],
+  is_even_row: Bool,
+) {
+  var row = Row(if is_even_row { 2 } else { 1 }, lives.size), year = 2020
+  var girths = lives.map(life => Int(life.first_girth))
+  row.add_walk(year, girths.map(girth => Mark.girth(girth)))
+
+  for index, season in seasons {
+    year += season.years
+    var entries = List<Mark>()
+    for stop, life in lives {
+      if grow(edit girths[stop], season, life.events[index]) is some(mark) { entries.push(mark) }
+    }
+
+    if season.is_reversed { entries.reverse() }
+    row.add_walk(year, entries)
+    visit = row.visits[index + 1]
+    marks = visit.reading.marks()
+
+    text = entries.map(mark => "{mark}").join(" ")
+    by_position = OldReader.read_row(row.number, row.spot_count, text)
+    if entries.size == row.spot_count and not model_plausible(row, year, by_position).has(false) {
+      expect marks == by_position
+    } else {
+      expect not visit.may_be_reversed
+    }
+
+    if not visit.may_be_reversed {
+      expect visit.statuses.map(status => status != :doubted) == model_plausible(row, year, marks)
+    }
+  }
+}
+
+type SteadyGain = Int where 0 <= it <= 30
+type Girths = List<u8> where 2 <= it.size <= 25
+
+test "a faultless walk of trees that all gain the same is neither moved nor doubted" (
+  girths: Girths,
+  gain: SteadyGain,
+) {
+  var row = Row(1, girths.size)
+  for age in 0..3 {
+    marks = girths.map(girth => Mark.girth(Int(girth) + gain * age))
+    row.add_walk(2020 + age, marks)
+    expect row.visits[age].reading.marks() == marks
+    expect row.visits[age].statuses.all(status => status == :settled)
+  }
+}
