@@ -45,6 +45,16 @@ woodlot plot add 2026 --replace "31 x 42 g 49/63 38 50 44"
 
 legacy/tallybook.py is the old Python module. The command calls it to save and load the book, and for the old reader's side of `compare`. NOTES.md has the finer rules.
 
+## How much a tree may grow
+A size is plausible if it's at most 2 cm below the tree's last one, since the tape may read short, and hasn't gained more than the limit for each year between. Any other size gets a `!`. A tree is mature from 30 cm, and is never put on last year's stump.
+
+Each walk of each row has its own limit, which applies to sprouts and seedlings too:
+- Take each tree that gets a size in this walk, and whose latest earlier entry other than `?` is a size too, doubted or not. Its gain is the difference divided by the years between, rounded down.
+- The middle gain is the median of these, or the lower of the two middle ones.
+- **The limit is twice the middle gain, but at least 15 and at most 30 cm a year.** With fewer than two gains, it's 15.
+
+Skipped trees and reversed walks are lined up in rows that gain up to 24 cm a year.
+
 ## What's proved
 These hold of the history that's worked out for a row, whatever the walks:
 - A measurement belongs to at most one tree, and matches never cross within a row.

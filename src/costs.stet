@@ -1,13 +1,27 @@
 // How unlikely each part of an alignment is. Costs add up, and 7 more means about half as likely.
-import ./growth { Past, Sighting }
+import ./growth { Limit, Past, Sighting }
 import ./tally { Mark }
 
 pub type Cost = Int where 0 <= it <= 100
 
 // The girth that a typical tree of the row has gained each year, in centimetres. It depends on the
 // species, the age and the rains, so an alignment is tried at each of these.
-pub type Pace = Int where 0 <= it <= growth.max_yearly_growth
-pub const paces: [Pace] = [0, 2, 4, 6, 8, 10, 12, 14]
+type Gain = Int where 0 <= it <= 24
+const typical_gains: [Gain] = [0, 2, 4, 6, 8, 10, 12, 14, 16, 18, 20, 22, 24]
+
+// A guess at how a row grew. A walk's own limit isn't known until its sizes are placed, so this has
+// the one that it would get if every tree had made the typical gain.
+pub data Pace { gain: Gain, limit: Limit }
+
+// Returns the paces at which to try a walk.
+pub fn paces(pasts: [Past], entries: [Mark]) -> List<Pace> {
+  sizes_before = pasts.count(past => past.latest_size() is not none)
+  most_gains = min(sizes_before, entries.count(entry => entry is :girth(_)))
+  typical_gains.map(gain => Pace {
+    gain,
+    limit: growth.limit_of_gains(List.filled(most_gains, Int(gain))),
+  })
+}
 
 // One alignment is clearly better than another if it's cheaper by this much.
 pub const margin: Cost = 20
@@ -35,7 +49,9 @@ pub fn pair(past: Past, mark: Mark, pace: Pace) -> Cost? {
 
   var cheapest = implausible
   for sighting in past.sightings {
-    if sighting.can_become(mark) { cheapest = min(cheapest, change(sighting, mark, pace)) }
+    if sighting.can_become(mark, pace.limit) {
+      cheapest = min(cheapest, change(sighting, mark, pace))
+    }
   }
 
   cheapest
@@ -44,7 +60,7 @@ pub fn pair(past: Past, mark: Mark, pace: Pace) -> Cost? {
 fn change(earlier: Sighting, mark: Mark, pace: Pace) -> Cost {
   if earlier.mark is :girth(_) and mark is :girth(girth) {
     // Trees drift apart over the years, so each centimetre off the pace then counts for less.
-    off_pace = (earlier.growth_to(girth) - pace * earlier.years_ago).abs()
+    off_pace = (earlier.growth_to(girth) - pace.gain * earlier.years_ago).abs()
     return min(10 * off_pace / (earlier.years_ago + 1), 45)
   }
 

@@ -2,9 +2,13 @@
 import ./tally { Girth, Mark }
 
 // These are all girths, in centimetres.
-pub const max_yearly_growth = 15
+const lowest_limit = 15
+const highest_limit = 30
 const tape_error = 2
 const mature_girth = 30
+
+// The most that a tree can plausibly have gained each year. Each walk of each row has its own.
+pub type Limit = Int where lowest_limit <= it <= highest_limit
 
 pub type YearsAgo = Int where 1 <= it < 9000  // Years have four digits.
 
@@ -28,9 +32,9 @@ pub fn Past.rules_out(self, mark: Mark) -> Bool {
 }
 
 // A mark that isn't plausible may still be right, or be a typing mistake for the right tree.
-pub fn Past.is_plausible(self, mark: Mark) -> Bool {
+pub fn Past.is_plausible(self, mark: Mark, limit: Limit) -> Bool {
   if @rules_out(mark) { return false }
-  @sightings.is_empty() or @sightings.any(sighting => sighting.can_become(mark))
+  @sightings.is_empty() or @sightings.any(sighting => sighting.can_become(mark, limit))
 }
 
 // Whether no tree stood here when the spot was last seen. One doubted sighting isn't enough.
@@ -38,12 +42,40 @@ pub fn Past.is_known_gap(self) -> Bool {
   not @sightings.is_empty() and @sightings.all(sighting => sighting.mark is :stump | :gap)
 }
 
-pub fn Sighting.can_become(self, mark: Mark) -> Bool {
+// The latest sighting, doubted or not, if it was of a tree with a size.
+pub fn Past.latest_size(self) -> Sighting? {
+  latest = try @sightings.min_by(sighting => sighting.years_ago)
+  if latest.mark is :girth(_) { latest } else { none }
+}
+
+pub fn Sighting.can_become(self, mark: Mark, limit: Limit) -> Bool {
   :girth(girth) = mark else return true  // Any tree can be felled or die.
-  -tape_error <= @growth_to(girth) <= max_yearly_growth * @years_ago
+  -tape_error <= @growth_to(girth) <= limit * @years_ago
 }
 
 // A sprout or a new seedling grows from nothing.
 pub fn Sighting.growth_to(self, girth: Girth) -> Int {
   if @mark is :girth(earlier) { girth - earlier } else { girth }
+}
+
+// Returns the limit of a walk that gives each spot the mark with the same index.
+pub fn limit_of_walk(pasts: [Past], marks: [Mark]) -> Limit {
+  require marks.size == pasts.size
+
+  var gains = List<Int>()
+  for spot, past in pasts {
+    if marks[spot] is :girth(girth) and past.latest_size() is some(earlier) {
+      gains.push(earlier.growth_to(girth).floor_div(earlier.years_ago))
+    }
+  }
+
+  limit_of_gains(gains)
+}
+
+// The limit is twice the middle yearly gain, so that a few mistyped sizes can't raise it.
+pub fn limit_of_gains(gains: [Int]) -> Limit {
+  if gains.size < 2 { return lowest_limit }
+
+  middle = gains.sorted()[(gains.size - 1) / 2]
+  max(2 * middle.clamp(0, highest_limit / 2), lowest_limit)
 }

@@ -1,6 +1,6 @@
 // A row's walks, each read in the light of those before it.
 import ./book { SavedRow, SpotCount, Year }
-import ./growth { Past, Sighting }
+import ./growth { Limit, Past, Sighting }
 import ./placing
 import ./reading { Direction, Reading }
 import ./tally { Mark }
@@ -83,17 +83,19 @@ pub fn Row.add_walk(edit self, year: Year, entries: [Mark]) {
   pasts = @pasts(year)
   reading = placing.read(pasts, entries, Direction.usual_for(@number))
   may_be_reversed = placing.may_be_reversed(pasts, entries, Direction.usual_for(@number))
+  marks = reading.marks()
+  limit = growth.limit_of_walk(pasts, marks)
   statuses =
-    List.filled_by(@spot_count, spot => status(pasts[spot], reading.mark_at(spot), may_be_reversed))
+    List.filled_by(@spot_count, spot => status(pasts[spot], marks[spot], limit, may_be_reversed))
   @visits.push(Visit { year, reading, statuses, may_be_reversed })
 }
 
-fn status(past: Past, mark: Mark, may_be_reversed: Bool) -> Status {
+fn status(past: Past, mark: Mark, limit: Limit, may_be_reversed: Bool) -> Status {
   if mark == :unmeasured {
     return if past.is_known_gap() { :settled } else { :missed }
   }
 
-  if may_be_reversed or not past.is_plausible(mark) { :doubted } else { :settled }
+  if may_be_reversed or not past.is_plausible(mark, limit) { :doubted } else { :settled }
 }
 
 pub fn Row.is_before(self, year: Year) -> Bool { @visits.all(visit => visit.year < year) }

@@ -13,10 +13,14 @@ pub spec fn entry_by_position(spot: Int, spot_count: Int, direction: Direction) 
   }
 }
 
-// A complete walk has an entry for every spot, and each is plausible where it falls.
+// A complete walk has an entry for every spot, and each is plausible where it falls, under the
+// limit that the walk has when it's read by position.
 pub spec fn is_complete(pasts: [Past], entries: [Mark], usual: Direction) -> Bool {
   entries.size == pasts.size and every spot in 0..pasts.size {
-    pasts[spot].is_plausible(entries[entry_by_position(spot, pasts.size, usual)])
+    pasts[spot].is_plausible(
+      entries[entry_by_position(spot, pasts.size, usual)],
+      growth.limit_of_walk(pasts, along(entries, usual)),
+    )
   }
 }
 
@@ -30,8 +34,7 @@ pub fn read(pasts: [Past], entries: [Mark], usual: Direction) -> Reading {
   }
 
   stops = along(pasts, usual)
-  is_full = entries.size == stops.size
-  if is_full and all_plausible(stops, entries) {
+  if fits_by_position(pasts, entries, usual) {
     return Reading(entries, usual, by_position(stops, entries))
   }
 
@@ -40,7 +43,7 @@ pub fn read(pasts: [Past], entries: [Mark], usual: Direction) -> Reading {
   limit = best.cost + costs.margin
 
   // A mistyped size isn't reason enough to move the others.
-  if is_full and cost_by_position(stops, entries) < limit {
+  if entries.size == stops.size and cost_by_position(stops, entries) < limit {
     return Reading(entries, usual, by_position(stops, entries))
   }
 
@@ -56,9 +59,9 @@ pub fn read(pasts: [Past], entries: [Mark], usual: Direction) -> Reading {
 // Among similar trees, a reversed row can pass for a complete one. `read` then has to agree with
 // the old reader, so the most that can be done is to warn the owner.
 pub fn may_be_reversed(pasts: [Past], entries: [Mark], usual: Direction) -> Bool {
-  stops = along(pasts, usual)
-  if entries.size != stops.size or not all_plausible(stops, entries) { return false }
+  if not fits_by_position(pasts, entries, usual) { return false }
 
+  stops = along(pasts, usual)
   cost_reversed = costs.reversal + cost_by_position(stops.reversed(), entries)
   cost_reversed + costs.margin <= cost_by_position(stops, entries)
 }
@@ -72,7 +75,7 @@ fn all_guesses(pasts: [Past], entries: [Mark], usual: Direction) -> List<Guess> 
   for direction in [usual, usual.opposite()] {
     stops = along(pasts, direction)
     direction_cost = if direction == usual { 0 } else { costs.reversal }
-    for pace in costs.paces {
+    for pace in costs.paces(stops, entries) {
       cost = direction_cost + alignment.lowest_cost(stops, entries, pace)
       guesses.push(Guess { direction, pace, direction_cost, cost })
     }
@@ -96,16 +99,19 @@ fn disputed_stops(proposal: Reading, pasts: [Past], rival: Guess, limit: Int) ->
   stops.map(stop => pasts.size - 1 - stop)
 }
 
-// Puts the spots in the order that a walk reaches them.
+// Puts the spots in the order that a walk reaches them, or a full walk's entries in the spots'
+// order.
 fn along<T: Copy>(spots: [T], direction: Direction) -> List<T> {
   if direction == :up { copy spots } else { spots.reversed() }
 }
 
-fn all_plausible(stops: [Past], entries: [Mark]) -> Bool {
-  require entries.size == stops.size
+fn fits_by_position(pasts: [Past], entries: [Mark], usual: Direction) -> Bool {
+  if entries.size != pasts.size { return false }
 
-  for stop, past in stops {
-    if not past.is_plausible(entries[stop]) { return false }
+  marks = along(entries, usual)
+  limit = growth.limit_of_walk(pasts, marks)
+  for spot, past in pasts {
+    if not past.is_plausible(marks[spot], limit) { return false }
   }
 
   true
@@ -115,7 +121,7 @@ fn all_plausible(stops: [Past], entries: [Mark]) -> Bool {
 fn cost_by_position(stops: [Past], entries: [Mark]) -> Int {
   require entries.size == stops.size
 
-  totals = costs.paces.map(pace => {
+  totals = costs.paces(stops, entries).map(pace => {
     var total = 0
     for stop, past in stops {
       total += match costs.pair(past, entries[stop], pace) {

@@ -33,6 +33,23 @@ test "a row that was walked the other way is turned round" {
   expect placed("x 40 40 40", "45 45 45 x") == "x 45 45 45"
 }
 
+test "skips and reversals are lined up at any pace up to 24 cm a year" {
+  gain = each(0..=24)
+  [a, b, c, d, e] = [20, 45, 31, 60, 38].map(girth => girth + gain) else panic("there are five")
+  expect placed("20 45 31 60 38", "{a} {b} {d} {e}") == "{a} {b} ? {d} {e}"
+  expect placed("20 45 31 60 38", "{e} {d} {c} {b} {a}") == "{a} {b} {c} {d} {e}"
+  expect placed("20 45 31 60 38", "{e} {d} {b} {a}") == "{a} {b} ? {d} {e}"
+}
+
+test "one size can't show that a row is fast" {
+  expect placed("20 40", "44") == "? 44"
+  expect placed("20 60", "44") == "? ?"
+}
+
+test "sizes that fit a slow row one way and a fast row another go to neither" {
+  expect placed("20 40 60", "44 64") == "? ? ?"
+}
+
 test "a row that's usually walked down is aligned from the top" {
   pasts = pasts_of("20 45 31 60 38")
   text = each("43 65 50 25", "25 50 65 43")
