@@ -12,31 +12,45 @@ fn Remaining.at(self, stop: Int, entry: Int) -> Int { @cells[stop * @width + ent
 
 fn Remaining.new(stops: [Past], entries: [Mark], pace: Pace) -> Remaining {
   width = entries.size + 1
-  var remaining = Remaining { width, cells: List.filled((stops.size + 1) * width, 0) }
-  for entry in 0..entries.size {
-    remaining.cells[stops.size * width + entry] = (entries.size - entry) * costs.stray_entry
-  }
-
+  var cells = List.filled(stops.size * width, 0) + costs_after_last_stop(entries)
   for stop in reverse 0..stops.size {
-    skip = costs.skip(stops[stop])
-    for entry in reverse 0..width {
-      var cheapest = skip + remaining.at(stop + 1, entry)
-      if entry < entries.size {
-        cheapest = min(cheapest, costs.stray_entry + remaining.at(stop, entry + 1))
-        if costs.pair(stops[stop], entries[entry], pace) is some(cost) {
-          cheapest = min(cheapest, cost + remaining.at(stop + 1, entry + 1))
-        }
-      }
-
-      remaining.cells[stop * width + entry] = cheapest
-    }
+    start = stop * width
+    cells.copy_items(start + width, start, width)
+    prepend_stop(edit cells[start..start + width], stops[stop], entries, pace)
   }
 
-  remaining
+  Remaining { width, cells }
 }
 
-pub fn lowest_cost(stops: [Past], entries: [Mark], pace: Pace) -> Int {
-  Remaining(stops, entries, pace).at(0, 0)
+// Any entries that are left then are strays.
+fn costs_after_last_stop(entries: [Mark]) -> List<Int> {
+  List.filled_by(entries.size + 1, entry => (entries.size - entry) * costs.stray_entry)
+}
+
+// Turns the costs of finishing from the stop after `past` into those of finishing from `past`.
+fn prepend_stop(edit line: [Int], past: Past, entries: [Mark], pace: Pace) {
+  require line.size == entries.size + 1
+
+  skip = costs.skip(past)
+  var after_pair = line[entries.size], cheapest = skip + after_pair
+  line[entries.size] = cheapest
+  for entry, mark in reverse entries {
+    cheapest = min(costs.stray_entry + cheapest, skip + line[entry])
+    if costs.pair(past, mark, pace) is some(cost) { cheapest = min(cheapest, cost + after_pair) }
+    after_pair = replace(edit line[entry], cheapest)
+  }
+}
+
+// Returns the cost of the cheapest alignment, or none if it isn't below `limit`. Most guesses are
+// far off, so this gives up as soon as the stops that it has seen cost too much.
+pub fn lowest_cost(stops: [Past], entries: [Mark], pace: Pace, limit: Int) -> Int? {
+  var line = costs_after_last_stop(entries)
+  for past in reverse stops {
+    if line.all(cost => cost >= limit) { return none }
+    prepend_stop(edit line, past, entries, pace)
+  }
+
+  if line[0] < limit { line[0] } else { none }
 }
 
 // Whether no stop is given an entry that its past rules out.

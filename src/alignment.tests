@@ -61,7 +61,8 @@ test "the search agrees with trying every alignment" (
     else panic("skipping every stop is always possible")
 
   best = cheapest(stops, entries, pace)
-  expect lowest_cost(stops, entries, pace) == lowest
+  expect lowest_cost(stops, entries, pace, lowest + slack + 1) == lowest
+  expect lowest_cost(stops, entries, pace, lowest - slack) is none
   expect total_cost(best, stops, entries, pace) == lowest
 
   expected = marks_of(best, entries)

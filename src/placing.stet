@@ -38,8 +38,8 @@ pub fn read(pasts: [Past], entries: [Mark], usual: Direction) -> Reading {
     return Reading(entries, usual, by_position(stops, entries))
   }
 
-  guesses = all_guesses(pasts, entries, usual)
-  best = guesses.min_by(guess => guess.cost) else panic("there's a guess for each pace")
+  guesses = likely_guesses(pasts, entries, usual)
+  best = guesses.min_by(guess => guess.cost) else panic("the first guess is always kept")
   limit = best.cost + costs.margin
 
   // A mistyped size isn't reason enough to move the others.
@@ -70,13 +70,16 @@ pub fn may_be_reversed(pasts: [Past], entries: [Mark], usual: Direction) -> Bool
 // `direction_cost`.
 data Guess { direction: Direction, pace: Pace, direction_cost: Int, cost: Int }
 
-fn all_guesses(pasts: [Past], entries: [Mark], usual: Direction) -> List<Guess> {
-  var guesses = List<Guess>()
+// Returns the guesses that aren't clearly worse than an earlier one.
+fn likely_guesses(pasts: [Past], entries: [Mark], usual: Direction) -> List<Guess> {
+  var guesses = List<Guess>(), limit = Int.max_value()
   for direction in [usual, usual.opposite()] {
     stops = along(pasts, direction)
     direction_cost = if direction == usual { 0 } else { costs.reversal }
     for pace in costs.paces(stops, entries) {
-      cost = direction_cost + alignment.lowest_cost(stops, entries, pace)
+      lowest = alignment.lowest_cost(stops, entries, pace, limit - direction_cost) else continue
+      cost = direction_cost + lowest
+      limit = min(limit, cost + costs.margin)
       guesses.push(Guess { direction, pace, direction_cost, cost })
     }
   }
