@@ -74,6 +74,13 @@ pub fn limit_of_walk(pasts: [Past], marks: [Mark]) -> Limit {
 
 // The limit is twice the middle yearly gain, so that a few mistyped sizes can't raise it.
 pub fn limit_of_gains(gains: [Int]) -> Limit {
+  // More than half of the gains reach the middle one, and no more than half pass it.
+  claim if gains.size < 2 { result == 15 }
+  claim if result > 15 { 2 * gains.count(gain => 2 * gain >= result) > gains.size }
+  claim if gains.size >= 2 and result < 30 {
+    2 * gains.count(gain => 2 * gain > result) <= gains.size
+  }
+
   if gains.size < 2 { return lowest_limit }
 
   middle = gains.sorted()[(gains.size - 1) / 2]
