@@ -46,30 +46,35 @@ woodlot plot add 2026 --replace "31 x 42 g 49/63 38 50 44"
 legacy/tallybook.py is the old Python module. The command calls it to save and load the book, and for the old reader's side of `compare`. NOTES.md has the finer rules.
 
 ## How much a tree may grow
-A size is plausible if it's at most 2 cm below the tree's last one, since the tape may read short, and hasn't gained more than the limit for each year between. Any other size gets a `!`. A tree is mature from 30 cm, and is never put on last year's stump.
+A size is plausible if it's at most 2 cm below the tree's last one, since the tape may read short, and hasn't gained more than the limit for each year between. If the last one was doubted, it may follow from the last undoubted one instead. Any other size gets a `!`. A tree is mature from 30 cm, and is never put on last year's stump.
 
 Each walk of each row has its own limit, which applies to sprouts and seedlings too:
 - Take each tree that gets a size in this walk, and whose latest earlier entry other than `?` is a size too, doubted or not. Its gain is the difference divided by the years between, rounded down.
 - The middle gain is the median of these, or the lower of the two middle ones.
 - **The limit is twice the middle gain, but at least 15 and at most 30 cm a year.** With fewer than two gains, it's 15.
 
-Skipped trees and reversed walks are lined up in rows that gain up to 24 cm a year.
+Skipped trees and reversed walks are lined up in rows that gain up to 24 cm a year. But a reversed walk that's plausible as it stands counts as complete, which is likelier under a high limit. It's read by position, and reported if it fits clearly better the other way.
 
 ## What's proved
 These hold of the history that's worked out for a row, whatever the walks:
 - A measurement belongs to at most one tree, and matches never cross within a row.
 - A spot that has a stump in one year never has a tree of 30 cm or more in the next.
 - A tree's size is always one of the entries for that row and year. A tree that was given no entry is unmeasured, and an entry that was given to no tree is counted as not placed.
-- A row with a plausible entry for every spot is read by position. What counts as plausible is only tested, and so is that Python's reader gives the same answer.
+- A row with a plausible entry for every spot is read by position, in fast rows too. That Python's reader gives the same answer is only tested.
+- Given a walk's gains, its limit is twice the middle one, from 15 to 30 cm, or 15 if there are fewer than two. Finding the gains, what counts as plausible under that limit, and which sizes get a `!` are only tested, against a model of the rules above.
 
 ## What's only tested
 Parsing, printing, choosing the rows to walk again, and all of the Python are only tested. That includes saving, with several commands at once and with a failed write, but not with a real power cut.
 
 **Which tree was skipped is a judgement, and can be wrong.** The search is tested against trying every alignment of short rows, and scored on simulated rows in which 5% of trees are skipped and 20% of walks are reversed:
 
-| Trees in a row | Sizes on the right tree | Not placed | On a wrong tree |
-|-|-|-|-|
-| varied (girths spread by 8 cm) | 90% | 9% | 0.2% |
-| nearly alike (1 cm) | 52% | 45% | 2.7% |
+| Trees in a row | Typical gain, in cm a year | Sizes on the right tree | Not placed | On a wrong tree |
+|-|-|-|-|-|
+| varied (girths spread by 8 cm) | 3 to 9 | 90% | 10% | 0.2% |
+| | 11 to 17 | 90% | 10% | 0.2% |
+| | 18 to 24 | 91% | 9% | 0.2% |
+| nearly alike (1 cm) | 3 to 9 | 52% | 45% | 2.4% |
+| | 11 to 17 | 51% | 46% | 3.0% |
+| | 18 to 24 | 51% | 47% | 2.1% |
 
 So where trees are alike, type `?` for any that you pass. A report on 1,000 trees over 15 years takes about a quarter of a second. Time and memory grow with the square of a row's length, and one imperfect walk of a row of 5,000 takes about 9 s and 400 MB.
