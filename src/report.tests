@@ -35,6 +35,27 @@ test "a reversed row is remarked on" {
   expect text([row_of(1, 3, ["20 40 60", "65 45 25"])]).contains("2025: walked the other way\n")
 }
 
+test "every entry that fits no tree is listed, in an early or a reversed walk too" {
+  row = row_of(1, 5, ["20 45 x", "20 45 31 60 38", "43 65 65 36 50 50 25"])
+  expect text([row]) == """
+    Row 1
+    tree  2024  2025  2026
+       1     ?    20    25
+       2     ?    45    50
+       3     ?    31    36
+       4     ?    60    65
+       5     ?    38    43
+    2024: not placed: 20 (entry 1), 45 (entry 2), x (entry 3)
+    2026: walked the other way
+    2026: not placed: 65 (entry 3), 50 (entry 6)
+
+    {key}
+    Worth walking again:
+      row 1: 2 sizes not placed
+
+    """
+}
+
 fn reasons(spot_count: book.SpotCount, tallies: [Str]) -> Text {
   latest = row_of(1, spot_count, tallies).visits.last() else panic("there's at least one tally")
   reasons_to_walk_again(latest).join("; ")

@@ -1,0 +1,110 @@
+// Reads the printed report as the owner would, and checks it against what was typed. The checks
+// share no code with the histories or the report.
+import ./book { SavedRow, Walk }
+import ./history { Row }
+import ./report
+import ./woodlots { Woodlot }
+
+fn report_on(saved: [SavedRow]) -> Text {
+  report.text(List.filled_by(saved.size, index => Row.read(index + 1, saved[index])))
+}
+
+// What the report says of one walk. `cells` are from the bottom of the row up.
+data Column { year: Int, cells: List<Text>, is_reversed: Bool, unplaced: List<Unplaced> }
+data Unplaced { word: Text, entry_number: Int }
+
+fn words_of(line: Str) -> List<Text> { line.words().map(word => "{word}") }
+
+fn number_of(digits: Str) -> Int { digits.to_int() else panic("'{digits}' should be a number") }
+
+// Returns the columns of a row's section, and expects that every line of it is understood.
+fn read_section(section: Str, row_number: Int, spot_count: Size) -> List<Column> {
+  lines = section.lines()
+  expect lines[0] == "Row {row_number}"
+
+  heading = words_of(lines[1])
+  expect heading[0] == "tree"
+  var columns = heading[1..].map(year => Column {
+    year: number_of(year),
+    cells: [],
+    is_reversed: false,
+    unplaced: [],
+  })
+
+  for spot in 0..spot_count {
+    words = words_of(lines[2 + spot])
+    expect words.size == heading.size and words[0] == "{spot + 1}"
+    for at in 0..columns.size { columns[at].cells.push(words[at + 1]) }
+  }
+
+  for line in lines[2 + spot_count..] {
+    (year, some(remark)) = line.cut_text(": ") else panic("'{line}' should be a remark")
+    edit column = columns.first_where(each => each.year == number_of(year))
+      else panic("{year} should have a column")
+    if remark.strip_prefix("not placed: ") is some(list) {
+      for item in list.split_text(", ") { column.unplaced.push(read_unplaced(item)) }
+    } else {
+      expect remark == "walked the other way"
+      column.is_reversed = true
+    }
+  }
+
+  columns
+}
+
+fn read_unplaced(item: Str) -> Unplaced {
+  (word, some(rest)) = item.cut_text(" (entry ") else panic("'{item}' should name an entry")
+  Unplaced { word, entry_number: number_of(rest.trim_suffix(")")) }
+}
+
+// Each entry is either listed as not placed or shown at one tree, and those at trees are in the
+// order walked. No tree shows anything else but a ?.
+fn expect_accounted_for(walk: Walk, column: Column, row_number: Int) {
+  var typed = words_of(walk.tally)
+  for unplaced in reverse column.unplaced {
+    expect typed.remove(unplaced.entry_number - 1) == unplaced.word
+  }
+
+  var shown = column.cells.map(cell => "{cell.trim_prefix("!")}")
+  if (row_number % 2 == 0) != column.is_reversed { shown.reverse() }
+  expect shown.filter(word => word != "?") == typed.filter(word => word != "?")
+}
+
+fn expect_no_tree_on_stump(before: Column, after: Column) {
+  if after.year != before.year + 1 { return }
+
+  for spot, cell in after.cells {
+    if cell.trim_prefix("!").to_int() is some(girth) and girth >= 30 {
+      expect before.cells[spot].trim_prefix("!") != "x"
+    }
+  }
+}
+
+fn expect_faithful_report(saved: [SavedRow]) {
+  text = report_on(saved)
+  sections = text.split_text("\n\n").list()
+  expect sections.size == saved.size + 2  // The key and the rows to walk again come last.
+
+  for index, row in saved {
+    columns = read_section(sections[index], index + 1, row.spot_count)
+    expect columns.map(column => column.year) == row.walks.map(walk => Int(walk.year))
+    for at, column in columns {
+      expect_accounted_for(row.walks[at], column, index + 1)
+      if at > 0 { expect_no_tree_on_stump(columns[at - 1], column) }
+    }
+  }
+}
+
+test "the report shows each entry once, in order, and nothing that wasn't typed" (lot: Woodlot) {
+  expect_faithful_report(lot.saved())
+}
+
+test "it does so for a long row with many years and many strays" {
+  walks = List.filled_by(40, age => {
+    girths = List.filled_by(120, stop => "{stop * 37 % 101 + 5 * age}")
+    strays: List<Text> = List.filled(age, "9000")
+    Walk { year: 1990 + age, tally: (girths + strays).join(" ") }
+  })
+
+  expect_faithful_report([SavedRow { spot_count: 120, walks }])
+}
