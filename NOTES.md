@@ -20,7 +20,7 @@ None.
 - A size with implausible growth is shown with `!`. A later size may follow from it, or from the last one that wasn't doubted.
 - A stump or a gap may have a sprout or a seedling, which grows from 0 cm. It's held to the walk's limit, but doesn't count towards it. A size of 0 is a seedling that's too short to measure, and not a gap.
 - A complete row that fits clearly better the other way round is read by position, with a `!` on each entry.
-- A known gap or stump that was passed without an entry is shown as `?` too, but isn't a reason to walk again.
+- A known gap or stump that was passed without an entry is shown as `?` too, but isn't a reason to walk again. A spot is known to be empty if its latest entry and its last undoubted one are both `x` or `g`.
 - A row is worth walking again if, in the latest year, a tree that may be standing is unmeasured, an entry is doubted, or a size wasn't placed.
 - Entries are separated by spaces, commas or line breaks, which marks don't need. `X` and `G` are accepted. A tally with any other character, such as a decimal point, is refused.
 - A tally needs a part for every row, in order. A row that wasn't walked is left empty, as in `31 28//40 38`.

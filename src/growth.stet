@@ -13,7 +13,7 @@ pub type Limit = Int where lowest_limit <= it <= highest_limit
 pub type YearsAgo = Int where 1 <= it < 9000  // Years have four digits.
 
 // What an earlier walk found at a spot.
-pub data Sighting { years_ago: YearsAgo, mark: Mark }
+pub data Sighting { years_ago: YearsAgo, mark: Mark, is_doubted: Bool = false }
 
 // What the earlier walks say about one spot.
 pub data Past {
@@ -39,7 +39,8 @@ pub fn Past.is_plausible(self, mark: Mark, limit: Limit) -> Bool {
 
 // Whether no tree stood here when the spot was last seen. One doubted sighting isn't enough.
 pub fn Past.is_known_gap(self) -> Bool {
-  not @sightings.is_empty() and @sightings.all(sighting => sighting.mark is :stump | :gap)
+  @sightings.any(sighting => not sighting.is_doubted)
+    and @sightings.all(sighting => sighting.mark is :stump | :gap)
 }
 
 // The latest sighting, doubted or not, if it was of a tree with a size.

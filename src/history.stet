@@ -118,8 +118,9 @@ fn Row.sightings(self, spot: Size, year: Year) -> List<Sighting> {
     mark = visit.reading.mark_at(spot)
     if mark == :unmeasured { continue }
 
-    sighting = Sighting { years_ago: year - visit.year, mark }
-    if visit.statuses[spot] != :doubted { return sightings + [sighting] }
+    is_doubted = visit.statuses[spot] == :doubted
+    sighting = Sighting { years_ago: year - visit.year, mark, is_doubted }
+    if not is_doubted { return sightings + [sighting] }
     if sightings.is_empty() { sightings.push(sighting) }
   }
 

@@ -108,3 +108,64 @@ test "it does so for a long row with many years and many strays" {
 
   expect_faithful_report([SavedRow { spot_count: 120, walks }])
 }
+
+// A spot is known to be empty if its latest entry and its last undoubted one are both x or g.
+fn may_have_tree(columns: [Column], spot: Size) -> Bool {
+  entries = columns.map(column => column.cells[spot]).filter(cell => cell != "?")
+  trusted = entries.last_where(cell => not cell.starts_with("!")) else return true
+  [trusted, entries[entries.size - 1]].any(cell => cell.trim_prefix("!").to_int() is not none)
+}
+
+fn name_trees(numbers: [Text]) -> Text {
+  if numbers.size == 1 { "tree {numbers[0]}" } else { "trees {numbers.join(", ")}" }
+}
+
+// The table doesn't show why a walk was doubted, so `may_be_reversed` comes from the history.
+fn expected_reasons(columns: [Column], may_be_reversed: Bool) -> List<Text> {
+  latest = columns[columns.size - 1]
+  var missed = List<Text>(), doubted = List<Text>(), reasons = List<Text>()
+  for spot, cell in latest.cells {
+    if cell == "?" and may_have_tree(columns, spot) { missed.push("{spot + 1}") }
+    if cell.starts_with("!") { doubted.push("{spot + 1}") }
+  }
+
+  if not missed.is_empty() { reasons.push("{name_trees(missed)} unmeasured") }
+  if may_be_reversed {
+    expect latest.cells.all(cell => cell == "?" or cell.starts_with("!"))
+    reasons.push("may have been walked the other way")
+  } else if not doubted.is_empty() {
+    reasons.push("unlikely growth at {name_trees(doubted)}")
+  }
+
+  match latest.unplaced.count(unplaced => unplaced.word.to_int() is not none) {
+    0 => {}
+    1 => reasons.push("1 size not placed")
+    count => reasons.push("{count} sizes not placed")
+  }
+
+  reasons
+}
+
+test "the rows to walk again are just those whose tables show a reason" (lot: Woodlot) {
+  saved = lot.saved()
+  text = report_on(saved)
+  sections = text.split_text("\n\n").list()
+
+  var lines = ""
+  for index, row in saved {
+    columns = read_section(sections[index], index + 1, row.spot_count)
+    last = row.walks.size - 1
+    reasons = expected_reasons(columns, Row.read(index + 1, row).visits[last].may_be_reversed)
+    if reasons.is_empty() { continue }
+
+    why = if row.walks[last].tally.is_empty() { "not walked" } else { reasons.join("; ") }
+    lines.add("  row {index + 1}: {why}\n")
+  }
+
+  expect sections[saved.size + 1]
+    == if lines.is_empty() {
+      "No row needs walking again.\n"
+    } else {
+      "Worth walking again:\n{lines}"
+    }
+}

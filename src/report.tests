@@ -84,6 +84,12 @@ test "a stump from a walk that may have been reversed doesn't excuse a skipped t
   expect reasons(5, tallies) == "tree 1 unmeasured"
 }
 
+test "nor does it when that stump is all that was ever entered for the spot" {
+  tallies: [Str] = ["? 32 34 36 38", "x 42 40 38 36", "? 41 43 45 47"]
+  expect reasons(5, tallies[..2]) == "may have been walked the other way"
+  expect reasons(5, tallies) == "tree 1 unmeasured"
+}
+
 test "a faultless walk of fast-growing trees is shown as it was typed" {
   row = row_of(1, 6, ["14 19 22 26 17 24", "31 36 38 43 34 41", "47 53 55 60 50 58"])
   expect text([row]) == """
