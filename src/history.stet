@@ -1,5 +1,5 @@
 // A row's walks, each read in the light of those before it.
-import ./book { SavedRow, SpotCount, Year }
+import ./book { SavedRow, SpotCount, Walk, Year }
 import ./growth { Limit, Past, Sighting }
 import ./placing
 import ./reading { Direction, Reading }
@@ -50,9 +50,29 @@ pub fn Row.new(number: Int, spot_count: SpotCount) -> Row { Row { number, spot_c
 // A book that was edited by hand may hold a tally that can't be read.
 pub data DamagedWalk { year: Year, row_number: Int, error: tally.TallyError }
 
+// Whether the history has a visit for each saved walk and no other, with all that was typed for it.
+pub spec fn Row.is_history_of(self, saved: SavedRow) -> Bool {
+  @spot_count == saved.spot_count and are_visits_of(@visits, saved.walks)
+}
+
+spec fn are_visits_of(visits: [Visit], walks: [Walk]) -> Bool {
+  visits.size == walks.size and every at, walk in walks {
+    visits[at].year == walk.year
+      and tally.parse_row(walk.tally) returns entries
+      and visits[at].reading.entries == entries
+  }
+}
+
 pub fn Row.read(number: Int, saved: SavedRow) -> Row {
+  // **No saved walk is lost,** and a row is only refused for a tally that can't be read.
+  claim if succeeds { result.number == number and result.is_history_of(saved) }
+  claim succeeds == every walk in saved.walks { tally.parse_row(walk.tally) succeeds }
+
   var row = Row(number, saved.spot_count)
-  for walk in saved.walks {
+  for at, walk in saved.walks {
+    invariant row.number == number and row.spot_count == saved.spot_count
+    invariant are_visits_of(row.visits, saved.walks[..at])
+
     entries = tally.parse_row(walk.tally) catch error {
       fail DamagedWalk { year: walk.year, row_number: number, error }
     }

@@ -85,3 +85,12 @@ test "complete walks read just as they do in the old reader" (lives: Lives, is_e
       == OldReader.read_row(row.number, row.spot_count, text)
   }
 }
+
+test "a saved walk that can't be read is named, and not left out" {
+  walks = [Walk { year: 2024, tally: "20 40" }, Walk { year: 2025, tally: "25 4o" }]
+  expect Row.read(3, SavedRow { spot_count: 2, walks }) fails DamagedWalk {
+    year: 2025,
+    row_number: 3,
+    error: :unknown_mark('o'),
+  }
+}

@@ -34,7 +34,14 @@ type SpotCounts = List<SpotCount> where it.size > 0
 Options is cli.Cli { book as "BOOK", command as "COMMAND" }
 AddOptions is cli.Cli
 
+spec fn are_histories_of(rows: [Row], saved: [SavedRow]) -> Bool {
+  rows.size == saved.size
+    and every index, row in rows { row.number == index + 1 and row.is_history_of(saved[index]) }
+}
+
 fn read_rows(saved: [SavedRow]) -> List<Row> {
+  claim if succeeds { are_histories_of(result, saved) }
+
   List.filled_by(saved.size, index => Row.read(index + 1, saved[index]))
 }
 
