@@ -1,4 +1,5 @@
 // What can become of a planting spot between two walks.
+import ./rules
 import ./tally { Girth, Mark }
 
 // These are all girths, in centimetres.
@@ -49,6 +50,13 @@ pub fn Past.latest_size(self) -> Sighting? {
   if latest.mark is :girth(_) { latest } else { none }
 }
 
+// The yearly gain that a mark gives the tree, if its latest sighting had a size too.
+pub fn Past.gain_to(self, mark: Mark) -> Int? {
+  :girth(girth) = mark else return none
+  earlier = try @latest_size()
+  earlier.growth_to(girth).floor_div(earlier.years_ago)
+}
+
 pub fn Sighting.can_become(self, mark: Mark, limit: Limit) -> Bool {
   :girth(girth) = mark else return true  // Any tree can be felled or die.
   -tape_error <= @growth_to(girth) <= limit * @years_ago
@@ -62,12 +70,15 @@ pub fn Sighting.growth_to(self, girth: Girth) -> Int {
 // Returns the limit of a walk that gives each spot the mark with the same index.
 pub fn limit_of_walk(pasts: [Past], marks: [Mark]) -> Limit {
   require marks.size == pasts.size
+  claim result == rules.limit_for(
+    range_list(0, pasts.size).filter_map(spot => pasts[spot].gain_to(marks[spot]))
+  )
 
   var gains = List<Int>()
   for spot, past in pasts {
-    if marks[spot] is :girth(girth) and past.latest_size() is some(earlier) {
-      gains.push(earlier.growth_to(girth).floor_div(earlier.years_ago))
-    }
+    invariant gains == range_list(0, spot).filter_map(done => pasts[done].gain_to(marks[done]))
+
+    if past.gain_to(marks[spot]) is some(gain) { gains.push(gain) }
   }
 
   limit_of_gains(gains)
@@ -75,6 +86,8 @@ pub fn limit_of_walk(pasts: [Past], marks: [Mark]) -> Limit {
 
 // The limit is twice the middle yearly gain, so that a few mistyped sizes can't raise it.
 pub fn limit_of_gains(gains: [Int]) -> Limit {
+  claim result == rules.limit_for(gains)
+
   // More than half of the gains reach the middle one, and no more than half pass it.
   claim if gains.size < 2 { result == 15 }
   claim if result > 15 { 2 * gains.count(gain => 2 * gain >= result) > gains.size }
@@ -85,5 +98,6 @@ pub fn limit_of_gains(gains: [Int]) -> Limit {
   if gains.size < 2 { return lowest_limit }
 
   middle = gains.sorted()[(gains.size - 1) / 2]
+  prove every size in 8..16 { rules.most_reach(gains, size) == (size <= middle) }
   max(2 * middle.clamp(0, highest_limit / 2), lowest_limit)
 }

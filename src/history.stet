@@ -1,8 +1,11 @@
 // A row's walks, each read in the light of those before it.
+part pasts
+
 import ./book { SavedRow, SpotCount, Walk, Year }
 import ./growth { Limit, Past, Sighting }
 import ./placing
 import ./reading { Direction, Reading }
+import ./rules
 import ./tally { Mark }
 
 // What a walk leaves to check at one spot.
@@ -42,6 +45,13 @@ pub type Row {
           }
         }
       }
+    }
+  }
+
+  // **A complete walk is read by position.**
+  claim every at, visit in @visits {
+    if rules.is_complete(@visits[..at], visit, @number) {
+      rules.all_shown(visit) == rules.by_position(visit.reading.entries, @number)
     }
   }
 
@@ -92,14 +102,6 @@ pub fn Row.add_walk(edit self, year: Year, entries: [Mark]) {
   claim @visits.size == old @visits.size + 1 and @visits[..@visits.size - 1] == old @visits
   claim @visits.last() is some(visit) and visit.year == year and visit.reading.entries == entries
 
-  // **A complete walk is read by position.**
-  spec usual = Direction.usual_for(old @number)
-  claim if placing.is_complete(old @pasts(year), entries, usual) {
-    @visits.last() is some(visit) and every spot in 0..@spot_count {
-      visit.reading.mark_at(spot) == entries[placing.entry_by_position(spot, @spot_count, usual)]
-    }
-  }
-
   pasts = @pasts(year)
   reading = placing.read(pasts, entries, Direction.usual_for(@number))
   may_be_reversed = placing.may_be_reversed(pasts, entries, Direction.usual_for(@number))
@@ -107,7 +109,15 @@ pub fn Row.add_walk(edit self, year: Year, entries: [Mark]) {
   limit = growth.limit_of_walk(pasts, marks)
   statuses =
     List.filled_by(@spot_count, spot => status(pasts[spot], marks[spot], limit, may_be_reversed))
-  @visits.push(Visit { year, reading, statuses, may_be_reversed })
+  visit = Visit { year, reading, statuses, may_be_reversed }
+  proof completeness_agrees(pasts, @visits, visit, @number)
+  prove rules.all_shown(visit) == marks
+  prove if rules.is_complete(@visits, visit, @number) {
+    marks == rules.by_position(entries, @number)
+  }
+
+  @visits.push(visit)
+  prove every at in 0..@visits.size { @visits[..at] == (old @visits)[..at] }
 }
 
 fn status(past: Past, mark: Mark, limit: Limit, may_be_reversed: Bool) -> Status {
@@ -123,6 +133,8 @@ pub fn Row.is_before(self, year: Year) -> Bool { @visits.all(visit => visit.year
 // Returns what a walk in `year` can expect at each spot.
 fn Row.pasts(self, year: Year) -> List<Past> {
   require @is_before(year)
+  claim result.size == @spot_count
+  claim are_pasts_of(result, @visits, year)
 
   List.filled_by(@spot_count, spot => Past {
     was_stump_last_year: @visits.last() is some(last)
@@ -133,8 +145,25 @@ fn Row.pasts(self, year: Year) -> List<Past> {
 }
 
 fn Row.sightings(self, spot: Size, year: Year) -> List<Sighting> {
+  require spot < @spot_count, @is_before(year)
+  claim are_sightings_of(result, @visits, year, spot)
+
   var sightings = List<Sighting>()
-  for visit in reverse @visits {
+  for at, visit in reverse @visits {
+    invariant every later in at..@visits.size {
+      rules.shown(@visits[later], spot) == :unmeasured or rules.is_doubted(@visits[later], spot)
+    }
+
+    invariant if sightings.is_empty() {
+      every later in at..@visits.size { rules.shown(@visits[later], spot) == :unmeasured }
+    } else {
+      sightings.size == 1
+        and rules.latest(@visits, spot) is some(latest)
+        and is_sighting_of(sightings[0], latest, year, spot)
+        and rules.is_doubted(latest, spot)
+        and every before in 0..at { @visits[before].year < latest.year }
+    }
+
     mark = visit.reading.mark_at(spot)
     if mark == :unmeasured { continue }
 

@@ -1,0 +1,91 @@
+// The rules on growth as the owner gave them, for claims to use. They look only at what the report
+// shows of the `earlier` walks, and must share no code with growth.stet, which they judge.
+import ./history { Visit }
+import ./tally { Mark }
+
+pub spec fn shown(visit: Visit, spot: Int) -> Mark {
+  if 0 <= spot < visit.reading.spot_count() { visit.reading.mark_at(spot) } else { :unmeasured }
+}
+
+pub spec fn is_doubted(visit: Visit, spot: Int) -> Bool {
+  0 <= spot < visit.statuses.size and visit.statuses[spot] == :doubted
+}
+
+// The latest walk that shows anything but ? at a spot.
+pub spec fn latest(earlier: [Visit], spot: Int) -> Visit? {
+  earlier.last_where(visit => shown(visit, spot) != :unmeasured)
+}
+
+// The latest that shows it without a ! too.
+pub spec fn trusted(earlier: [Visit], spot: Int) -> Visit? {
+  earlier.last_where(visit => shown(visit, spot) != :unmeasured and not is_doubted(visit, spot))
+}
+
+pub spec fn was_stump_last_year(earlier: [Visit], year: Int, spot: Int) -> Bool {
+  any visit in earlier { visit.year == year - 1 and shown(visit, spot) == :stump }
+}
+
+// The tape may read 2 cm short, and a sprout or a seedling grows from nothing.
+pub spec fn follows(visit: Visit?, year: Int, spot: Int, girth: Int, limit: Int) -> Bool {
+  from = visit else return false
+  before = if shown(from, spot) is :girth(size) { size } else { 0 }
+  before - 2 <= girth <= before + limit * (year - from.year)
+}
+
+pub spec fn is_plausible(earlier: [Visit], year: Int, spot: Int, mark: Mark, limit: Int) -> Bool {
+  :girth(girth) = mark else return true
+  if girth >= 30 and was_stump_last_year(earlier, year, spot) { return false }
+
+  latest(earlier, spot) is none
+    or follows(latest(earlier, spot), year, spot, girth, limit)
+    or follows(trusted(earlier, spot), year, spot, girth, limit)
+}
+
+// A tree has a yearly gain if it gets a size, and its latest entry is a size too.
+pub spec fn gain(earlier: [Visit], year: Int, spot: Int, mark: Mark) -> Int? {
+  from = try latest(earlier, spot)
+  if mark is :girth(now) and shown(from, spot) is :girth(before) and from.year < year {
+    (now - before).floor_div(year - from.year)
+  } else {
+    none
+  }
+}
+
+// `marks` has what the walk gives each spot.
+pub spec fn gains(earlier: [Visit], year: Int, marks: [Mark]) -> [Int] {
+  range_list(0, marks.size).filter_map(spot => gain(earlier, year, spot, marks[spot]))
+}
+
+// The middle gain is the highest that more than half of the gains reach.
+pub spec fn most_reach(yearly_gains: [Int], size: Int) -> Bool {
+  2 * yearly_gains.count(each => each >= size) > yearly_gains.size
+}
+
+// Twice the middle gain, from 15 to 30.
+pub spec fn limit_for(yearly_gains: [Int]) -> Int {
+  if yearly_gains.size < 2 { return 15 }
+  middle = range_list(8, 16).last_where(size => most_reach(yearly_gains, size)) else return 15
+  2 * middle
+}
+
+// Whether the mark that a walk gives a spot is plausible, under the limit that the walk has.
+pub spec fn fits(earlier: [Visit], year: Int, marks: [Mark], spot: Int) -> Bool {
+  0 <= spot < marks.size
+    and is_plausible(earlier, year, spot, marks[spot], limit_for(gains(earlier, year, marks)))
+}
+
+// What the old reader gives each spot, from a walk with an entry for each. Even rows are walked
+// down.
+pub spec fn by_position(entries: [Mark], row_number: Int) -> [Mark] {
+  if row_number % 2 == 0 { entries.reversed() } else { entries }
+}
+
+pub spec fn is_complete(earlier: [Visit], visit: Visit, row_number: Int) -> Bool {
+  marks = by_position(visit.reading.entries, row_number)
+  marks.size == visit.reading.spot_count()
+    and every spot in 0..marks.size { fits(earlier, visit.year, marks, spot) }
+}
+
+pub spec fn all_shown(visit: Visit) -> [Mark] {
+  range_list(0, visit.reading.spot_count()).map(spot => shown(visit, spot))
+}
