@@ -1,5 +1,5 @@
 // A row's walks, each read in the light of those before it.
-part pasts
+part harms, pasts
 
 import ./book { SavedRow, SpotCount, Walk, Year }
 import ./growth { Limit, Past, Sighting }
@@ -53,6 +53,15 @@ pub type Row {
     if rules.is_complete(@visits[..at], visit, @number) {
       rules.all_shown(visit) == rules.by_position(visit.reading.entries, @number)
     }
+  }
+
+  // **Just the unlikely sizes are doubted, and just the trees that may be standing are missed.**
+  // Only a complete walk is doubted as a whole.
+  claim every at, visit in @visits {
+    every spot, status in visit.statuses { status == rules.status_at(@visits[..at], visit, spot) }
+  }
+  claim every at, visit in @visits {
+    if visit.may_be_reversed { rules.is_complete(@visits[..at], visit, @number) }
   }
 
 pub fn Row.new(number: Int, spot_count: SpotCount) -> Row { Row { number, spot_count } }
@@ -114,6 +123,13 @@ pub fn Row.add_walk(edit self, year: Year, entries: [Mark]) {
   prove rules.all_shown(visit) == marks
   prove if rules.is_complete(@visits, visit, @number) {
     marks == rules.by_position(entries, @number)
+  }
+
+  proof walk_agrees(pasts, @visits, year, marks)
+  prove every spot in 0..@spot_count {
+    visit.statuses[spot] == rules.status_at(@visits, visit, spot)
+  } by {
+    gap_agrees(pasts[spot], @visits, year, spot)
   }
 
   @visits.push(visit)

@@ -74,3 +74,8 @@ proof fn completeness_agrees(pasts: [Past], earlier: [Visit], visit: Visit, row_
     walk_agrees(pasts, earlier, visit.year, rules.by_position(visit.reading.entries, row_number))
   }
 }
+
+proof fn gap_agrees(past: Past, earlier: [Visit], year: Int, spot: Int) {
+  require is_past_of(past, earlier, year, spot)
+  claim past.is_known_gap() == rules.is_known_empty(earlier, spot)
+}

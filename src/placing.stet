@@ -59,6 +59,8 @@ pub fn read(pasts: [Past], entries: [Mark], usual: Direction) -> Reading {
 // Among similar trees, a reversed row can pass for a complete one. `read` then has to agree with
 // the old reader, so the most that can be done is to warn the owner.
 pub fn may_be_reversed(pasts: [Past], entries: [Mark], usual: Direction) -> Bool {
+  claim if result { is_complete(pasts, entries, usual) }
+
   if not fits_by_position(pasts, entries, usual) { return false }
 
   stops = along(pasts, usual)

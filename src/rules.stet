@@ -1,6 +1,6 @@
 // The rules on growth as the owner gave them, for claims to use. They look only at what the report
 // shows of the `earlier` walks, and must share no code with growth.stet, which they judge.
-import ./history { Visit }
+import ./history { Status, Visit }
 import ./tally { Mark }
 
 pub spec fn shown(visit: Visit, spot: Int) -> Mark {
@@ -88,4 +88,21 @@ pub spec fn is_complete(earlier: [Visit], visit: Visit, row_number: Int) -> Bool
 
 pub spec fn all_shown(visit: Visit) -> [Mark] {
   range_list(0, visit.reading.spot_count()).map(spot => shown(visit, spot))
+}
+
+// A spot is known to be empty if its latest entry and its last undoubted one are both x or g.
+pub spec fn is_known_empty(earlier: [Visit], spot: Int) -> Bool {
+  latest(earlier, spot) is some(last)
+    and shown(last, spot) is :stump | :gap
+    and trusted(earlier, spot) is some(sure)
+    and shown(sure, spot) is :stump | :gap
+}
+
+pub spec fn status_at(earlier: [Visit], visit: Visit, spot: Int) -> Status {
+  if shown(visit, spot) == :unmeasured {
+    return if is_known_empty(earlier, spot) { :settled } else { :missed }
+  }
+
+  is_likely = fits(earlier, visit.year, all_shown(visit), spot) and not visit.may_be_reversed
+  if is_likely { :settled } else { :doubted }
 }

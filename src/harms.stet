@@ -1,0 +1,49 @@
+// What must never happen to the owner's records, whatever the finer rules on growth are.
+part of history
+
+// **A careful walk is never scrambled.** If every tree had a size on the last walk, and has gained
+// from 0 to 15 cm a year since, each is shown with the size that was typed for it.
+pub proof fn steady_trees_keep_their_sizes(row: Row, at: Size) {
+  require 1 <= at < row.visits.size
+
+  spec before = row.visits[at - 1]
+  spec visit = row.visits[at]
+  spec typed = rules.by_position(visit.reading.entries, row.number)
+
+  require typed.size == row.spot_count
+  require every spot in 0..row.spot_count {
+    before.reading.mark_at(spot) is :girth(then)
+      and typed[spot] is :girth(now)
+      and then <= now <= then + 15 * (visit.year - before.year)
+  }
+
+  claim every spot in 0..row.spot_count { visit.reading.mark_at(spot) == typed[spot] }
+}
+
+// **A wild size never passes unmarked.** If a tree had an undoubted size on the last walk, one
+// that's over 2 cm less, or over 30 cm a year more, is doubted.
+pub proof fn wild_sizes_are_doubted(row: Row, at: Size, spot: Size) {
+  require 1 <= at < row.visits.size, spot < row.spot_count
+
+  spec before = row.visits[at - 1]
+  spec visit = row.visits[at]
+  claim if before.reading.mark_at(spot) is :girth(then)
+      and before.statuses[spot] != :doubted
+      and visit.reading.mark_at(spot) is :girth(now)
+      and (now < then - 2 or now > then + 30 * (visit.year - before.year)) {
+    visit.statuses[spot] == :doubted
+  }
+}
+
+// **A skipped tree is never written off.** An unmeasured spot counts as missed, unless some earlier
+// walk found a stump or a gap there that wasn't doubted.
+pub proof fn skipped_trees_are_missed(row: Row, at: Size, spot: Size) {
+  require at < row.visits.size, spot < row.spot_count
+
+  spec visit = row.visits[at]
+  claim if visit.reading.mark_at(spot) == :unmeasured and visit.statuses[spot] != :missed {
+    any before in row.visits[..at] {
+      before.reading.mark_at(spot) is :stump | :gap and before.statuses[spot] != :doubted
+    }
+  }
+}
