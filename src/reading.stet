@@ -72,6 +72,7 @@ pub fn Reading.marks(self) -> List<Mark> { List.filled_by(@spot_count(), spot =>
 // Returns the indexes of the entries that belong to no spot.
 pub fn Reading.unplaced(self) -> List<Size> {
   claim every entry in 0..@entries.size { result.has(entry) != @matches.has(entry) }
+  claim result == range_list(0, @entries.size).filter(entry => not @matches.has(entry))
 
   var unplaced = List<Size>()
   for entry in 0..@entries.size {

@@ -1,30 +1,57 @@
 // Words the rows' histories for the owner.
+part wording
+
 import unicode
 import ./history { Row, Status, Visit }
 import ./reading { Direction }
+import ./rules
+import ./tally { Mark }
 
 const key = "Girths are in cm. x stump, g gap, ? unmeasured, ! doubtful\n"
 
 pub fn text(rows: [Row]) -> Text {
+  // **Every row, every walk and every entry that fits no tree is printed.**
+  claim if rows.any(row => not row.visits.is_empty()) {
+    result == rows.flat_map(row => section_for(row)) + key + "\n" + rows_to_walk_again(rows)
+  }
+
   if rows.all(row => row.visits.is_empty()) { return "No walks are saved yet.\n" }
 
   var report = ""
-  for row in rows {
-    report.add("Row {row.number}\n{history_table(row)}")
-    for visit in row.visits { report.add(remarks(visit, Direction.usual_for(row.number))) }
-    report.add("\n")
+  for at, row in rows {
+    invariant report == rows[..at].flat_map(done => section_for(done))
+
+    report.add(section(row))
   }
 
   "{report}{key}\n{rows_to_walk_again(rows)}"
 }
 
-fn history_table(row: Row) -> Text {
+fn section(row: Row) -> Text {
+  claim result == section_for(row)
+
+  var section = "Row {row.number}\n{lay_out(table_lines(row))}"
+  for visit in row.visits { section.add(remarks(visit, Direction.usual_for(row.number))) }
+
+  "{section}\n"
+}
+
+// Nothing is proved of how the library spaces the cells.
+fn lay_out(lines: [List<Text>]) -> Text {
+  require not lines.is_empty()
+
+  unicode.format_table(lines, lines[0].map(_ => unicode.Align.right))
+}
+
+fn table_lines(row: Row) -> List<List<Text>> {
+  claim is_table_of(result, row)
+
   var lines: List<List<Text>> = [["tree"] + row.visits.map(visit => "{visit.year}")]
   for spot in 0..row.spot_count {
     lines.push(["{spot + 1}"] + row.visits.map(visit => cell(visit, spot)))
   }
 
-  unicode.format_table(lines, List.filled(row.visits.size + 1, unicode.Align.right))
+  lines
 }
 
 fn cell(visit: Visit, spot: Size) -> Text {
@@ -34,6 +61,8 @@ fn cell(visit: Visit, spot: Size) -> Text {
 
 // Says what the table can't show.
 fn remarks(visit: Visit, usual: Direction) -> Text {
+  claim result == remarks_on(visit, usual)
+
   var remarks = ""
   if visit.reading.direction != usual { remarks.add("{visit.year}: walked the other way\n") }
 

@@ -1,0 +1,55 @@
+// What the report has to say, for its claims. These share no code with the report.
+part of report
+
+spec fn spelling(mark: Mark) -> [u8] {
+  match mark {
+    :girth(girth) => signed_decimal(girth)
+    :stump => "x"
+    :gap => "g"
+    :unmeasured => "?"
+  }
+}
+
+// Each entry that no tree was given, with its place in the walk.
+spec fn listed_entries(visit: Visit) -> [[u8]] {
+  entries = visit.reading.entries
+  range_list(0, entries.size)
+    .filter(entry => not visit.reading.matches.has(entry))
+    .map(entry => spelling(entries[entry]) + " (entry " + signed_decimal(entry + 1) + ")")
+}
+
+spec fn remarks_on(visit: Visit, usual: Direction) -> [u8] {
+  year = signed_decimal(visit.year)
+  listed = listed_entries(visit)
+  turned: [u8] = if visit.reading.direction == usual {
+    []
+  } else {
+    year + ": walked the other way\n"
+  }
+
+  turned + if listed.is_empty() { [] } else { year + ": not placed: " + listed.join(", ") + "\n" }
+}
+
+spec fn cell_for(visit: Visit, spot: Int) -> [u8] {
+  doubt: [u8] = if rules.is_doubted(visit, spot) { "!" } else { "" }
+  doubt + spelling(rules.shown(visit, spot))
+}
+
+// A table has a heading, and then a line for each tree. It has a column for each walk.
+spec fn is_table_of(lines: [List<Text>], row: Row) -> Bool {
+  lines.size == row.spot_count + 1
+    and (every line in lines { line.size == row.visits.size + 1 })
+    and lines[0][0] == "tree"
+    and (every at, visit in row.visits { lines[0][at + 1] == signed_decimal(visit.year) })
+    and every spot in 0..row.spot_count {
+      lines[spot + 1][0] == signed_decimal(spot + 1)
+        and every at, visit in row.visits { lines[spot + 1][at + 1] == cell_for(visit, spot) }
+    }
+}
+
+spec fn section_for(row: Row) -> [u8] {
+  opaque
+
+  remarked = row.visits.flat_map(visit => remarks_on(visit, Direction.usual_for(row.number)))
+  "Row " + signed_decimal(row.number) + "\n" + lay_out(table_lines(row)) + remarked + "\n"
+}
