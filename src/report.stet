@@ -77,8 +77,20 @@ fn remarks(visit: Visit, usual: Direction) -> Text {
 
 // Only the latest walk counts, since it's too late to measure an earlier year again.
 fn rows_to_walk_again(rows: [Row]) -> Text {
+  // **Just the rows that are worth walking again are listed.**
+  spec listed = rows.filter(row => is_worth_walking(row))
+  claim if listed.is_empty() {
+    result == "No row needs walking again.\n"
+  } else {
+    result == "Worth walking again:\n" + listed.flat_map(row => line_for(row))
+  }
+
   var lines = ""
-  for row in rows {
+  for at, row in rows {
+    invariant lines
+      == rows[..at].filter(done => is_worth_walking(done)).flat_map(done => line_for(done))
+    invariant lines.is_empty() == rows[..at].filter(done => is_worth_walking(done)).is_empty()
+
     latest = row.visits.last() else continue
     reasons = reasons_to_walk_again(latest)
     if not reasons.is_empty() { lines.add("  row {row.number}: {reasons.join("; ")}\n") }
@@ -88,6 +100,8 @@ fn rows_to_walk_again(rows: [Row]) -> Text {
 }
 
 fn reasons_to_walk_again(visit: Visit) -> List<Text> {
+  claim result.is_empty() != calls_for_another_walk(visit)
+
   entries = visit.reading.entries
   if entries.is_empty() and visit.statuses.has(:missed) { return ["not walked"] }
 
@@ -110,6 +124,8 @@ fn reasons_to_walk_again(visit: Visit) -> List<Text> {
 
 // Names the trees that have a status, as in "trees 2, 5", or returns none if there aren't any.
 fn trees_with(visit: Visit, wanted: Status) -> Text? {
+  claim (result is not none) == visit.statuses.has(wanted)
+
   var numbers = List<Text>()
   for spot, status in visit.statuses {
     if status == wanted { numbers.push("{spot + 1}") }

@@ -53,3 +53,24 @@ spec fn section_for(row: Row) -> [u8] {
   remarked = row.visits.flat_map(visit => remarks_on(visit, Direction.usual_for(row.number)))
   "Row " + signed_decimal(row.number) + "\n" + lay_out(table_lines(row)) + remarked + "\n"
 }
+
+spec fn calls_for_another_walk(visit: Visit) -> Bool {
+  visit.statuses.has(:missed)
+    or visit.statuses.has(:doubted)
+    or visit.may_be_reversed
+    or any entry, mark in visit.reading.entries {
+      mark is :girth(_) and not visit.reading.matches.has(entry)
+    }
+}
+
+spec fn is_worth_walking(row: Row) -> Bool {
+  row.visits.last() is some(latest) and calls_for_another_walk(latest)
+}
+
+// The words of the reasons come from the code, and are only tested.
+spec fn line_for(row: Row) -> [u8] {
+  opaque
+
+  latest = row.visits.last() else return []
+  "  row " + signed_decimal(row.number) + ": " + reasons_to_walk_again(latest).join("; ") + "\n"
+}
