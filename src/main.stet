@@ -46,6 +46,25 @@ fn read_rows(saved: [SavedRow]) -> List<Row> {
 }
 
 fn run(command: Command, folder: Path) {
+  // A walk that's accepted was handed to the book as it was typed, and replaces only if asked to.
+  claim if succeeds and command is :add(year, text, options) {
+    Book.add_walk(_, year, text, options.replace) returned _
+  }
+
+  claim if succeeds and command is :rewalk(year, row_number, text) {
+    Book.rewalk_row(_, year, row_number, text) returned _
+  }
+
+  claim Book.create.calls.size + Book.add_walk.calls.size + Book.rewalk_row.calls.size
+    <= if command is :report | :compare { 0 } else { 1 }
+
+  // What's printed is the report on the histories of all that the book holds.
+  claim if succeeds and command is :report {
+    any Book.load(_) returned saved {
+      read_rows(saved) returns rows and io.printed() == report.text(rows)
+    }
+  }
+
   match command {
     :init(spot_counts) => {
       io.make_folders(folder)
@@ -65,6 +84,8 @@ fn run(command: Command, folder: Path) {
 }
 
 fn main() -> u8 {
+  claim if result == 0 { run never failed }
+
   options = cli.read<Options>("woodlot") catch e { return cli.report(e) }
   run(options.command, options.book.path()) catch failure {
     message = match failure {
