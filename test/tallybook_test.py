@@ -1,9 +1,12 @@
 #!/usr/bin/env python3
 """Tests the Python module by itself."""
 
+import os
 import sys
 import tempfile
+import time
 import unittest
+from concurrent.futures import ThreadPoolExecutor
 from pathlib import Path
 from unittest import mock
 
@@ -67,6 +70,70 @@ class Storing(unittest.TestCase):
         with mock.patch("os.fsync", side_effect=OSError("the disk is full")):
             self.assertRaises(OSError, tallybook.add_walk, self.folder, 2025, "36 33/45 43")
         self.assertEqual(list(tallybook.load(self.folder).walks), [2024])
+
+    def test_a_save_that_fails_at_any_step_is_reported_and_loses_nothing(self):
+        error = OSError("the disk is full")
+        for name, results, expected_row in [
+            ("os.fsync", [error], "40"),
+            ("os.replace", [error], "40"),
+            ("os.fsync", [None, error], "40 38"),  # The new book is already in place.
+        ]:
+            with mock.patch(name, side_effect=results):
+                self.assertRaises(OSError, tallybook.rewalk_row, self.folder, 2024, 2, "40 38")
+            self.assertEqual(tallybook.load(self.folder).walks, {2024: ["31 28", expected_row]})
+
+    def test_what_a_failed_save_left_behind_is_not_saved_by_the_next(self):
+        with mock.patch("os.replace", side_effect=OSError("the disk is full")):
+            self.assertRaises(OSError, tallybook.add_walk, self.folder, 2025, "36 33/45 43")
+        tallybook.add_walk(self.folder, 2026, "/")
+        self.assertEqual(self.file.read_text(), "rows 2 2\n2024: 31 28 / 40\n2026: /\n")
+
+    def test_the_new_book_is_synced_before_it_takes_the_name_and_the_folder_after(self):
+        """This order is what keeps a book through a power cut."""
+        before, synced = self.file.read_text(), []
+
+        def note_sync(handle):
+            synced.append((os.fstat(handle), self.file.read_text()))
+
+        with mock.patch("os.fsync", note_sync):
+            tallybook.add_walk(self.folder, 2025, "36 33/45 43")
+
+        after = before + "2025: 36 33/45 43\n"
+        [(file, book_then), (folder, book_at_end)] = synced
+        self.assertTrue(os.path.samestat(file, self.file.stat()))
+        self.assertTrue(os.path.samestat(folder, os.stat(self.folder)))
+        self.assertEqual((file.st_size, book_then, book_at_end), (len(after), before, after))
+
+    def test_adds_and_rewalks_at_the_same_time_are_all_kept(self):
+        # Each save is slowed between its read and its rename, so any that didn't take turns overlap.
+        with mock.patch("os.fsync", lambda _: time.sleep(0.02)), ThreadPoolExecutor(4) as pool:
+            saves = [
+                pool.submit(tallybook.rewalk_row, self.folder, 2024, 1, "32 29"),
+                pool.submit(tallybook.add_walk, self.folder, 2025, "1/2"),
+                pool.submit(tallybook.rewalk_row, self.folder, 2024, 2, "40 38"),
+                pool.submit(tallybook.add_walk, self.folder, 2026, "3/4"),
+            ]
+            for save in saves:
+                save.result()
+
+        self.assertEqual(
+            tallybook.load(self.folder).walks,
+            {2024: ["32 29", "40 38"], 2025: ["1", "2"], 2026: ["3", "4"]},
+        )
+
+    def test_a_book_saved_by_an_editor_is_read_and_added_to(self):
+        self.file.write_bytes(b"\xef\xbb\xbfrows 2 2\r\n2024: 31 28/40")
+        tallybook.add_walk(self.folder, 2025, "1/2")
+        self.assertEqual(
+            tallybook.load(self.folder).walks, {2024: ["31 28", "40"], 2025: ["1", "2"]}
+        )
+
+    def test_a_book_that_cannot_be_read_is_never_saved_over(self):
+        for damaged in [b"", b"rows 2 2\n2024 31/40\n", b"rows 2 2\n2024: 31\xff/40\n"]:
+            self.file.write_bytes(damaged)
+            self.assertRaises(TallyError, tallybook.add_walk, self.folder, 2025, "1/2", True)
+            self.assertRaises(TallyError, tallybook.create, self.folder, [2, 2])
+            self.assertEqual(self.file.read_bytes(), damaged)
 
     def test_a_damaged_line_is_named(self):
         self.file.write_text("rows 2 2\r\n\r\n2024 31 28/40 38\r\n")
