@@ -1,4 +1,5 @@
 import ./book { Walk }
+import ./woodlots { Woodlot }
 
 fn saved(first: Str, second: Str) -> SavedRow {
   SavedRow {
@@ -34,4 +35,24 @@ test "each tree on which they differ has a line" {
       2  2025     3   65   25
 
     """
+}
+
+test "it lists just the trees that don't have the entry at their position" (lot: Woodlot) {
+  rows = lot.saved()
+  var expected = List<Text>()
+  for index, row in rows {
+    for at, visit in Row.read(index + 1, row).visits {
+      typed = row.walks[at].tally.words().list()
+      for spot, mark in visit.reading.marks() {
+        stop = if index % 2 == 0 { spot } else { row.spot_count - 1 - spot }
+        by_position = typed.get(stop) else "?"
+        if by_position != "{mark}" {
+          expected.push("{index + 1} {visit.year} {spot + 1} {by_position} {mark}")
+        }
+      }
+    }
+  }
+
+  printed = text(rows)
+  expect printed.lines()[1..].map(line => line.words().list().join(" ")) == expected
 }

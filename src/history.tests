@@ -1,4 +1,5 @@
 import ./book { OldReader }
+import ./woodlots { Woodlot }
 
 // Reads walks of row 1 from consecutive years, and describes the last. A doubted mark has a !.
 fn last_of(spot_count: SpotCount, tallies: [Str]) -> Text {
@@ -51,6 +52,21 @@ test "growth is doubted above twice the lower middle gain, and always above 30 c
 test "a complete walk that fits better reversed is doubted, and doesn't spoil the next year" {
   expect last_of(4, ["30 32 34 36", "42 40 38 36"]) == "!42 !40 !38 !36"
   expect last_of(4, ["30 32 34 36", "42 40 38 36", "39 41 43 45"]) == "39 41 43 45"
+}
+
+test "it isn't doubted if it fits only a little better reversed" {
+  expect last_of(3, ["30 32 34", "40 38 36"]) == "40 38 36"
+  expect last_of(3, ["30 32 35", "41 38 36"]) == "!41 !38 !36"
+}
+
+test "the same tallies give an even row the mirror image of an odd row's history" (lot: Woodlot) {
+  for saved in lot.saved() {
+    odd = Row.read(1, saved)
+    for at, mirrored in Row.read(2, saved).visits {
+      expect mirrored.reading.marks().reversed() == odd.visits[at].reading.marks()
+      expect mirrored.statuses.reversed() == odd.visits[at].statuses
+    }
+  }
 }
 
 // What happens at a spot in a year. A number is the growth in centimetres.

@@ -78,6 +78,11 @@ test "a mistyped size stays with its tree" {
   expect placed("20 45 31", "25 9223372036854775807 36") == "25 9223372036854775807 36"
 }
 
+test "a full walk with an implausible size is moved only if that's clearly better" {
+  expect placed("30 40", "48 33") == "48 33"
+  expect placed("30 40", "46 36") == "36 46"
+}
+
 test "a mature tree is never put on last year's stump" {
   expect placed("x", "45") == "?"
   expect placed("20 x 40", "25 45") == "25 ? 45"

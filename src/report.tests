@@ -8,6 +8,11 @@ fn row_of(number: Int, spot_count: book.SpotCount, tallies: [Str]) -> Row {
 
 expect text([row_of(1, 3, [])]) == "No walks are saved yet.\n"
 
+test "one walk is enough for a report" {
+  expect text([row_of(1, 1, ["20"])])
+    == "Row 1\ntree  2024\n   1    20\n\n{key}\nNo row needs walking again.\n"
+}
+
 test "each tree has a line, and each year a column" {
   expect text([row_of(1, 3, ["20 x 60", "25 45 65"]), row_of(2, 2, ["g 43", "g 84"])]) == """
     Row 1
@@ -65,6 +70,7 @@ test "a row is worth walking again if a tree has no size that can be trusted" {
   expect reasons(3, ["20 40 60", ""]) == "not walked"
   expect reasons(3, ["20 40 60", "25 65"]) == "tree 2 unmeasured"
   expect reasons(3, ["20 40 60", "? 45 ?"]) == "trees 1, 3 unmeasured"
+  expect reasons(12, ["1 2 3 4 5 6 7 8 9 ? 11 ?"]) == "trees 10, 12 unmeasured"
   expect reasons(3, ["20 40 60", "25 4 65"]) == "unlikely growth at tree 2"
   expect reasons(3, ["20 40"]) == "trees 1, 2, 3 unmeasured; 2 sizes not placed"
   expect reasons(4, ["30 32 34 36", "42 40 38 36"]) == "may have been walked the other way"

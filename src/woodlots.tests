@@ -12,23 +12,24 @@ type Event = grew | felled | died | passed_over | skipped | typed_twice | mistyp
 
 data Season { years: Years, pace: Pace }
 data Life { first_girth: u8, events: [Event; 4] }
-type Lives = List<Life> where 1 <= it.size <= 6
-data Planting { lives: Lives, is_alike: Bool, cares: [Care; 4] }
-type Plantings = List<Planting> where 1 <= it.size <= 3
 
-pub type Woodlot { first_year: FirstYear, seasons: [Season; 4], rows: Plantings }
+// Drawn lists are mostly short, so a row takes the first `spot_count` of a fixed number of lives.
+type Spots = Int where 1 <= it <= 7
+data Planting { spot_count: Spots, lives: [Life; 7], is_alike: Bool, cares: [Care; 4] }
+
+pub type Woodlot { first_year: FirstYear, seasons: [Season; 4], rows: [Planting; 6] }
 
 pub fn Woodlot.saved(self) -> List<SavedRow> {
   @rows.map(row => {
     var year: Int = @first_year, walks = List<Walk>()
-    var girths = List.filled_by(row.lives.size, stop => {
+    var girths = List.filled_by(row.spot_count, stop => {
       if row.is_alike { 30 + 2 * stop } else { Int(row.lives[stop].first_girth) }
     })
 
     for index, season in @seasons {
       year += season.years
       var entries = List<Mark>()
-      for stop, life in row.lives {
+      for stop, life in row.lives[..row.spot_count] {
         event = life.events[index]
         girths[stop] += season.pace * season.years
         if event is :felled | :died { girths[stop] = 0 }
@@ -39,7 +40,7 @@ pub fn Woodlot.saved(self) -> List<SavedRow> {
       walks.push(Walk { year, tally: entries.map(mark => "{mark}").join(" ") })
     }
 
-    SavedRow { spot_count: row.lives.size, walks }
+    SavedRow { spot_count: row.spot_count, walks }
   })
 }
 
