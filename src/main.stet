@@ -58,6 +58,10 @@ fn run(command: Command, folder: Path) {
   claim Book.create.calls.size + Book.add_walk.calls.size + Book.rewalk_row.calls.size
     <= if command is :report | :compare { 0 } else { 1 }
 
+  // One saved tally that can't be read would stop every report.
+  claim before Book.add_walk(_, _, typed, _) { tally.check(typed) returned _ }
+  claim before Book.rewalk_row(_, _, _, typed) { tally.check(typed) returned _ }
+
   // What's printed is the report on the histories of all that the book holds.
   claim if succeeds and command is :report {
     any Book.load(_) returned saved {

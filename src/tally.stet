@@ -60,5 +60,7 @@ fn finish_girth(edit entries: List<Mark>, edit digits: Text) {
 
 // Fails unless each row of a tally can be read.
 pub fn check(text: Str) {
+  claim succeeds == every row in text.split('/') { parse_row(row) succeeds }
+
   for row in text.split('/') { _ = parse_row(row) }
 }

@@ -13,11 +13,17 @@ expect_refusal 1 "there's a walk for 2024 already" lot add 2024 '1/2'
 expect_refusal 1 "expected 2 rows in the tally, but found 1" lot add 2025 '36 33 x'
 expect_refusal 1 "isn't a size, x, g or ?" lot add 2025 '36.5/45'
 expect_refusal 1 "too many digits" lot add 2025 '9223372036854775808/45'
+expect_refusal 1 "too many digits" lot add 2025 '36/9223372036854775808'
+expect_refusal 1 "too many digits" lot rewalk 2024 2 '9223372036854775808'
 expect_refusal 1 "there's no row 3" lot rewalk 2024 3 '40'
 expect_refusal 1 "there's no walk for 2025" lot rewalk 2025 1 '40'
 expect_refusal 1 "there's no book in that folder" other add 2024 '1/2'
 expect_refusal 2 "needs four digits" lot add 25 '1/2'
 expect_refusal 2 "has to be at least 1" other init 3 0
+
+# A save that the system refuses is reported, and leaves the book as it was.
+mkdir lot/tallies.txt.new
+expect_refusal 1 "tallies.txt.new" lot add 2025 '36 33 x/45 g'
 
 diff - lot/tallies.txt <<'END'
 rows 3 2
