@@ -25,8 +25,10 @@ FILE_NAME = "tallies.txt"
 STUMP, GAP, SKIPPED = "x", "g", "?"
 
 ENTRY = re.compile(r"[0-9]+|[^ \t\r\n,]")
-PLAN_LINE = re.compile(r"rows((?: [1-9][0-9]*)+)")
-WALK_LINE = re.compile(r"([1-9][0-9]{3})(?: row ([0-9]+))?:(.*)")
+
+# A number with more digits than these allow wouldn't fit the command's types.
+PLAN_LINE = re.compile(r"rows((?: [1-9][0-9]{0,15})+)")
+WALK_LINE = re.compile(r"([1-9][0-9]{3})(?: row ([0-9]{1,19}))?:(.*)")
 
 
 class TallyError(Exception):
@@ -38,7 +40,7 @@ def parse_row(text):
     entries = []
     for word in ENTRY.findall(text):
         if word.isascii() and word.isdigit():
-            entries.append(int(word))
+            entries.append(int(word.lstrip("0") or "0"))  # int() limits digits, even zeros.
         elif word.lower() in (STUMP, GAP, SKIPPED):
             entries.append(word.lower())
         else:

@@ -41,3 +41,14 @@ echo '2026: 30 x 70/5o g' >> lot/tallies.txt
 expect_refusal 1 "the saved walk of row 2 in 2026: 'o' isn't a size" lot report
 echo 'nonsense' >> lot/tallies.txt
 expect_refusal 1 "tallies.txt, line 7" lot report
+
+# Python refuses to convert thousands of digits, which mustn't crash the command.
+zeros=$(printf '%05000d' 0)
+woodlot long init 1
+woodlot long add 2024 "${zeros}7"
+woodlot long compare
+echo 'The old reader agrees on every tree.' | diff - out
+echo "2024 row 1$zeros: 7" >> long/tallies.txt
+expect_refusal 1 "tallies.txt, line 3" long report
+echo 'rows 99999999999999999999' > long/tallies.txt
+expect_refusal 1 "tallies.txt, line 1" long report
