@@ -70,6 +70,7 @@ pub fn cheapest(stops: [Past], entries: [Mark], pace: Pace) -> Matches {
   remaining = Remaining(stops, entries, pace)
   var matches = Matches(), entry: Size = 0
   while matches.size < stops.size {
+    // The matches so far use only the entries before `entry`.
     invariant entry <= entries.size and are_in_order(matches, entry)
 
     stop = matches.size

@@ -89,8 +89,10 @@ pub fn Row.read(number: Int, saved: SavedRow) -> Row {
 
   var row = Row(number, saved.spot_count)
   for at, walk in saved.walks {
-    invariant row.number == number and row.spot_count == saved.spot_count
-    invariant are_visits_of(row.visits, saved.walks[..at])
+    // The row is the history of the walks so far.
+    invariant row.number == number
+      and row.spot_count == saved.spot_count
+      and are_visits_of(row.visits, saved.walks[..at])
 
     entries = tally.parse_row(walk.tally) catch error {
       fail DamagedWalk { year: walk.year, row_number: number, error }
@@ -119,6 +121,8 @@ pub fn Row.add_walk(edit self, year: Year, entries: [Mark]) {
   statuses =
     List.filled_by(@spot_count, spot => status(pasts[spot], marks[spot], limit, may_be_reversed))
   visit = Visit { year, reading, statuses, may_be_reversed }
+
+  // Row's claims are in the terms of rules.stet, and the code above works from the pasts.
   proof completeness_agrees(pasts, @visits, visit, @number)
   prove rules.all_shown(visit) == marks
   prove if rules.is_complete(@visits, visit, @number) {
