@@ -56,15 +56,35 @@ Each walk of each row has its own limit, which applies to sprouts and seedlings 
 Skipped trees and reversed walks are lined up in rows that gain up to 24 cm a year. But a reversed walk that's plausible as it stands counts as complete, which is likelier under a high limit. It's read by position, and reported if it fits clearly better the other way.
 
 ## What's proved
-These hold of the history that's worked out for a row, whatever the walks:
+These hold for any book, whenever the command gives an answer. That it never crashes isn't proved.
+
+**Each row's history**
+- It has every walk that was loaded for the row, under its year, with all of its entries. A row is refused only if one of its tallies can't be read.
 - A measurement belongs to at most one tree, and matches never cross within a row.
 - A spot that has a stump in one year never has a tree of 30 cm or more in the next.
-- A tree's size is always one of the entries for that row and year. A tree that was given no entry is unmeasured, and an entry that was given to no tree is counted as not placed.
-- A row with a plausible entry for every spot is read by position, in fast rows too. That Python's reader gives the same answer is only tested.
-- Given a walk's gains, its limit is twice the middle one, from 15 to 30 cm, or 15 if there are fewer than two. Finding the gains, what counts as plausible under that limit, and which sizes get a `!` are only tested, against a model of the rules above.
+- A tree's size is always one of the entries for that row and year. A tree that was given no entry is unmeasured.
+- A row with a plausible entry for every spot is read by position, in fast rows too.
+- Just the implausible sizes get a `!`, unless the walk is complete and may have been reversed, when every entry at a tree does.
+- An unmeasured spot counts as a missed tree, unless its latest entry and its last undoubted one are both `x` or `g`.
+
+"Plausible" and the limit there are those of the section above. src/rules.stet states them in terms of what the earlier years show, apart from the code that works them out. src/harms.stet proves some consequences in plain numbers: a walk in which every tree gained 0 to 15 cm a year is never moved, and a size that's over 2 cm below the last walk's undoubted one, or over 30 cm a year above it, always gets a `!`.
+
+**The report**
+- What `report` prints is made from the histories of all the rows that were loaded. Each row's table is given a cell for every tree and walk, with just what the history has there.
+- Every entry that was given to no tree is listed as not placed, under its row and year, and no other is. Every walk that was turned round is remarked on.
+- A row is listed to walk again just when its latest walk has a missed tree, a doubt or an unplaced size.
+
+**Saving**
+- An `add` or a `rewalk` that succeeds has handed its tally to the Python module as it was typed, and Python reported no error. A tally that can't be read is never handed over, and `add` asks to replace a walk only with `--replace`.
+- `report` and `compare` never ask it to save.
 
 ## What's only tested
-Parsing, printing, choosing the rows to walk again, and all of the Python are only tested. That includes saving, with several commands at once and with a failed write, but not with a real power cut.
+The proofs start at the entries that the parser finds in what Python loads. That Python gives the years in order is checked on every run. These are only tested:
+- **Parsing,** against the Python parser.
+- **All of the Python.** Drawn adds, replacements and rewalks are compared with a plain model. Saving is tried with several commands at once, with a failure at each sync and at the rename, and for the order of those, but not with a real power cut.
+- **That the old reader reads by position,** and so agrees on complete walks, and what `compare` lists.
+- **The spacing of the tables,** which a library does, and the wording of the reasons to walk again. The printed reports of drawn books are read back, and each typed entry is found in them.
+- **Whether a complete walk may have been reversed,** and where the entries of an imperfect walk go. The proofs would still hold if none of those entries were placed.
 
 **Which tree was skipped is a judgement, and can be wrong.** The search is tested against trying every alignment of short rows, and scored on simulated rows in which 5% of trees are skipped and 20% of walks are reversed:
 
