@@ -64,10 +64,10 @@ These hold for any book, whenever the command gives an answer. That it never cra
 - A spot that has a stump in one year never has a tree of 30 cm or more in the next.
 - A tree's size is always one of the entries for that row and year. A tree that was given no entry is unmeasured.
 - A row with a plausible entry for every spot is read by position, in fast rows too.
-- Just the implausible sizes get a `!`, unless the walk is complete and may have been reversed, when every entry at a tree does.
+- Just the implausible sizes get a `!`, unless the walk is complete and may have been reversed, when every size, `x` and `g` in it does.
 - An unmeasured spot counts as a missed tree, unless its latest entry and its last undoubted one are both `x` or `g`.
 
-"Plausible" and the limit there are those of the section above. src/rules.stet states them in terms of what the earlier years show, apart from the code that works them out. src/harms.stet proves some consequences in plain numbers: a walk in which every tree gained 0 to 15 cm a year is never moved, and a size that's over 2 cm below the last walk's undoubted one, or over 30 cm a year above it, always gets a `!`.
+"Plausible" and the limit there are those of the section above. src/rules.stet states them in terms of what the earlier years show, apart from the code that works them out. src/harms.stet proves some consequences in plain numbers: a walk in the usual direction that gives every spot a size, 0 to 15 cm a year above its size on the last walk, is never moved. And a tree's size always gets a `!` if it's over 2 cm below an undoubted one from the last walk, or over 30 cm a year above it.
 
 **The report**
 - What `report` prints is made from the histories of all the rows that were loaded. Each row's table is given a cell for every tree and walk, with just what the history has there.
@@ -79,7 +79,7 @@ These hold for any book, whenever the command gives an answer. That it never cra
 - `report` and `compare` never ask it to save.
 
 ## What's only tested
-The proofs start at the entries that the parser finds in what Python loads. That Python gives the years in order is checked on every run. These are only tested:
+The proofs start at the entries that the parser finds in what Python loads. That Python gives the years in order is checked each time that a history is worked out. These are only tested:
 - **Parsing,** against the Python parser.
 - **All of the Python.** Drawn adds, replacements and rewalks are compared with a plain model. Saving is tried with several commands at once, with a failure at each sync and at the rename, and for the order of those, but not with a real power cut.
 - **That the old reader reads by position,** and so agrees on complete walks, and what `compare` lists.
