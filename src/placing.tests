@@ -69,6 +69,11 @@ test "a size that two trees could have goes to neither" {
   expect placed("30 35 40", "38 43") == "? ? ?"
 }
 
+test "sizes that fit two paces equally well go to neither tree, whether the gain is odd or even" {
+  expect placed("20 23 26 29 32 35", "28 31 34 37 40") == "? ? ? ? ? ?"
+  expect placed("20 25 30 35 40 45", "25 30 35 40 45") == "? ? ? ? ? ?"
+}
+
 test "sizes stay unplaced when the direction is in doubt" {
   expect placed("30 60 34 g", "39 65 35") == "? 65 ? ?"
 }
