@@ -4,10 +4,12 @@ import ./tally { Mark }
 
 pub type Cost = Int where 0 <= it <= 100
 
-// The girth that a typical tree of the row has gained each year, in centimetres. It depends on the
-// species, the age and the rains, so an alignment is tried at each of these.
-type Gain = Int where 0 <= it <= 24
-const typical_gains: [Gain] = [0, 2, 4, 6, 8, 10, 12, 14, 16, 18, 20, 22, 24]
+// The girth that a typical tree of the row has gained each year, to the nearest centimetre. It
+// depends on the species, the age, the rains and the tape, so an alignment is tried at every one.
+// Missing the true gain by a little would cost something at every tree, and favour a shifted row.
+type Gain = Int where lowest_gain <= it <= highest_gain
+const lowest_gain = -growth.tape_error
+const highest_gain = 24
 
 // A guess at how a row grew. A walk's own limit isn't known until its sizes are placed, so this has
 // the one that it would get if every tree had made the typical gain.
@@ -17,10 +19,13 @@ pub data Pace { gain: Gain, limit: Limit }
 pub fn paces(pasts: [Past], entries: [Mark]) -> List<Pace> {
   sizes_before = pasts.count(past => past.latest_size() is not none)
   most_gains = min(sizes_before, entries.count(entry => entry is :girth(_)))
-  typical_gains.map(gain => Pace {
-    gain,
-    limit: growth.limit_of_gains(List.filled(most_gains, Int(gain))),
-  })
+
+  var all = List<Pace>()
+  for gain in lowest_gain..=highest_gain {
+    all.push(Pace { gain, limit: growth.limit_of_gains(List.filled(most_gains, gain)) })
+  }
+
+  all
 }
 
 // One alignment is clearly better than another if it's cheaper by this much.
@@ -59,9 +64,13 @@ pub fn pair(past: Past, mark: Mark, pace: Pace) -> Cost? {
 
 fn change(earlier: Sighting, mark: Mark, pace: Pace) -> Cost {
   if earlier.mark is :girth(_) and mark is :girth(girth) {
+    // A tree has kept to the pace if its yearly gain rounds to the pace's.
+    years = earlier.years_ago
+    excess = earlier.growth_to(girth) - pace.gain * years
+    off_pace = (excess - excess.clamp(-(years / 2), (years - 1) / 2)).abs()
+
     // Trees drift apart over the years, so each centimetre off the pace then counts for less.
-    off_pace = (earlier.growth_to(girth) - pace.gain * earlier.years_ago).abs()
-    return min(10 * off_pace / (earlier.years_ago + 1), 45)
+    return min(10 * off_pace / (years + 1), 45)
   }
 
   change_of_kind(earlier.mark, mark)

@@ -5,7 +5,7 @@ import ./tally { Girth, Mark }
 // These are all girths, in centimetres.
 const lowest_limit = 15
 const highest_limit = 30
-const tape_error = 2
+pub const tape_error = 2
 const mature_girth = 30
 
 // The most that a tree can plausibly have gained each year. Each walk of each row has its own.
