@@ -83,6 +83,11 @@ test "a mistyped size stays with its tree" {
   expect placed("20 45 31", "25 9223372036854775807 36") == "25 9223372036854775807 36"
 }
 
+test "one implausible size doesn't shift a full walk of a row that gains 28 cm" {
+  walk = "48 52 56 60 64 {each(71, 86)}"
+  expect placed("20 24 28 32 36 40", walk) == walk
+}
+
 test "a full walk with an implausible size is moved only if that's clearly better" {
   expect placed("30 40", "48 33") == "48 33"
   expect placed("30 40", "46 36") == "36 46"
