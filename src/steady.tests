@@ -40,3 +40,15 @@ test "skipped trees never put a size on the wrong tree, at any gain up to 24 cm 
     expect mark == truth[spot] or mark == :unmeasured
   }
 }
+
+test "one mistyped size never moves a full walk, at any gain that a limit allows" (
+  hillside: Hillside,
+  drawn_spot: u8,
+) {
+  spot = Int(drawn_spot) % hillside.spot_count
+  for gain in 0..=30 {
+    var typed = hillside.sizes(gain * hillside.years_between)
+    typed[spot] = :girth(999)
+    expect hillside.shown(typed) == typed
+  }
+}
