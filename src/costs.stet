@@ -7,16 +7,18 @@ pub type Cost = Int where 0 <= it <= 100
 // The girth that a typical tree of the row has gained each year, to the nearest centimetre. It
 // depends on the species, the age, the rains and the tape, so an alignment is tried at every one.
 // Missing the true gain by a little would cost something at every tree, and favour a shifted row.
-type Gain = Int where lowest_gain <= it <= highest_gain
+type Gain = Int where lowest_gain <= it <= growth.highest_limit
 const lowest_gain = -growth.tape_error
-const highest_gain = 24
+
+// Skips and reversals are lined up in rows that gain up to this much.
+pub const highest_aligned_gain = 24
 
 // A guess at how a row grew. A walk's own limit isn't known until its sizes are placed, so this has
 // the one that it would get if every tree had made the typical gain.
 pub data Pace { gain: Gain, limit: Limit }
 
 // Returns the paces at which to try a walk.
-pub fn paces(pasts: [Past], entries: [Mark]) -> List<Pace> {
+pub fn paces(pasts: [Past], entries: [Mark], highest_gain: Gain) -> List<Pace> {
   sizes_before = pasts.count(past => past.latest_size() is not none)
   most_gains = min(sizes_before, entries.count(entry => entry is :girth(_)))
 

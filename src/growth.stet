@@ -4,7 +4,7 @@ import ./tally { Girth, Mark }
 
 // These are all girths, in centimetres.
 const lowest_limit = 15
-const highest_limit = 30
+pub const highest_limit = 30
 pub const tape_error = 2
 const mature_girth = 30
 

@@ -78,7 +78,7 @@ fn likely_guesses(pasts: [Past], entries: [Mark], usual: Direction) -> List<Gues
   for direction in [usual, usual.opposite()] {
     stops = along(pasts, direction)
     direction_cost = if direction == usual { 0 } else { costs.reversal }
-    for pace in costs.paces(stops, entries) {
+    for pace in costs.paces(stops, entries, costs.highest_aligned_gain) {
       lowest = alignment.lowest_cost(stops, entries, pace, limit - direction_cost) else continue
       cost = direction_cost + lowest
       limit = min(limit, cost + costs.margin)
@@ -122,11 +122,12 @@ fn fits_by_position(pasts: [Past], entries: [Mark], usual: Direction) -> Bool {
   true
 }
 
-// Returns the cost of reading a full walk by position, at the pace that suits it best.
+// Returns the cost of reading a full walk by position, at the pace that suits it best. That may be
+// any that a limit allows, or a very fast row would seem to fit better shifted.
 fn cost_by_position(stops: [Past], entries: [Mark]) -> Int {
   require entries.size == stops.size
 
-  totals = costs.paces(stops, entries).map(pace => {
+  totals = costs.paces(stops, entries, growth.highest_limit).map(pace => {
     var total = 0
     for stop, past in stops {
       total += match costs.pair(past, entries[stop], pace) {
