@@ -40,6 +40,11 @@ test "a reversed row is remarked on" {
   expect text([row_of(1, 3, ["20 40 60", "65 45 25"])]).contains("2025: walked the other way\n")
 }
 
+test "a row isn't said to have been reversed while its direction is in doubt" {
+  expect not text([row_of(1, 4, ["30 32 34 36", "41 39 38"])]).contains("the other way")
+  expect not text([row_of(1, 4, ["30 60 34 g", "39 65 35"])]).contains("the other way")
+}
+
 test "every entry that fits no tree is listed, in an early or a reversed walk too" {
   row = row_of(1, 5, ["20 45 x", "20 45 31 60 38", "43 65 65 36 50 50 25"])
   expect text([row]) == """
