@@ -106,3 +106,25 @@ test "any walk can be read against any past" (
   reading = read(pasts, entries, usual)
   expect reading.matches.count(entry => entry is not none) + reading.unplaced().size == entries.size
 }
+
+// Trees that are nearly alike make the direction a close call.
+type Close = Int where 0 <= it <= 9
+
+fn lowest_cost_along(stops: [Past], entries: [Mark]) -> Int {
+  costs.paces(stops, entries, costs.highest_aligned_gain)
+      .filter_map(pace => alignment.lowest_cost(stops, entries, pace, Int.max_value()))
+      .min()
+    else panic("each pace has a cost")
+}
+
+test "a short walk is turned round just when no reading the usual way comes close" (
+  before: [Close; 5],
+  now: [Close; 4],
+  usual: Direction,
+) {
+  pasts = pasts_of(before.map(extra => "{30 + extra}").join(" "))
+  entries = now.map(extra => Mark.girth(38 + extra))
+  as_usual = lowest_cost_along(along(pasts, usual), entries)
+  turned = costs.reversal + lowest_cost_along(along(pasts, usual.opposite()), entries)
+  expect (read(pasts, entries, usual).direction != usual) == (turned + costs.margin <= as_usual)
+}
