@@ -47,13 +47,19 @@ pub fn read(pasts: [Past], entries: [Mark], usual: Direction) -> Reading {
     return Reading(entries, usual, by_position(stops, entries))
   }
 
-  var matches = alignment.cheapest(along(pasts, best.direction), entries, best.pace)
-  proposal = Reading(entries, best.direction, matches)
-  for guess in guesses.filter(guess => guess.cost < limit) {
+  // Only what all of these agree on is kept, so any of them would give the same marks. But the
+  // owner is told of a reversal, so that's chosen only if the usual direction is clearly worse.
+  contenders = guesses.filter(guess => guess.cost < limit)
+  chosen =
+    contenders.filter(guess => guess.direction == usual).min_by(guess => guess.cost) else best
+
+  var matches = alignment.cheapest(along(pasts, chosen.direction), entries, chosen.pace)
+  proposal = Reading(entries, chosen.direction, matches)
+  for guess in contenders {
     for stop in disputed_stops(proposal, pasts, guess, limit) { matches[stop] = none }
   }
 
-  Reading(entries, best.direction, matches)
+  Reading(entries, chosen.direction, matches)
 }
 
 // Among similar trees, a reversed row can pass for a complete one. `read` then has to agree with
