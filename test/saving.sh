@@ -44,3 +44,10 @@ test "$(wc -l < accepted)" = 6
 test "$(grep -c "there's a walk for .* already" refused)" = 6
 sort accepted > expected
 tail -n +2 busy/tallies.txt | sort | diff expected -
+
+# A book that was made private stays so.
+umask 022
+chmod 600 busy/tallies.txt
+woodlot busy add 2007 30
+mode=$(ls -l busy/tallies.txt | cut -c 1-10)
+test "$mode" = -rw------- || { echo "the private book is now $mode"; exit 1; }
