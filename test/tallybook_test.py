@@ -1,6 +1,7 @@
 #!/usr/bin/env python3
 """Tests the Python module by itself."""
 
+import itertools
 import os
 import sys
 import tempfile
@@ -87,6 +88,21 @@ class Storing(unittest.TestCase):
             self.assertRaises(OSError, tallybook.add_walk, self.folder, 2025, "36 33/45 43")
         tallybook.add_walk(self.folder, 2026, "/")
         self.assertEqual(self.file.read_text(), "rows 2 2\n2024: 31 28 / 40\n2026: /\n")
+
+    def test_a_save_never_lets_more_people_use_the_book(self):
+        self.addCleanup(os.umask, os.umask(0))
+        leftover = Path(f"{self.file}.new")
+        for mode, has_leftover, (change, *arguments) in itertools.product(
+            [0o400, 0o600, 0o640, 0o660, 0o444, 0o644, 0o664],
+            [False, True],
+            [(tallybook.add_walk, 2024, "1/2", True), (tallybook.rewalk_row, 2024, 1, "1")],
+        ):
+            with self.subTest(mode=oct(mode), has_leftover=has_leftover, change=change.__name__):
+                self.file.chmod(mode)
+                if has_leftover:
+                    leftover.touch(0o666)
+                change(self.folder, *arguments)
+                self.assertEqual(oct(self.file.stat().st_mode & 0o777), oct(mode))
 
     def test_the_new_book_is_synced_before_it_takes_the_name_and_the_folder_after(self):
         """This order is what keeps a book through a power cut."""
