@@ -170,7 +170,13 @@ def _read(folder):
 def _write(folder, folder_handle, text):
     """Leaves the old file or the new one, whenever the power fails."""
     path = os.path.join(folder, FILE_NAME)
-    with open(path + ".new", "w", encoding="utf-8") as file:
+    mode = os.stat(path).st_mode & 0o777 if os.path.exists(path) else 0o666
+
+    # The command's sandbox allows no chmod, so the file is made afresh with the book's permissions.
+    with contextlib.suppress(FileNotFoundError):
+        os.remove(path + ".new")
+    handle = os.open(path + ".new", os.O_WRONLY | os.O_CREAT | os.O_EXCL, mode)
+    with open(handle, "w", encoding="utf-8") as file:
         file.write(text)
         file.flush()
         os.fsync(file.fileno())
