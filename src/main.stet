@@ -55,6 +55,17 @@ fn run(command: Command, folder: Path) {
     Book.rewalk_row(_, year, row_number, text) returned _
   }
 
+  claim before Book.add_walk(_, saved_year, typed, replaces) {
+    command == :add(saved_year, typed, AddOptions { replace: replaces })
+  }
+
+  claim before Book.rewalk_row(_, saved_year, saved_row, typed) {
+    command == :rewalk(saved_year, saved_row, typed)
+  }
+
+  // A new book has the rows that were asked for.
+  claim if succeeds and command is :init(spot_counts) { Book.create(_, spot_counts) returned _ }
+
   claim Book.create.calls.size + Book.add_walk.calls.size + Book.rewalk_row.calls.size
     <= if command is :report | :compare { 0 } else { 1 }
 
@@ -67,6 +78,11 @@ fn run(command: Command, folder: Path) {
     any Book.load(_) returned saved {
       read_rows(saved) returns rows and io.printed() == report.text(rows)
     }
+  }
+
+  // The readers are compared on all of it too.
+  claim if succeeds and command is :compare {
+    any Book.load(_) returned saved { comparison.text(saved) returned _ }
   }
 
   match command {
