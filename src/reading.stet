@@ -90,3 +90,21 @@ pub proof fn spots_take_entries_in_walking_order(reading: Reading, lower: Size, 
     (below < above) == (reading.direction == :up)
   }
 }
+
+// **No entry vanishes.** One that isn't listed as unplaced is at a spot.
+pub proof fn entries_are_placed_or_listed(reading: Reading, entry: Size) {
+  require entry < reading.entries.size
+  claim if not reading.unplaced().has(entry) {
+    any spot in 0..reading.spot_count() { reading.entry_at(spot) == entry }
+  }
+
+  if reading.matches.find(entry) is some(stop) {
+    spec found = if reading.direction == :up { stop } else { reading.spot_count() - 1 - stop }
+    some_spot_has(reading, entry, found)
+  }
+}
+
+proof fn some_spot_has(reading: Reading, entry: Size, found: Size) {
+  require found < reading.spot_count(), reading.entry_at(found) == entry
+  claim any spot in 0..reading.spot_count() { reading.entry_at(spot) == entry }
+}
