@@ -23,6 +23,13 @@ test "known gaps and stumps needn't be entered, even among trees of one size" {
   expect placed("30 g 30 x 30", "35 36 34") == "35 ? 36 ? 34"
 }
 
+test "a ? says which tree was passed, in a walk that leaves out a gap too" {
+  expect placed("30 30 30 g 30", "35 ? 36 34") == "35 ? 36 ? 34"
+  expect placed("30 30 30 g", "35 36 ?") == "35 36 ? ?"
+  expect placed("30 30 g 30", "35 36 ?") == "35 36 ? ?"
+  expect placed("30 g 30 30", "35 ? 36") == "35 ? ? 36"
+}
+
 test "a new stump takes the place of the tree that's missing" {
   expect placed("20 45 31 60 38", "25 x 36 43") == "25 x 36 ? 43"
 }
