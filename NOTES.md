@@ -1,7 +1,11 @@
 # Notes
 
 ## Open questions
-None.
+- **Should a stump that couldn't be placed count for rule 3?** After `20 45 45 70`, the `x` in `25 x 75` could be tree 2 or 3, so it's listed as not placed and rules nothing out. `30 55 55 80` the next year is then complete, and passes without a `!`, though one of those two trees was entered as a stump. Both sizes could be doubted or left unplaced instead, which would cost the standing tree its size too.
+- **Is a `?` that's typed at a known gap or stump a tree?** It's taken as passing the spot, so `25 ? 65` after `20 g 60` isn't a reason to walk again. If it means a seedling that wasn't measured, the row should be listed.
+- **Should two reversed walks in a row outvote the one before?** After `30 32 34 36`, `42 40 38 36` is reported as perhaps reversed. `48 46 44 42` then follows from it, and isn't. It could be reported until a walk fits the last undoubted one, but then a reversed first walk would be reported every year.
+- **Should skips be lined up in rows that gain 25 to 30 cm a year?** They're tried only up to 24, as asked. In simulated rows that gain about 27, 1.2% of sizes go on a wrong tree, against 0.1% in slower ones. Trying up to 30 would leave more sizes unplaced in short, slow rows.
+- **How long can a row be?** `init` takes up to 16 digits, and `report` on a mistyped row of billions of spots runs out of memory, with exit code 102, until the book is edited. Given a limit, `init` could refuse it.
 
 ## Rules that must always hold
 1. A measurement belongs to at most one tree.
@@ -13,19 +17,20 @@ None.
 
 ## Other rules
 - Trees are numbered from the end where row 1 begins. A row's first walk is taken to be in its usual direction, since there's nothing to check it against.
-- Until something is known of a row, a walk with too few or too many entries can't be placed. Later years aren't used to place it.
+- Until something is known of a row, a walk with too few entries can't be placed. With too many, a spot gets an entry only if it would get the same whichever are dropped. Later years aren't used to place them.
 - A size that two trees could about equally well have goes to neither. Both are unmeasured, and the size is listed as not placed. That includes sizes that fit a slow row one way and a fast row another, as `44 64` does after `20 40 60`. How fast the row grew in earlier years isn't used to choose.
+- The usual direction stands where the sizes fit either way. A walk is said to have gone the other way only if that's clearly better. If it's only a little better, just the entries on which both ways agree are placed.
 - To tell whether a walk is complete, its limit on growth comes from the sizes taken by position. To tell which get a `!`, it comes from the sizes as the report places them, so an unplaced size doesn't count.
 - A row with an entry for every spot, some of them implausible, is still read by position unless another alignment is clearly better. A mature tree on last year's stump is left unplaced.
 - A size with implausible growth is shown with `!`. A later size may follow from it, or from the last one that wasn't doubted.
 - A stump or a gap may have a sprout or a seedling, which grows from 0 cm. It's held to the walk's limit, but doesn't count towards it. A size of 0 is a seedling that's too short to measure, and not a gap.
 - A complete row that fits clearly better the other way round is read by position, with a `!` on each entry.
-- A known gap or stump that was passed without an entry is shown as `?` too, but isn't a reason to walk again. A spot is known to be empty if its latest entry and its last undoubted one are both `x` or `g`.
+- A known gap or stump that was passed, with a `?` or with no entry, is shown as `?` too, but isn't a reason to walk again. A spot is known to be empty if its latest entry other than `?` and its last undoubted one are both `x` or `g`.
 - A row is worth walking again if, in the latest year, a tree that may be standing is unmeasured, an entry is doubted, or a size wasn't placed.
 - Entries are separated by spaces, commas or line breaks, which marks don't need. `X` and `G` are accepted. A tally with any other character, such as a decimal point, is refused.
 - A tally needs a part for every row, in order. A row that wasn't walked is left empty, as in `31 28//40 38`.
 - Years have four digits, and may be added in any order. Each report works out all the histories afresh.
 - A second walk for a year is refused without `--replace`, which also takes the place of that year's `rewalk`s. `rewalk` takes the whole row, in its usual direction.
-- The book is the text file BOOK/tallies.txt. Replaced walks stay in it. A wrong year or a wrong number of spots is mended by editing it.
+- The book is the text file BOOK/tallies.txt. Replaced walks stay in it. A wrong year or a wrong number of spots is mended by editing it. Of two lines for one year, the later counts. A save keeps the file's permissions, less the umask.
 - Any command makes the folder BOOK if it's missing, because the sandbox round Python does so as it starts.
-- The exit code is 2 for a wrong command line, and 1 for a refused tally or a book that can't be read or saved.
+- The exit code is 2 for a wrong command line, and 1 for a refused tally, a book that can't be read or saved, or output that can't be written, as to a closed pipe.

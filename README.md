@@ -60,12 +60,12 @@ These hold for any book, whenever the command gives an answer. That it never cra
 
 **Each row's history**
 - It has every walk that was loaded for the row, under its year, with all of its entries. A row is refused only if one of its tallies can't be read.
-- A measurement belongs to at most one tree, and matches never cross within a row.
-- A spot that has a stump in one year never has a tree of 30 cm or more in the next.
+- A measurement belongs to at most one tree, and matches never cross within a row. Each entry is at a tree or else counts as not placed.
+- A spot that's shown as a stump in one year never has a tree of 30 cm or more in the next. An `x` that wasn't placed isn't covered, which is an open question in NOTES.md.
 - A tree's size is always one of the entries for that row and year. A tree that was given no entry is unmeasured.
 - A row with a plausible entry for every spot is read by position, in fast rows too.
 - Just the implausible sizes get a `!`, unless the walk is complete and may have been reversed, when every size, `x` and `g` in it does.
-- An unmeasured spot counts as a missed tree, unless its latest entry and its last undoubted one are both `x` or `g`.
+- An unmeasured spot counts as a missed tree, unless its latest entry other than `?` and its last undoubted one are both `x` or `g`.
 
 "Plausible" and the limit there are those of the section above. src/rules.stet states them in terms of what the earlier years show, apart from the code that works them out. src/harms.stet proves some consequences in plain numbers: a walk in the usual direction that gives every spot a size, 0 to 15 cm a year above its size on the last walk, is never moved. And a tree's size always gets a `!` if it's over 2 cm below an undoubted one from the last walk, or over 30 cm a year above it.
 
@@ -76,6 +76,7 @@ These hold for any book, whenever the command gives an answer. That it never cra
 
 **Saving**
 - An `add` or a `rewalk` that succeeds has handed its tally to the Python module as it was typed, and Python reported no error. A tally that can't be read is never handed over, and `add` asks to replace a walk only with `--replace`.
+- An `init` that succeeds has handed it the numbers of spots as they were typed.
 - `report` and `compare` never ask it to save.
 
 ## What's only tested
@@ -84,17 +85,17 @@ The proofs start at the entries that the parser finds in what Python loads. That
 - **All of the Python.** Drawn adds, replacements and rewalks are compared with a plain model. Saving is tried with several commands at once, with a failure at each sync and at the rename, and for the order of those, but not with a real power cut.
 - **That the old reader reads by position,** and so agrees on complete walks, and what `compare` lists.
 - **The spacing of the tables,** which a library does, and the wording of the reasons to walk again. The printed reports of drawn books are read back, and each typed entry is found in them.
-- **Whether a complete walk may have been reversed,** and where the entries of an imperfect walk go. The proofs would still hold if none of those entries were placed.
+- **Whether a complete walk may have been reversed,** and where the entries of an imperfect walk go and which way it went. The proofs would still hold if none of those entries were placed, or if a skipped tree were given its neighbour's size.
 
-**Which tree was skipped is a judgement, and can be wrong.** The search is tested against trying every alignment of short rows, and scored on simulated rows in which 5% of trees are skipped and 20% of walks are reversed:
+**Which tree was skipped is a judgement, and can be wrong.** The search is tested against trying every alignment of short rows, and on drawn rows whose trees all gain the same, where a skip must never put a size on a wrong tree. It's scored on simulated rows of 20, in which 5% of trees are skipped and 20% of walks are reversed:
 
 | Trees in a row | Typical gain, in cm a year | Sizes on the right tree | Not placed | On a wrong tree |
 |-|-|-|-|-|
 | varied (girths spread by 8 cm) | 3 to 9 | 90% | 10% | 0.2% |
 | | 11 to 17 | 90% | 10% | 0.2% |
-| | 18 to 24 | 91% | 9% | 0.2% |
-| nearly alike (1 cm) | 3 to 9 | 52% | 45% | 2.4% |
-| | 11 to 17 | 51% | 46% | 3.0% |
-| | 18 to 24 | 51% | 47% | 2.1% |
+| | 18 to 24 | 90% | 10% | 0.2% |
+| nearly alike (1 cm) | 3 to 9 | 53% | 45% | 2.2% |
+| | 11 to 17 | 51% | 46% | 2.5% |
+| | 18 to 24 | 51% | 46% | 2.5% |
 
-So where trees are alike, type `?` for any that you pass. A report on 1,000 trees over 15 years takes about a quarter of a second. Time and memory grow with the square of a row's length, and one imperfect walk of a row of 5,000 takes about 9 s and 400 MB.
+Short rows do worse, since they give less to go on. So where trees are alike or rows are short, keep to the usual direction, and type `?` for any tree that you pass. A report on 1,000 trees over 15 years takes under half a second. Time and memory grow with the square of a row's length, and one imperfect walk of a row of 5,000 takes several seconds and 400 MB.

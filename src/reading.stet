@@ -104,6 +104,7 @@ pub proof fn entries_are_placed_or_listed(reading: Reading, entry: Size) {
   }
 }
 
+// Names the spot, since the prover doesn't find it in a row that was walked down.
 proof fn some_spot_has(reading: Reading, entry: Size, found: Size) {
   require found < reading.spot_count(), reading.entry_at(found) == entry
   claim any spot in 0..reading.spot_count() { reading.entry_at(spot) == entry }
