@@ -209,3 +209,20 @@ test "a gain is spread over the years between two walks" {
 
     """
 }
+
+test "mature trees are doubted if one of them was last year's stump" {
+  expect text([row_of(1, 4, ["20 45 45 70", "25 x 75", "30 55 55 80"])]) == """
+    Row 1
+    tree  2024  2025  2026
+       1    20    25    30
+       2    45     ?   !55
+       3    45     ?   !55
+       4    70    75    80
+    2025: not placed: x (entry 2)
+
+    {key}
+    Worth walking again:
+      row 1: possible stump last year at trees 2, 3
+
+    """
+}
