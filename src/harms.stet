@@ -47,3 +47,33 @@ pub proof fn skipped_trees_are_missed(row: Row, at: Size, spot: Size) {
     }
   }
 }
+
+// Whether an entry that wasn't placed could have been made at a stop: the two are on the same side
+// of every size, x and g that was placed.
+spec fn could_be_at(reading: Reading, entry: Int, stop: Int) -> Bool {
+  every other, matched in reading.matches {
+    if matched is some(placed) and reading.entries[placed] != :unmeasured {
+      (placed < entry and other < stop) or (placed > entry and other > stop)
+    }
+  }
+}
+
+// **A stump never grows back unnoticed, though it wasn't placed.** If every spot where it could
+// have stood has a size of 30 cm or more the next year, each of those sizes is doubted.
+pub proof fn unplaced_stumps_are_remembered(row: Row, at: Size, entry: Size, stop: Size) {
+  require 1 <= at < row.visits.size, stop < row.spot_count
+
+  spec before = row.visits[at - 1].reading
+  spec visit = row.visits[at]
+
+  require visit.year == row.visits[at - 1].year + 1
+  require entry < before.entries.size and before.entries[entry] == :stump
+  require could_be_at(before, entry, stop)
+  require every other in 0..row.spot_count {
+    if could_be_at(before, entry, other) {
+      visit.reading.mark_at(rules.along(before, other)) is :girth(girth) and girth >= 30
+    }
+  }
+
+  claim rules.is_doubted(visit, rules.along(before, stop))
+}

@@ -48,6 +48,16 @@ pub type Row {
     }
   }
 
+  // **If last year's unplaced stumps can't all fit in their stretch, its mature sizes are
+  // doubted.**
+  claim every at, visit in @visits {
+    every spot in 0..@spot_count {
+      if rules.may_be_stump(@visits[..at], visit.year, rules.all_shown(visit), spot) {
+        rules.is_doubted(visit, spot)
+      }
+    }
+  }
+
   // **A complete walk is read by position.**
   claim every at, visit in @visits {
     if rules.is_complete(@visits[..at], visit, @number) {

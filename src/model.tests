@@ -2,7 +2,9 @@
 // what a report shows, and shares no code with growth.stet.
 import ./book { OldReader }
 import ./history { Row }
+import ./reading { Reading }
 import ./tally { Mark }
+import ./woodlots { Coppice }
 
 data Earlier { years: Int, mark: Mark, is_doubted: Bool }
 
@@ -50,6 +52,40 @@ fn model_plausible(row: Row, year: Int, marks: [Mark]) -> List<Bool> {
 fn follows(now: Int, earlier: Earlier, limit: Int) -> Bool {
   before = if earlier.mark is :girth(girth) { girth } else { 0 }
   before - 2 <= now <= before + limit * earlier.years
+}
+
+// Returns the stops strictly between those of the nearest placed entries round an unplaced one.
+fn model_stretch(reading: Reading, unplaced: Int) -> List<Int> {
+  var first = 0, end: Int = reading.spot_count()
+  for stop, matched in reading.matches {
+    entry = matched else continue
+    if reading.entries[entry] == :unmeasured { continue }
+    if entry < unplaced { first = stop + 1 } else { end = min(end, stop) }
+  }
+
+  List.filled_by(end - first, offset => first + offset)
+}
+
+// Returns the spots whose sizes in a walk are doubted for a stump that wasn't placed the year
+// before.
+pub fn model_possible_stumps(row: Row, at: Size) -> Set<Int> {
+  var doubted = Set<Int>()
+  before = row.visits.first_where(visit => visit.year == row.visits[at].year - 1)?.reading
+    else return doubted
+
+  marks = row.visits[at].reading.marks()
+  stretches = before.unplaced()
+    .filter(entry => before.entries[entry] == :stump)
+    .map(entry => model_stretch(before, entry))
+  for stops in stretches {
+    spots = stops.map(stop => if before.direction == :up { stop } else { marks.size - 1 - stop })
+    mature = spots.filter(spot => marks[spot] is :girth(girth) and girth >= 30)
+    if spots.size - mature.size < stretches.count(other => other == stops) {
+      doubted.extend(mature)
+    }
+  }
+
+  doubted
 }
 
 // Each tree gains its season's pace, give or take a little, so many gains fall near the limit.
@@ -108,6 +144,24 @@ test "at any pace, complete walks read as in the old reader, and just the unlike
 
     if not visit.may_be_reversed {
       expect visit.statuses.map(status => status != :doubted) == model_plausible(row, year, marks)
+    }
+  }
+}
+
+test "among stumps that can't be placed, just the unlikely sizes and possible stumps get a !" (
+  coppice: Coppice,
+) {
+  for index, saved in coppice.saved() {
+    row = Row.read(index + 1, saved)
+    for at, visit in row.visits {
+      possible_stumps = model_possible_stumps(row, at)
+      marks = visit.reading.marks()
+      for spot, is_plausible in model_plausible(row, visit.year, marks) {
+        is_doubted = not is_plausible
+          or possible_stumps.has(spot)
+          or visit.may_be_reversed and marks[spot] != :unmeasured
+        expect (visit.statuses[spot] == :doubted) == is_doubted
+      }
     }
   }
 }

@@ -1,6 +1,7 @@
 // The rules on growth as the owner gave them, for claims to use. They look only at what the report
 // shows of the `earlier` walks, and must share no code with growth.stet, which they judge.
 import ./history { Status, Visit }
+import ./reading { Reading }
 import ./tally { Mark }
 
 pub spec fn shown(visit: Visit, spot: Int) -> Mark {
@@ -105,4 +106,62 @@ pub spec fn status_at(earlier: [Visit], visit: Visit, spot: Int) -> Status {
 
   is_likely = fits(earlier, visit.year, all_shown(visit), spot) and not visit.may_be_reversed
   if is_likely { :settled } else { :doubted }
+}
+
+// The rule on stumps that weren't placed counts stops, in the direction that the report gives their
+// walk. This turns a stop into its spot, or a spot into its stop.
+pub spec fn along(reading: Reading, at: Int) -> Int {
+  if reading.direction == :up { at } else { reading.spot_count() - 1 - at }
+}
+
+// A placed entry bounds a stretch, unless it's a ?.
+pub spec fn is_bound(reading: Reading, stop: Int) -> Bool {
+  0 <= stop < reading.spot_count()
+    and reading.matches[stop] is some(entry)
+    and reading.entries[entry] != :unmeasured
+}
+
+// The stretch round a stop lies strictly between these two. They may be past the ends of the row.
+pub spec fn bound_before(reading: Reading, stop: Int) -> Int {
+  range_list(0, stop).last_where(other => is_bound(reading, other)) else -1
+}
+
+pub spec fn bound_after(reading: Reading, stop: Int) -> Int {
+  range_list(0, reading.spot_count())
+      .first_where(other => other > stop and is_bound(reading, other))
+    else reading.spot_count()
+}
+
+// The index of the entry at a bound, which is past the walk's ends where the bound is past the
+// row's.
+pub spec fn entry_of(reading: Reading, bound: Int) -> Int {
+  if bound < 0 { return -1 }
+  if reading.matches.get(bound) is some(some(entry)) { entry } else { reading.entries.size }
+}
+
+// Whether the stretch between two bounds has fewer spots without a mature size, in the `marks` of
+// the next year, than it had x entries. Those weren't placed, or they'd be bounds themselves.
+pub spec fn lacks_room(reading: Reading, first: Int, last: Int, marks: [Mark]) -> Bool {
+  room = range_list(first + 1, last).count(stop => not is_mature_at(marks, along(reading, stop)))
+  stumps = range_list(entry_of(reading, first) + 1, entry_of(reading, last))
+    .count(entry => reading.entries.get(entry) == :stump)
+  room < stumps
+}
+
+pub spec fn is_mature_at(marks: [Mark], spot: Int) -> Bool {
+  marks.get(spot) is some(:girth(girth)) and girth >= 30
+}
+
+pub spec fn may_be_stump_of(reading: Reading, marks: [Mark], spot: Int) -> Bool {
+  stop = along(reading, spot)
+  is_mature_at(marks, spot)
+    and not is_bound(reading, stop)
+    and lacks_room(reading, bound_before(reading, stop), bound_after(reading, stop), marks)
+}
+
+// Whether a walk shows a mature size at a spot that may have been entered as a stump last year.
+pub spec fn may_be_stump(earlier: [Visit], year: Int, marks: [Mark], spot: Int) -> Bool {
+  any before in earlier {
+    before.year == year - 1 and may_be_stump_of(before.reading, marks, spot)
+  }
 }

@@ -58,3 +58,53 @@ fn entries_for(girth: Int, event: Event, care: Care) -> List<Mark> {
     else => [:girth(girth)]
   }
 }
+
+// In a coppice, neighbours are often alike and walks are often short, so many an x can't be placed.
+// A tree that's entered as one goes on growing. The young ones are 29 or 30 cm in the third year.
+table Stool | first_girth: Int {
+  young     | 20
+  grown     | 45
+  old_stock | 90
+}
+
+type Entry = size | short_size | wild_size | stump | stump_and_size | gap | passed_over | skipped
+type Route = usual | usual_and_careful | reversed | reversed_and_careful
+data Stand { spot_count: Spots, stools: [Stool; 7], entries: [[Entry; 7]; 3], routes: [Route; 3] }
+
+// The walks are a year apart, except that one of the five years may be left out.
+type YearLeftOut = Int where 1 <= it <= 4
+pub type Coppice { year_left_out: YearLeftOut, rows: [Stand; 12] }
+
+pub fn Coppice.saved(self) -> List<SavedRow> {
+  @rows.map(row => {
+    girths = row.stools[..row.spot_count].map(stool => stool.first_girth)
+    var walks = [Walk { year: 2020, tally: girths.map(girth => "{girth}").join(" ") }].list()
+    for index, route in row.routes {
+      age = if index + 1 < @year_left_out { index + 1 } else { index + 2 }
+      is_careful = route is :usual_and_careful | :reversed_and_careful
+      var marks = List<Mark>()
+      for stop, girth in girths {
+        marks += marks_for(girth + 5 * age, row.entries[index][stop], is_careful)
+      }
+
+      if route is :reversed | :reversed_and_careful { marks.reverse() }
+      walks.push(Walk { year: 2020 + age, tally: marks.map(mark => "{mark}").join(" ") })
+    }
+
+    SavedRow { spot_count: row.spot_count, walks }
+  })
+}
+
+fn marks_for(girth: Int, entry: Entry, is_careful: Bool) -> List<Mark> {
+  match entry {
+    :short_size => [:girth(girth - 1)]
+    :wild_size => [:girth(girth + 100)]
+    _ if is_careful => [:girth(girth)]
+    :size => [:girth(girth)]
+    :stump => [:stump]
+    :stump_and_size => [:stump, :girth(girth)]
+    :gap => [:gap]
+    :passed_over => [:unmeasured]
+    :skipped => []
+  }
+}
