@@ -1,7 +1,6 @@
 # Notes
 
 ## Open questions
-- **Should a stump that couldn't be placed count for rule 3?** After `20 45 45 70`, the `x` in `25 x 75` could be tree 2 or 3, so it's listed as not placed and rules nothing out. `30 55 55 80` the next year is then complete, and passes without a `!`, though one of those two trees was entered as a stump. Both sizes could be doubted or left unplaced instead, which would cost the standing tree its size too.
 - **Is a `?` that's typed at a known gap or stump a tree?** It's taken as passing the spot, so `25 ? 65` after `20 g 60` isn't a reason to walk again. If it means a seedling that wasn't measured, the row should be listed.
 - **Should two reversed walks in a row outvote the one before?** After `30 32 34 36`, `42 40 38 36` is reported as perhaps reversed. `48 46 44 42` then follows from it, and isn't. It could be reported until a walk fits the last undoubted one, but then a reversed first walk would be reported every year.
 - **Should skips be lined up in rows that gain 25 to 30 cm a year?** They're tried only up to 24, as asked. In simulated rows that gain about 27, 1.2% of sizes go on a wrong tree, against 0.1% in slower ones. Trying up to 30 would leave more sizes unplaced in short, slow rows.
@@ -10,10 +9,11 @@
 ## Rules that must always hold
 1. A measurement belongs to at most one tree.
 2. Matches never cross: within a row, measurements go to trees in the order in which they were walked.
-3. A recorded stump is never a mature tree the next year.
+3. A stump that was placed is never a mature tree the next year.
 4. A tree that I skipped is shown as unmeasured. Every size in its history is one that I entered for that row in that year.
 5. A complete walk reads just as it did with the old reader, in fast rows too. A row's walk is complete when it has an entry for every spot and each is plausible where it falls. Where agreeing with the old reader would break rule 3, rule 3 wins.
 6. A walk that I saved is never lost, and a measurement that fits no tree is still shown to me.
+7. If last year's unplaced stumps can't all fit in their stretch this year, no mature size there goes without a `!`. That `!` never moves or hides a size of its walk, so rule 5 holds for it too.
 
 ## Other rules
 - Trees are numbered from the end where row 1 begins. A row's first walk is taken to be in its usual direction, since there's nothing to check it against.
@@ -21,12 +21,12 @@
 - A size that two trees could about equally well have goes to neither. Both are unmeasured, and the size is listed as not placed. That includes sizes that fit a slow row one way and a fast row another, as `44 64` does after `20 40 60`. How fast the row grew in earlier years isn't used to choose.
 - The usual direction stands where the sizes fit either way. A walk is said to have gone the other way only if that's clearly better. If it's only a little better, just the entries on which both ways agree are placed.
 - To tell whether a walk is complete, its limit on growth comes from the sizes taken by position. To tell which get a `!`, it comes from the sizes as the report places them, so an unplaced size doesn't count.
-- A row with an entry for every spot, some of them implausible, is still read by position unless another alignment is clearly better. A mature tree on last year's stump is left unplaced.
+- A row with an entry for every spot, some of them implausible, is still read by position unless another alignment is clearly better. A mature tree on a stump that was placed last year is left unplaced.
 - A size with implausible growth is shown with `!`. A later size may follow from it, or from the last one that wasn't doubted.
 - A stump or a gap may have a sprout or a seedling, which grows from 0 cm. It's held to the walk's limit, but doesn't count towards it. A size of 0 is a seedling that's too short to measure, and not a gap.
 - A complete row that fits clearly better the other way round is read by position, with a `!` on each entry.
 - A known gap or stump that was passed, with a `?` or with no entry, is shown as `?` too, but isn't a reason to walk again. A spot is known to be empty if its latest entry other than `?` and its last undoubted one are both `x` or `g`.
-- A row is worth walking again if, in the latest year, a tree that may be standing is unmeasured, an entry is doubted, or a size wasn't placed.
+- A row is worth walking again if, in the latest year, a tree that may be standing is unmeasured, an entry is doubted, or a size wasn't placed. A possible stump is given as the last reason, even after "may have been walked the other way". "Unlikely growth" names such a tree only if its size is implausible too.
 - Entries are separated by spaces, commas or line breaks, which marks don't need. `X` and `G` are accepted. A tally with any other character, such as a decimal point, is refused.
 - A tally needs a part for every row, in order. A row that wasn't walked is left empty, as in `31 28//40 38`.
 - Years have four digits, and may be added in any order. Each report works out all the histories afresh.

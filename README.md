@@ -46,7 +46,7 @@ woodlot plot add 2026 --replace "31 x 42 g 49/63 38 50 44"
 legacy/tallybook.py is the old Python module. The command calls it to save and load the book, and for the old reader's side of `compare`. NOTES.md has the finer rules.
 
 ## How much a tree may grow
-A size is plausible if it's at most 2 cm below the tree's last one, since the tape may read short, and hasn't gained more than the limit for each year between. If the last one was doubted, it may follow from the last undoubted one instead. Any other size gets a `!`. A tree is mature from 30 cm, and is never put on last year's stump.
+A size is plausible if it's at most 2 cm below the tree's last one, since the tape may read short, and hasn't gained more than the limit for each year between. If the last one was doubted, it may follow from the last undoubted one instead. Any other size gets a `!`. A tree is mature from 30 cm, and is never put on a stump that was placed last year.
 
 Each walk of each row has its own limit, which applies to sprouts and seedlings too:
 - Take each tree that gets a size in this walk, and whose latest earlier entry other than `?` is a size too, doubted or not. Its gain is the difference divided by the years between, rounded down.
@@ -55,19 +55,28 @@ Each walk of each row has its own limit, which applies to sprouts and seedlings 
 
 Skipped trees and reversed walks are lined up in rows that gain up to 24 cm a year. But a reversed walk that's plausible as it stands counts as complete, which is likelier under a high limit. It's read by position, and reported if it fits clearly better the other way.
 
+## A stump that wasn't placed
+After `20 45 45 70`, the `x` in `25 x 75` could be tree 2 or tree 3, so it's listed as not placed. If the next year's walk is `30 55 55 80`, both trees show `!55`, and the row is listed with `possible stump last year at trees 2, 3`. The rule is:
+- Take the walk in the direction that the report gives it. An `x` that wasn't placed lies in a **stretch**: the spots strictly between those of the nearest placed entries before and after it. A placed `?` doesn't bound a stretch. Where there's no such entry, the stretch runs to that end of the row. It may have no spots, and then nothing is doubted.
+- In the very next calendar year, count the stretch's spots that don't show a size of 30 cm or more. **If they're fewer than its unplaced `x` entries, every size of 30 or more in the stretch gets a `!`.**
+- Those sizes stay at their trees, and later years treat them as any other doubted size.
+
+The report can't know which tree was the stump, so **this can doubt a standing tree too.** An unplaced `g` rules nothing out.
+
 ## What's proved
 These hold for any book, whenever the command gives an answer. That it never crashes isn't proved.
 
 **Each row's history**
 - It has every walk that was loaded for the row, under its year, with all of its entries. A row is refused only if one of its tallies can't be read.
 - A measurement belongs to at most one tree, and matches never cross within a row. Each entry is at a tree or else counts as not placed.
-- A spot that's shown as a stump in one year never has a tree of 30 cm or more in the next. An `x` that wasn't placed isn't covered, which is an open question in NOTES.md.
+- A spot that's shown as a stump in one year never has a tree of 30 cm or more in the next.
+- If last year's unplaced stumps can't all fit in their stretch, every size of 30 cm or more there gets a `!`.
 - A tree's size is always one of the entries for that row and year. A tree that was given no entry is unmeasured.
-- A row with a plausible entry for every spot is read by position, in fast rows too.
-- Just the implausible sizes get a `!`, unless the walk is complete and may have been reversed, when every size, `x` and `g` in it does.
+- A row with a plausible entry for every spot is read by position, in fast rows too, and whether or not it has possible stumps.
+- Just the implausible sizes and the possible stumps get a `!`, unless the walk is complete and may have been reversed, when every size, `x` and `g` in it does.
 - An unmeasured spot counts as a missed tree, unless its latest entry other than `?` and its last undoubted one are both `x` or `g`.
 
-"Plausible" and the limit there are those of the section above. src/rules.stet states them in terms of what the earlier years show, apart from the code that works them out. src/harms.stet proves some consequences in plain numbers: a walk in the usual direction that gives every spot a size, 0 to 15 cm a year above its size on the last walk, is never moved. And a tree's size always gets a `!` if it's over 2 cm below an undoubted one from the last walk, or over 30 cm a year above it.
+"Plausible", the limit and a stretch there are those of the sections above. src/rules.stet states them in terms of what the earlier years show, apart from the code that works them out. src/harms.stet proves some consequences in plain numbers: a walk in the usual direction that gives every spot a size, 0 to 15 cm a year above its size on the last walk, is never moved. And a tree's size always gets a `!` if it's over 2 cm below an undoubted one from the last walk, or over 30 cm a year above it. If every spot where an unplaced `x` could have stood has a size of 30 or more the next year, each of those gets a `!`.
 
 **The report**
 - What `report` prints is made from the histories of all the rows that were loaded. Each row's table is given a cell for every tree and walk, with just what the history has there.
@@ -94,7 +103,7 @@ The proofs start at the entries that the parser finds in what Python loads. That
 | varied (girths spread by 8 cm) | 3 to 9 | 90% | 10% | 0.2% |
 | | 11 to 17 | 90% | 10% | 0.2% |
 | | 18 to 24 | 90% | 10% | 0.2% |
-| nearly alike (1 cm) | 3 to 9 | 53% | 45% | 2.2% |
+| nearly alike (1 cm) | 3 to 9 | 52% | 45% | 2.2% |
 | | 11 to 17 | 51% | 46% | 2.5% |
 | | 18 to 24 | 51% | 46% | 2.5% |
 

@@ -25,11 +25,13 @@ pub data Past {
   sightings: List<Sighting> = [],
 }
 
+pub fn is_mature(mark: Mark) -> Bool { mark is :girth(girth) and girth >= mature_girth }
+
 // A stump may sprout, but it can't be a mature tree in a year. No alignment may say that it is.
 pub fn Past.rules_out(self, mark: Mark) -> Bool {
   claim result == (@was_stump_last_year and mark is :girth(girth) and girth >= 30)
 
-  @was_stump_last_year and mark is :girth(girth) and girth >= mature_girth
+  @was_stump_last_year and is_mature(mark)
 }
 
 // A mark that isn't plausible may still be right, or be a typing mistake for the right tree.

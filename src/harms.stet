@@ -28,10 +28,10 @@ pub proof fn wild_sizes_are_doubted(row: Row, at: Size, spot: Size) {
   spec before = row.visits[at - 1]
   spec visit = row.visits[at]
   claim if before.reading.mark_at(spot) is :girth(then)
-      and before.statuses[spot] != :doubted
+      and before.statuses[spot] is not :doubted(_)
       and visit.reading.mark_at(spot) is :girth(now)
       and (now < then - 2 or now > then + 30 * (visit.year - before.year)) {
-    visit.statuses[spot] == :doubted
+    visit.statuses[spot] is :doubted(_)
   }
 }
 
@@ -43,7 +43,7 @@ pub proof fn skipped_trees_are_missed(row: Row, at: Size, spot: Size) {
   spec visit = row.visits[at]
   claim if visit.reading.mark_at(spot) == :unmeasured and visit.statuses[spot] != :missed {
     any before in row.visits[..at] {
-      before.reading.mark_at(spot) is :stump | :gap and before.statuses[spot] != :doubted
+      before.reading.mark_at(spot) is :stump | :gap and before.statuses[spot] is not :doubted(_)
     }
   }
 }
@@ -76,4 +76,36 @@ pub proof fn unplaced_stumps_are_remembered(row: Row, at: Size, entry: Size, sto
   }
 
   claim rules.is_doubted(visit, rules.along(before, stop))
+
+  full_stretch_lacks_room(before, rules.all_shown(visit), entry, stop)
+  prove rules.may_be_stump(
+    row.visits[..at],
+    visit.year,
+    rules.all_shown(visit),
+    rules.along(before, stop),
+  )
+}
+
+proof fn full_stretch_lacks_room(before: Reading, marks: [Mark], entry: Size, stop: Size) {
+  require entry < before.entries.size and before.entries[entry] == :stump
+  require stop < before.spot_count() and could_be_at(before, entry, stop)
+  require every other in 0..before.spot_count() {
+    if could_be_at(before, entry, other) { rules.is_mature_at(marks, rules.along(before, other)) }
+  }
+
+  claim rules.may_be_stump_of(before, marks, rules.along(before, stop))
+
+  spec first = rules.bound_before(before, stop)
+  spec last = rules.bound_after(before, stop)
+  prove not rules.is_bound(before, stop)
+  prove every other in first + 1..last { not rules.is_bound(before, other) }
+  prove every other in first + 1..last { could_be_at(before, entry, other) }
+  prove rules.entry_of(before, first) < entry < rules.entry_of(before, last)
+  spec between = range_list(rules.entry_of(before, first) + 1, rules.entry_of(before, last))
+  prove between[entry - rules.entry_of(before, first) - 1] == entry
+  prove between.count(other => before.entries.get(other) == :stump) > 0
+  prove range_list(first + 1, last)
+      .count(other => not rules.is_mature_at(marks, rules.along(before, other)))
+    == 0
+  prove rules.lacks_room(before, first, last, marks)
 }

@@ -6,13 +6,19 @@ import ./growth { Limit, Past, Sighting }
 import ./placing
 import ./reading { Direction, Reading }
 import ./rules
+import ./stumps
 import ./tally { Mark }
 
 // What a walk leaves to check at one spot.
 pub type Status =
   | settled
-  | missed   // A tree may stand here, and it has no size.
-  | doubted  // The mark may be mistyped, or belong to another tree.
+  | missed          // A tree may stand here, and it has no size.
+  | doubted(Doubt)  // The mark may be mistyped, or belong to another tree.
+
+pub data Doubt {
+  is_unlikely: Bool,   // The size is implausible, or the whole walk may have been reversed.
+  may_be_stump: Bool,  // An x that wasn't placed last year may belong here.
+} where is_unlikely or may_be_stump
 
 // One year's walk of one row.
 pub data Visit {
@@ -65,8 +71,8 @@ pub type Row {
     }
   }
 
-  // **Just the unlikely sizes are doubted, and just the trees that may be standing are missed.**
-  // Only a complete walk is doubted as a whole.
+  // **Just the unlikely sizes and the possible stumps are doubted, and just the trees that may be
+  // standing are missed.** Only a complete walk is doubted as a whole.
   claim every at, visit in @visits {
     every spot, status in visit.statuses { status == rules.status_at(@visits[..at], visit, spot) }
   }
@@ -128,8 +134,11 @@ pub fn Row.add_walk(edit self, year: Year, entries: [Mark]) {
   may_be_reversed = placing.may_be_reversed(pasts, entries, Direction.usual_for(@number))
   marks = reading.marks()
   limit = growth.limit_of_walk(pasts, marks)
-  statuses =
-    List.filled_by(@spot_count, spot => status(pasts[spot], marks[spot], limit, may_be_reversed))
+  suspects = @possible_stumps(year, marks)
+  statuses = List.filled_by(@spot_count, spot => {
+    status(pasts[spot], marks[spot], limit, may_be_reversed, suspects[spot])
+  })
+
   visit = Visit { year, reading, statuses, may_be_reversed }
 
   // Row's claims are in the terms of rules.stet, and the code above works from the pasts.
@@ -150,12 +159,35 @@ pub fn Row.add_walk(edit self, year: Year, entries: [Mark]) {
   prove every at in 0..@visits.size { @visits[..at] == (old @visits)[..at] }
 }
 
-fn status(past: Past, mark: Mark, limit: Limit, may_be_reversed: Bool) -> Status {
+fn status(
+  past: Past,
+  mark: Mark,
+  limit: Limit,
+  may_be_reversed: Bool,
+  may_be_stump: Bool,
+) -> Status {
   if mark == :unmeasured {
     return if past.is_known_gap() { :settled } else { :missed }
   }
 
-  if may_be_reversed or not past.is_plausible(mark, limit) { :doubted } else { :settled }
+  is_unlikely = may_be_reversed or not past.is_plausible(mark, limit)
+  if is_unlikely or may_be_stump { :doubted(Doubt { is_unlikely, may_be_stump }) } else { :settled }
+}
+
+// Says of each spot whether its size in `year` may be on a stump that wasn't placed the year
+// before.
+fn Row.possible_stumps(self, year: Year, marks: [Mark]) -> List<Bool> {
+  require @is_before(year), marks.size == @spot_count
+  claim result.size == @spot_count
+  claim every spot, is_suspect in result {
+    is_suspect == rules.may_be_stump(@visits, year, marks, spot)
+  }
+
+  if @visits.last() is some(last) and last.year + 1 == year {
+    return stumps.suspects(last.reading, marks)
+  }
+
+  List.filled(@spot_count, false)
 }
 
 pub fn Row.is_before(self, year: Year) -> Bool { @visits.all(visit => visit.year < year) }
@@ -197,7 +229,7 @@ fn Row.sightings(self, spot: Size, year: Year) -> List<Sighting> {
     mark = visit.reading.mark_at(spot)
     if mark == :unmeasured { continue }
 
-    is_doubted = visit.statuses[spot] == :doubted
+    is_doubted = visit.statuses[spot] is :doubted(_)
     sighting = Sighting { years_ago: year - visit.year, mark, is_doubted }
     if not is_doubted { return sightings + [sighting] }
     if sightings.is_empty() { sightings.push(sighting) }

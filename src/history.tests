@@ -9,7 +9,7 @@ fn last_of(spot_count: SpotCount, tallies: [Str]) -> Text {
   visit = row.visits.last() else panic("there's at least one tally")
   List
     .filled_by(spot_count, spot => {
-      "{if visit.statuses[spot] == :doubted { "!" } else { "" }}{visit.reading.mark_at(spot)}"
+      "{if visit.statuses[spot] is :doubted(_) { "!" } else { "" }}{visit.reading.mark_at(spot)}"
     })
     .join(" ")
 }
@@ -109,4 +109,18 @@ test "a saved walk that can't be read is named, and not left out" {
     row_number: 3,
     error: :unknown_mark('o'),
   }
+}
+
+test "an unplaced stump is forgotten after a year with no walk" {
+  var row = Row(1, 4)
+  row.add_walk(2024, tally.parse_row("20 45 45 70"))
+  row.add_walk(2025, tally.parse_row("25 x 75"))
+  row.add_walk(2027, tally.parse_row("35 60 60 85"))
+  expect row.visits[2].statuses.all(status => status == :settled)
+}
+
+test "a size may follow from a possible stump's, or from the last undoubted one" {
+  tallies: [Str] = ["20 45 45 70", "25 x 75", "30 55 55 80", "35 60 50 85"]
+  expect last_of(4, tallies[..3]) == "30 !55 !55 80"
+  expect last_of(4, tallies) == "35 60 50 85"
 }

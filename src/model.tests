@@ -1,5 +1,5 @@
 // Checks whole histories against the rules on growth as the owner gave them. The model reads only
-// what a report shows, and shares no code with growth.stet.
+// what a report shows, and shares no code with growth.stet or stumps.stet.
 import ./book { OldReader }
 import ./history { Row }
 import ./reading { Reading }
@@ -13,7 +13,7 @@ fn earlier_entries(row: Row, spot: Size, year: Int) -> List<Earlier> {
   entries = row.visits.reversed().map(visit => Earlier {
     years: year - visit.year,
     mark: visit.reading.mark_at(spot),
-    is_doubted: visit.statuses[spot] == :doubted,
+    is_doubted: visit.statuses[spot] is :doubted(_),
   })
 
   entries.filter(entry => entry.years > 0 and entry.mark != :unmeasured)
@@ -35,7 +35,7 @@ fn model_limit(row: Row, year: Int, marks: [Mark]) -> Int {
 }
 
 // Says of each mark whether it's plausible, if the walk in `year` is read as `marks`.
-fn model_plausible(row: Row, year: Int, marks: [Mark]) -> List<Bool> {
+pub fn model_plausible(row: Row, year: Int, marks: [Mark]) -> List<Bool> {
   limit = model_limit(row, year, marks)
   List.filled_by(marks.size, spot => {
     :girth(now) = marks[spot] else return true
@@ -86,6 +86,18 @@ pub fn model_possible_stumps(row: Row, at: Size) -> Set<Int> {
   }
 
   doubted
+}
+
+fn expect_doubts_of_model(row: Row, at: Size) {
+  visit = row.visits[at]
+  marks = visit.reading.marks()
+  possible_stumps = model_possible_stumps(row, at)
+  for spot, is_plausible in model_plausible(row, visit.year, marks) {
+    is_doubted = not is_plausible
+      or possible_stumps.has(spot)
+      or visit.may_be_reversed and marks[spot] != :unmeasured
+    expect (visit.statuses[spot] is :doubted(_)) == is_doubted
+  }
 }
 
 // Each tree gains its season's pace, give or take a little, so many gains fall near the limit.
@@ -142,9 +154,7 @@ test "at any pace, complete walks read as in the old reader, and just the unlike
       expect not visit.may_be_reversed
     }
 
-    if not visit.may_be_reversed {
-      expect visit.statuses.map(status => status != :doubted) == model_plausible(row, year, marks)
-    }
+    expect_doubts_of_model(row, index + 1)
   }
 }
 
@@ -153,16 +163,7 @@ test "among stumps that can't be placed, just the unlikely sizes and possible st
 ) {
   for index, saved in coppice.saved() {
     row = Row.read(index + 1, saved)
-    for at, visit in row.visits {
-      possible_stumps = model_possible_stumps(row, at)
-      marks = visit.reading.marks()
-      for spot, is_plausible in model_plausible(row, visit.year, marks) {
-        is_doubted = not is_plausible
-          or possible_stumps.has(spot)
-          or visit.may_be_reversed and marks[spot] != :unmeasured
-        expect (visit.statuses[spot] == :doubted) == is_doubted
-      }
-    }
+    for at in 0..row.visits.size { expect_doubts_of_model(row, at) }
   }
 }
 

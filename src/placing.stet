@@ -112,7 +112,7 @@ fn disputed_stops(proposal: Reading, pasts: [Past], rival: Guess, limit: Int) ->
 
 // Puts the spots in the order that a walk reaches them, or a full walk's entries in the spots'
 // order.
-fn along<T: Copy>(spots: [T], direction: Direction) -> List<T> {
+pub fn along<T: Copy>(spots: [T], direction: Direction) -> List<T> {
   if direction == :up { copy spots } else { spots.reversed() }
 }
 

@@ -2,8 +2,9 @@
 // share no code with the histories or the report.
 import ./book { SavedRow, Walk }
 import ./history { Row }
+import ./model { model_plausible, model_possible_stumps }
 import ./report
-import ./woodlots { Woodlot }
+import ./woodlots { Coppice, Woodlot }
 
 fn report_on(saved: [SavedRow]) -> Text {
   report.text(List.filled_by(saved.size, index => Row.read(index + 1, saved[index])))
@@ -121,20 +122,31 @@ fn name_trees(numbers: [Text]) -> Text {
 }
 
 // The table doesn't show why a walk was doubted, so `may_be_reversed` comes from the history.
-fn expected_reasons(columns: [Column], may_be_reversed: Bool) -> List<Text> {
+// Nor does it show why a size was, which comes from the model.
+fn expected_reasons(columns: [Column], row: Row) -> List<Text> {
   latest = columns[columns.size - 1]
-  var missed = List<Text>(), doubted = List<Text>(), reasons = List<Text>()
+  visit = row.visits[columns.size - 1]
+  is_plausible = model_plausible(row, visit.year, visit.reading.marks())
+  possible_stumps = model_possible_stumps(row, columns.size - 1)
+
+  var missed = List<Text>(), unlikely = List<Text>(), stumps = List<Text>(), reasons = List<Text>()
   for spot, cell in latest.cells {
     if cell == "?" and may_have_tree(columns, spot) { missed.push("{spot + 1}") }
-    if cell.starts_with("!") { doubted.push("{spot + 1}") }
+    if possible_stumps.has(spot) {
+      expect cell.starts_with("!")
+      stumps.push("{spot + 1}")
+      if is_plausible[spot] { continue }
+    }
+
+    if cell.starts_with("!") { unlikely.push("{spot + 1}") }
   }
 
   if not missed.is_empty() { reasons.push("{name_trees(missed)} unmeasured") }
-  if may_be_reversed {
+  if visit.may_be_reversed {
     expect latest.cells.all(cell => cell == "?" or cell.starts_with("!"))
     reasons.push("may have been walked the other way")
-  } else if not doubted.is_empty() {
-    reasons.push("unlikely growth at {name_trees(doubted)}")
+  } else if not unlikely.is_empty() {
+    reasons.push("unlikely growth at {name_trees(unlikely)}")
   }
 
   match latest.unplaced.count(unplaced => unplaced.word.to_int() is not none) {
@@ -143,11 +155,14 @@ fn expected_reasons(columns: [Column], may_be_reversed: Bool) -> List<Text> {
     count => reasons.push("{count} sizes not placed")
   }
 
+  if not stumps.is_empty() {
+    reasons.push("possible stump last year at {name_trees(stumps)}")
+  }
+
   reasons
 }
 
-test "the rows to walk again are just those whose tables show a reason" (lot: Woodlot) {
-  saved = lot.saved()
+fn expect_rows_listed(saved: [SavedRow]) {
   text = report_on(saved)
   sections = text.split_text("\n\n").list()
 
@@ -155,7 +170,7 @@ test "the rows to walk again are just those whose tables show a reason" (lot: Wo
   for index, row in saved {
     columns = read_section(sections[index], index + 1, row.spot_count)
     last = row.walks.size - 1
-    reasons = expected_reasons(columns, Row.read(index + 1, row).visits[last].may_be_reversed)
+    reasons = expected_reasons(columns, Row.read(index + 1, row))
     if reasons.is_empty() { continue }
 
     why = if row.walks[last].tally.is_empty() { "not walked" } else { reasons.join("; ") }
@@ -168,4 +183,15 @@ test "the rows to walk again are just those whose tables show a reason" (lot: Wo
     } else {
       "Worth walking again:\n{lines}"
     }
+}
+
+test "the rows to walk again are just those whose tables show a reason" (lot: Woodlot) {
+  expect_rows_listed(lot.saved())
+}
+
+test "the report is as faithful and lists the right rows among stumps that can't be placed" (
+  coppice: Coppice,
+) {
+  expect_faithful_report(coppice.saved())
+  expect_rows_listed(coppice.saved())
 }

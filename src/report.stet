@@ -56,7 +56,7 @@ fn table_lines(row: Row) -> List<List<Text>> {
 
 fn cell(visit: Visit, spot: Size) -> Text {
   mark = visit.reading.mark_at(spot)
-  if visit.statuses[spot] == :doubted { "!{mark}" } else { "{mark}" }
+  if visit.statuses[spot] is :doubted(_) { "!{mark}" } else { "{mark}" }
 }
 
 // Says what the table can't show.
@@ -106,11 +106,13 @@ fn reasons_to_walk_again(visit: Visit) -> List<Text> {
   if entries.is_empty() and visit.statuses.has(:missed) { return ["not walked"] }
 
   var reasons = List<Text>()
-  if trees_with(visit, :missed) is some(trees) { reasons.push("{trees} unmeasured") }
+  if trees_with(visit, status => status == :missed) is some(trees) {
+    reasons.push("{trees} unmeasured")
+  }
 
   if visit.may_be_reversed {
     reasons.push("may have been walked the other way")
-  } else if trees_with(visit, :doubted) is some(trees) {
+  } else if trees_with(visit, is_unlikely) is some(trees) {
     reasons.push("unlikely growth at {trees}")
   }
 
@@ -119,16 +121,23 @@ fn reasons_to_walk_again(visit: Visit) -> List<Text> {
     reasons.push("{unplaced.with_noun("size", "sizes")} not placed")
   }
 
+  if trees_with(visit, may_be_stump) is some(trees) {
+    reasons.push("possible stump last year at {trees}")
+  }
+
   reasons
 }
 
+fn is_unlikely(status: Status) -> Bool { status is :doubted(doubt) and doubt.is_unlikely }
+fn may_be_stump(status: Status) -> Bool { status is :doubted(doubt) and doubt.may_be_stump }
+
 // Names the trees that have a status, as in "trees 2, 5", or returns none if there aren't any.
-fn trees_with(visit: Visit, wanted: Status) -> Text? {
-  claim (result is not none) == visit.statuses.has(wanted)
+fn trees_with(visit: Visit, is_wanted: pure fn(Status) -> Bool) -> Text? {
+  claim (result is not none) == visit.statuses.any(is_wanted)
 
   var numbers = List<Text>()
   for spot, status in visit.statuses {
-    if status == wanted { numbers.push("{spot + 1}") }
+    if is_wanted(status) { numbers.push("{spot + 1}") }
   }
 
   if numbers.is_empty() { return none }

@@ -1,6 +1,7 @@
 // The rules on growth as the owner gave them, for claims to use. They look only at what the report
-// shows of the `earlier` walks, and must share no code with growth.stet, which they judge.
-import ./history { Status, Visit }
+// shows of the `earlier` walks, and must share no code with growth.stet or stumps.stet, which they
+// judge.
+import ./history { Doubt, Status, Visit }
 import ./reading { Reading }
 import ./tally { Mark }
 
@@ -9,7 +10,7 @@ pub spec fn shown(visit: Visit, spot: Int) -> Mark {
 }
 
 pub spec fn is_doubted(visit: Visit, spot: Int) -> Bool {
-  0 <= spot < visit.statuses.size and visit.statuses[spot] == :doubted
+  0 <= spot < visit.statuses.size and visit.statuses[spot] is :doubted(_)
 }
 
 // The latest walk that shows anything but ? at a spot.
@@ -104,8 +105,10 @@ pub spec fn status_at(earlier: [Visit], visit: Visit, spot: Int) -> Status {
     return if is_known_empty(earlier, spot) { :settled } else { :missed }
   }
 
-  is_likely = fits(earlier, visit.year, all_shown(visit), spot) and not visit.may_be_reversed
-  if is_likely { :settled } else { :doubted }
+  is_unlikely = visit.may_be_reversed or not fits(earlier, visit.year, all_shown(visit), spot)
+  is_suspect = may_be_stump(earlier, visit.year, all_shown(visit), spot)
+  if not is_unlikely and not is_suspect { return :settled }
+  :doubted(Doubt { is_unlikely, may_be_stump: is_suspect })
 }
 
 // The rule on stumps that weren't placed counts stops, in the direction that the report gives their

@@ -56,7 +56,7 @@ spec fn section_for(row: Row) -> [u8] {
 
 spec fn calls_for_another_walk(visit: Visit) -> Bool {
   visit.statuses.has(:missed)
-    or visit.statuses.has(:doubted)
+    or visit.statuses.any(status => status is :doubted(_))
     or visit.may_be_reversed
     or any entry, mark in visit.reading.entries {
       mark is :girth(_) and not visit.reading.matches.has(entry)
