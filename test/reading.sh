@@ -52,3 +52,7 @@ echo "2024 row 1$zeros: 7" >> long/tallies.txt
 expect_refusal 1 "tallies.txt, line 3" long report
 echo 'rows 99999999999999999999' > long/tallies.txt
 expect_refusal 1 "tallies.txt, line 1" long report
+
+# A book that was started with an absurd row is refused, and doesn't use up the memory.
+printf 'rows 9999999999999999\n2024: 20 30\n' > long/tallies.txt
+expect_refusal 1 5000 long report

@@ -20,6 +20,7 @@ expect_refusal 1 "there's no walk for 2025" lot rewalk 2025 1 '40'
 expect_refusal 1 "there's no book in that folder" other add 2024 '1/2'
 expect_refusal 2 "needs four digits" lot add 25 '1/2'
 expect_refusal 2 "has to be at least 1" other init 3 0
+expect_refusal 2 5000 other init 9999999999999999
 
 # A save that the system refuses is reported, and leaves the book as it was.
 mkdir lot/tallies.txt.new
