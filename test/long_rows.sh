@@ -1,0 +1,30 @@
+#!/bin/sh
+# A row may have 5000 spots and no more, wherever it is in the book and whatever the command.
+set -eu
+. "$(dirname "$0")/checks.sh"
+
+for spots in 1 999 4999 5000; do
+  woodlot "lot$spots" init 2 $spots
+  woodlot "lot$spots" add 2024 '20 30/'
+  woodlot "lot$spots" rewalk 2024 1 '21 31'
+  woodlot "lot$spots" compare
+  woodlot "lot$spots" report
+  grep -q "^ *$spots  *?\$" out
+done
+
+# These go past each size of integer, and past the digits that Python will convert.
+mkdir old
+for spots in 5001 9999 10000 4294967297 9999999999999999 99999999999999999 \
+  9223372036854775807 18446744073709551617 "1$(printf '%05000d' 0)"; do
+  for rows in "$spots 2 2" "2 $spots 2" "2 2 $spots"; do
+    expect_refusal 2 5000 new init $rows
+    test ! -e new/tallies.txt
+
+    printf 'rows %s\n2024: //\n' "$rows" | tee before > old/tallies.txt
+    for command in report compare 'add 2025 //' 'add 2024 --replace //' 'rewalk 2024 2 20'; do
+      expect_refusal 1 5000 old $command
+      grep -qF 'line 1:' err
+      cmp before old/tallies.txt
+    done
+  done
+done
