@@ -4,7 +4,6 @@
 - **Is a `?` that's typed at a known gap or stump a tree?** It's taken as passing the spot, so `25 ? 65` after `20 g 60` isn't a reason to walk again. If it means a seedling that wasn't measured, the row should be listed.
 - **Should two reversed walks in a row outvote the one before?** After `30 32 34 36`, `42 40 38 36` is reported as perhaps reversed. `48 46 44 42` then follows from it, and isn't. It could be reported until a walk fits the last undoubted one, but then a reversed first walk would be reported every year.
 - **Should skips be lined up in rows that gain 25 to 30 cm a year?** They're tried only up to 24, as asked. In simulated rows that gain about 27, 1.2% of sizes go on a wrong tree, against 0.1% in slower ones. Trying up to 30 would leave more sizes unplaced in short, slow rows.
-- **How long can a row be?** `init` takes up to 16 digits, and `report` on a mistyped row of billions of spots runs out of memory, with exit code 102, until the book is edited. Given a limit, `init` could refuse it.
 
 ## Rules that must always hold
 1. A measurement belongs to at most one tree.
@@ -14,6 +13,7 @@
 5. A complete walk reads just as it did with the old reader, in fast rows too. A row's walk is complete when it has an entry for every spot and each is plausible where it falls. Where agreeing with the old reader would break rule 3, rule 3 wins.
 6. A walk that I saved is never lost, and a measurement that fits no tree is still shown to me.
 7. If last year's unplaced stumps can't all fit in their stretch this year, no mature size there goes without a `!`. That `!` never moves or hides a size of its walk, so rule 5 holds for it too.
+8. No command goes to work on a row of over 5000 spots.
 
 ## Other rules
 - Trees are numbered from the end where row 1 begins. A row's first walk is taken to be in its usual direction, since there's nothing to check it against.
@@ -33,4 +33,4 @@
 - A second walk for a year is refused without `--replace`, which also takes the place of that year's `rewalk`s. `rewalk` takes the whole row, in its usual direction.
 - The book is the text file BOOK/tallies.txt. Replaced walks stay in it. A wrong year or a wrong number of spots is mended by editing it. Of two lines for one year, the later counts. A save keeps the file's permissions, less the umask.
 - Any command makes the folder BOOK if it's missing, because the sandbox round Python does so as it starts.
-- The exit code is 2 for a wrong command line, and 1 for a refused tally, a book that can't be read or saved, or output that can't be written, as to a closed pipe.
+- The exit code is 2 for a wrong command line, which includes an `init` with a row of 0 or over 5000 spots, and 1 for a refused tally, a book that can't be read or saved, or output that can't be written, as to a closed pipe.

@@ -6,6 +6,8 @@ Build it with `stet release -o out/woodlot`, which needs Python 3.11 or later, a
 ## Using it
 Walk up row 1, down row 2, and so on, and type a slash between rows. A number is a girth in whole centimetres, `x` is a stump, `g` is a gap, and `?` is a tree that you didn't measure. The first walk of a row needs an entry for every planting spot. After that, known gaps and stumps can be left out.
 
+A row may have at most 5000 spots, and `init` refuses more. If a book already has a longer row, the other commands refuse it and leave it as it is, so mend line 1 of its tallies.txt.
+
 This starts a book in the folder plot, for rows of 5 and 4 spots. In 2025 the owner passes a gap and walks row 2 the wrong way, and in 2026 misses a tree.
 
 ```sh
@@ -68,6 +70,7 @@ These hold for any book, whenever the command gives an answer. That it never cra
 
 **Each row's history**
 - It has every walk that was loaded for the row, under its year, with all of its entries. A row is refused only if one of its tallies can't be read.
+- It has at most 5000 spots.
 - A measurement belongs to at most one tree, and matches never cross within a row. Each entry is at a tree or else counts as not placed.
 - A spot that's shown as a stump in one year never has a tree of 30 cm or more in the next.
 - If last year's unplaced stumps can't all fit in their stretch, every size of 30 cm or more there gets a `!`.
@@ -85,13 +88,14 @@ These hold for any book, whenever the command gives an answer. That it never cra
 
 **Saving**
 - An `add` or a `rewalk` that succeeds has handed its tally to the Python module as it was typed, and Python reported no error. A tally that can't be read is never handed over, and `add` asks to replace a walk only with `--replace`.
-- An `init` that succeeds has handed it the numbers of spots as they were typed.
+- An `init` that succeeds has handed it the numbers of spots as they were typed, and none over 5000.
 - `report` and `compare` never ask it to save.
 
 ## What's only tested
 The proofs start at the entries that the parser finds in what Python loads. That Python gives the years in order is checked each time that a history is worked out. These are only tested:
 - **Parsing,** against the Python parser.
 - **All of the Python.** Drawn adds, replacements and rewalks are compared with a plain model. Saving is tried with several commands at once, with a failure at each sync and at the rename, and for the order of those, but not with a real power cut.
+- **That a book with a row of over 5000 spots is refused** and left as it is, which the Python does.
 - **That the old reader reads by position,** and so agrees on complete walks, and what `compare` lists.
 - **The spacing of the tables,** which a library does, and the wording of the reasons to walk again. The printed reports of drawn books are read back, and each typed entry is found in them.
 - **Whether a complete walk may have been reversed,** and where the entries of an imperfect walk go and which way it went. The proofs would still hold if none of those entries were placed, or if a skipped tree were given its neighbour's size.

@@ -23,11 +23,12 @@ from dataclasses import dataclass, field
 
 FILE_NAME = "tallies.txt"
 STUMP, GAP, SKIPPED = "x", "g", "?"
+MAX_SPOTS = 5000  # In one row. src/book.stet has this limit too.
 
 ENTRY = re.compile(r"[0-9]+|[^ \t\r\n,]")
+PLAN_LINE = re.compile(r"rows((?: [1-9][0-9]*)+)")
 
-# A number with more digits than these allow wouldn't fit the command's types.
-PLAN_LINE = re.compile(r"rows((?: [1-9][0-9]{0,15})+)")
+# A number with more digits than this allows wouldn't fit the command's types.
 WALK_LINE = re.compile(r"([1-9][0-9]{3})(?: row ([0-9]{1,19}))?:(.*)")
 
 
@@ -136,7 +137,12 @@ def _parse_book(text):
     if not plan:
         raise TallyError(f"{FILE_NAME}, line 1: expected 'rows' and the number of spots in each")
 
-    book = Book([int(count) for count in plan[1].split()])
+    counts = plan[1].split()
+    # The digits are counted first, since int() refuses thousands of them.
+    if any(len(count) > len(str(MAX_SPOTS)) or int(count) > MAX_SPOTS for count in counts):
+        raise TallyError(f"{FILE_NAME}, line 1: a row can have at most {MAX_SPOTS} spots")
+
+    book = Book([int(count) for count in counts])
     for number, line in enumerate(rest, start=2):
         try:
             if line.strip():

@@ -4,7 +4,9 @@ import grants
 import ./tally { Mark }
 
 pub type Year = Int where 1000 <= it <= 9999, "needs four digits"
-pub type SpotCount = Size where it >= 1, "has to be at least 1"
+
+pub const max_spots = 5000  // legacy/tallybook.py has this limit too, for the books that it reads.
+pub type SpotCount = Size where 1 <= it <= max_spots
 
 // What was typed for one row in one year.
 pub data Walk { year: Year, tally: Text }

@@ -106,10 +106,16 @@ fn run(command: Command, folder: Path) {
   }
 }
 
+// A message on SpotCount wouldn't do, since cli has its own for a number that overflows.
+fn with_spot_limits(take error: cli.Error) -> cli.Error {
+  if error.command != "init" or error.reason != :invalid { return error }
+  cli.invalid("woodlot", "SPOTS: has to be at least 1 and at most {book.max_spots}")
+}
+
 fn main() -> u8 {
   claim if result == 0 { run never failed }
 
-  options = cli.read<Options>("woodlot") catch e { return cli.report(e) }
+  options = cli.read<Options>("woodlot") catch e { return cli.report(with_spot_limits(e)) }
   run(options.command, options.book.path()) catch failure {
     message = match failure {
       book.BookError(e) => e.message
