@@ -70,7 +70,6 @@ These hold for any book, whenever the command gives an answer. That it never cra
 
 **Each row's history**
 - It has every walk that was loaded for the row, under its year, with all of its entries. A row is refused only if one of its tallies can't be read.
-- It has at most 5000 spots.
 - A measurement belongs to at most one tree, and matches never cross within a row. Each entry is at a tree or else counts as not placed.
 - A spot that's shown as a stump in one year never has a tree of 30 cm or more in the next.
 - If last year's unplaced stumps can't all fit in their stretch, every size of 30 cm or more there gets a `!`.
@@ -88,11 +87,11 @@ These hold for any book, whenever the command gives an answer. That it never cra
 
 **Saving**
 - An `add` or a `rewalk` that succeeds has handed its tally to the Python module as it was typed, and Python reported no error. A tally that can't be read is never handed over, and `add` asks to replace a walk only with `--replace`.
-- An `init` that succeeds has handed it the numbers of spots as they were typed, and none over 5000.
+- An `init` that succeeds has handed it the numbers of spots as they were typed.
 - `report` and `compare` never ask it to save.
 
 ## What's only tested
-The proofs start at the entries that the parser finds in what Python loads. That Python gives the years in order is checked each time that a history is worked out. These are only tested:
+The proofs start at the entries that the parser finds in what Python loads. That Python gives the years in order is checked each time that a history is worked out, and that no row has over 5000 spots each time that a length is read from it or from the command line. These are only tested:
 - **Parsing,** against the Python parser.
 - **All of the Python.** Drawn adds, replacements and rewalks are compared with a plain model. Saving is tried with several commands at once, with a failure at each sync and at the rename, and for the order of those, but not with a real power cut.
 - **That a book with a row of over 5000 spots is refused** and left as it is, which the Python does.

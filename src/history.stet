@@ -40,9 +40,6 @@ pub type Row {
     every earlier in 0..later { @visits[earlier].year < @visits[later].year }
   }
 
-  // **No history is worked out for a row of over 5000 spots.**
-  claim @spot_count <= 5000
-
   // **A recorded stump is never a mature tree the next year.**
   claim every before in @visits {
     every after in @visits {

@@ -63,11 +63,8 @@ fn run(command: Command, folder: Path) {
     command == :rewalk(saved_year, saved_row, typed)
   }
 
-  // A new book has the rows that were asked for, and none of over 5000 spots.
+  // A new book has the rows that were asked for.
   claim if succeeds and command is :init(spot_counts) { Book.create(_, spot_counts) returned _ }
-  claim before Book.create(_, counts) {
-    every count in counts { count <= 5000 }
-  }
 
   claim Book.create.calls.size + Book.add_walk.calls.size + Book.rewalk_row.calls.size
     <= if command is :report | :compare { 0 } else { 1 }
