@@ -1,9 +1,7 @@
 # Notes
 
 ## Open questions
-- **Is a `?` that's typed at a known gap or stump a tree?** It's taken as passing the spot, so `25 ? 65` after `20 g 60` isn't a reason to walk again. If it means a seedling that wasn't measured, the row should be listed.
-- **Should two reversed walks in a row outvote the one before?** After `30 32 34 36`, `42 40 38 36` is reported as perhaps reversed. `48 46 44 42` then follows from it, and isn't. It could be reported until a walk fits the last undoubted one, but then a reversed first walk would be reported every year.
-- **Should skips be lined up in rows that gain 25 to 30 cm a year?** They're tried only up to 24, as asked. In simulated rows that gain about 27, 1.2% of sizes go on a wrong tree, against 0.1% in slower ones. Trying up to 30 would leave more sizes unplaced in short, slow rows.
+None.
 
 ## Rules that must always hold
 1. A measurement belongs to at most one tree.

@@ -55,7 +55,7 @@ Each walk of each row has its own limit, which applies to sprouts and seedlings 
 - The middle gain is the median of these, or the lower of the two middle ones.
 - **The limit is twice the middle gain, but at least 15 and at most 30 cm a year.** With fewer than two gains, it's 15.
 
-Skipped trees and reversed walks are lined up in rows that gain up to 24 cm a year. But a reversed walk that's plausible as it stands counts as complete, which is likelier under a high limit. It's read by position, and reported if it fits clearly better the other way.
+A reversed walk that's plausible as it stands counts as complete, which is likelier under a high limit. It's read by position, and reported if it fits clearly better the other way.
 
 ## A stump that wasn't placed
 After `20 45 45 70`, the `x` in `25 x 75` could be tree 2 or tree 3, so it's listed as not placed. If the next year's walk is `30 55 55 80`, both trees show `!55`, and the row is listed with `possible stump last year at trees 2, 3`. The rule is:
@@ -64,6 +64,11 @@ After `20 45 45 70`, the `x` in `25 x 75` could be tree 2 or tree 3, so it's lis
 - Those sizes stay at their trees, and later years treat them as any other doubted size.
 
 The report can't know which tree was the stump, so **this can doubt a standing tree too.** An unplaced `g` rules nothing out.
+
+## Limits
+- **A `?` typed at a known gap or stump just passes the spot.** So `25 ? 65` after `20 g 60` isn't a reason to walk again, even if you meant a seedling that you didn't measure.
+- **A second reversed walk in a row may follow from the doubted one, and then isn't reported.** After `30 32 34 36`, `42 40 38 36` is reported as perhaps reversed, but `48 46 44 42` the next year isn't.
+- **Skips and reversals are lined up only in rows that gain up to 24 cm a year.** In a faster row they're likelier to put a size on a wrong tree.
 
 ## What's proved
 These hold for any book, whenever the command gives an answer. That it never crashes isn't proved.

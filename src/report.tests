@@ -357,3 +357,12 @@ test "a possible stump is the last reason to walk again" {
   expect reasons(4, ["30 32 34 36", "x", "46 44 42 40"])
     == "may have been walked the other way; possible stump last year at trees 1, 2, 3, 4"
 }
+
+test "a ? at a known gap or stump just passes the spot" {
+  expect reasons(3, ["20 g 60", "25 ? 65"]) == ""
+  expect reasons(3, ["20 x 60", "25 ? 65"]) == ""
+}
+
+test "a second reversed walk that follows from the doubted one isn't reported" {
+  expect reasons(4, ["30 32 34 36", "42 40 38 36", "48 46 44 42"]) == ""
+}
