@@ -28,3 +28,31 @@ for spots in 5001 9999 10000 4294967297 9999999999999999 99999999999999999 \
     done
   done
 done
+
+# Prints a walk of the longest row, after some growth. Trees 2500 and 2501 are alike, and with a
+# second argument they're entered as one stump.
+walk() {
+  awk -v growth="$1" -v stump="${2:-}" 'BEGIN {
+    for (tree = 1; tree <= 5000; tree++) {
+      if (tree != 2500 && tree != 2501) printf "%d ", 100 + tree * 37 % 101 + growth
+      else if (!stump) printf "%d ", 45 + growth
+      else if (tree == 2500) printf "x "
+    }
+  }'
+}
+
+woodlot longest init 5000
+woodlot longest add 2024 "$(walk 0)"
+woodlot longest add 2025 "$(walk 5 x)"
+woodlot longest add 2026 "$(walk 9)"
+woodlot longest rewalk 2026 1 "$(walk 10)"
+woodlot longest report
+grep '[?!:]' out > remarkable
+diff - remarkable <<'END'
+2500    45     ?   !55
+2501    45     ?   !55
+2025: not placed: x (entry 2500)
+Girths are in cm. x stump, g gap, ? unmeasured, ! doubtful
+Worth walking again:
+  row 1: possible stump last year at trees 2500, 2501
+END
