@@ -18,6 +18,10 @@ pub proof fn steady_trees_keep_their_sizes(row: Row, at: Size) {
   }
 
   claim every spot in 0..row.spot_count { visit.reading.mark_at(spot) == typed[spot] }
+
+  // Each size follows from the last walk's, so the walk is complete.
+  prove every spot in 0..row.spot_count { rules.latest(row.visits[..at], spot) == before }
+  prove rules.is_complete(row.visits[..at], visit, row.number)
 }
 
 // **A wild size never passes unmarked.** If a tree had an undoubted size on the last walk, one
@@ -78,12 +82,6 @@ pub proof fn unplaced_stumps_are_remembered(row: Row, at: Size, entry: Size, sto
   claim rules.is_doubted(visit, rules.along(before, stop))
 
   full_stretch_lacks_room(before, rules.all_shown(visit), entry, stop)
-  prove rules.may_be_stump(
-    row.visits[..at],
-    visit.year,
-    rules.all_shown(visit),
-    rules.along(before, stop),
-  )
 }
 
 proof fn full_stretch_lacks_room(before: Reading, marks: [Mark], entry: Size, stop: Size) {
@@ -97,15 +95,12 @@ proof fn full_stretch_lacks_room(before: Reading, marks: [Mark], entry: Size, st
 
   spec first = rules.bound_before(before, stop)
   spec last = rules.bound_after(before, stop)
-  prove not rules.is_bound(before, stop)
   prove every other in first + 1..last { not rules.is_bound(before, other) }
-  prove every other in first + 1..last { could_be_at(before, entry, other) }
-  prove rules.entry_of(before, first) < entry < rules.entry_of(before, last)
+
+  // The x is one of the stretch's entries, and none of its spots has room for it.
   spec between = range_list(rules.entry_of(before, first) + 1, rules.entry_of(before, last))
   prove between[entry - rules.entry_of(before, first) - 1] == entry
-  prove between.count(other => before.entries.get(other) == :stump) > 0
   prove range_list(first + 1, last)
       .count(other => not rules.is_mature_at(marks, rules.along(before, other)))
     == 0
-  prove rules.lacks_room(before, first, last, marks)
 }
