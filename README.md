@@ -102,7 +102,7 @@ The proofs start at the entries that the parser finds in what Python loads. That
 - **That a book with a row of over 5000 spots is refused** and left as it is, which the Python does.
 - **That the old reader reads by position,** and so agrees on complete walks, and what `compare` lists.
 - **The spacing of the tables,** which a library does, and the wording of the reasons to walk again. The printed reports of drawn books are read back, and each typed entry is found in them.
-- **Whether a complete walk may have been reversed,** and where the entries of an imperfect walk go and which way it went. The proofs would still hold if none of those entries were placed, or if a skipped tree were given its neighbour's size.
+- **Whether a complete walk may have been reversed,** and where the entries of an imperfect walk go and which way it went. The proofs would still hold if none of those entries were placed, or if a skipped tree were given its neighbour's size. So it's only tested that a possible stump keeps its size in an imperfect walk too.
 
 **Which tree was skipped is a judgement, and can be wrong.** The search is tested against trying every alignment of short rows, and on drawn rows whose trees all gain the same, where a skip must never put a size on a wrong tree. It's scored on simulated rows of 20, in which 5% of trees are skipped and 20% of walks are reversed:
 

@@ -124,3 +124,8 @@ test "a size may follow from a possible stump's, or from the last undoubted one"
   expect last_of(4, tallies[..3]) == "30 !55 !55 80"
   expect last_of(4, tallies) == "35 60 50 85"
 }
+
+test "a possible stump keeps its size in a walk that's reversed or short" {
+  expect last_of(5, ["20 45 45 70 99", "25 x 75 104", "109 80 55 55 30"]) == "30 !55 !55 80 109"
+  expect last_of(5, ["20 45 45 70 99", "25 x 75 104", "30 55 55 109"]) == "30 !55 !55 ? 109"
+}
