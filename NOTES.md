@@ -5,30 +5,37 @@ None.
 
 ## Rules that must always hold
 1. A measurement belongs to at most one tree.
-2. Matches never cross: within a row, measurements go to trees in the order in which they were walked.
-3. A stump that was placed is never a mature tree the next year.
-4. A tree that I skipped is shown as unmeasured. Every size in its history is one that I entered for that row in that year.
-5. A complete walk reads just as it did with the old reader, in fast rows too. A row's walk is complete when it has an entry for every spot and each is plausible where it falls. Where agreeing with the old reader would break rule 3, rule 3 wins.
+2. Matches never cross: within a row, a walk's measurements go to trees in the order in which they were walked. That's about the walk alone, and not its checks.
+3. A spot that shows a stump never shows a mature tree the next year, checked or not.
+4. A tree that I skipped is shown as unmeasured, unless I checked it. Every size in its history is one that I entered for that row in that year.
+5. A complete walk reads just as it did with the old reader, in fast rows too. A row's walk is complete when it has an entry for every spot and each is plausible where it falls. That too is about the walk alone. Where agreeing with the old reader would break rule 3, rule 3 wins.
 6. A walk that I saved is never lost, and a measurement that fits no tree is still shown to me.
-7. If last year's unplaced stumps can't all fit in their stretch this year, no mature size there goes without a `!`. That `!` never moves or hides a size of its walk, so rule 5 holds for it too.
+7. If last year's unplaced stumps can't all fit in their stretch this year, no mature size there goes without a `!`, unless it's confirmed or those stumps are settled. That `!` never moves or hides a size of its walk, so rule 5 holds for it too.
 8. No command goes to work on a row of over 5000 spots.
+9. A check goes to the tree that I named, or is shown as not placed. It never moves another entry of that year, and what the walk gave that tree is still shown.
+10. A book without checks reads just as it did before there were any.
 
 ## Other rules
 - Trees are numbered from the end where row 1 begins. A row's first walk is taken to be in its usual direction, since there's nothing to check it against.
 - Until something is known of a row, a walk with too few entries can't be placed. With too many, a spot gets an entry only if it would get the same whichever are dropped. Later years aren't used to place them.
 - A size that two trees could about equally well have goes to neither. Both are unmeasured, and the size is listed as not placed. That includes sizes that fit a slow row one way and a fast row another, as `44 64` does after `20 40 60`. How fast the row grew in earlier years isn't used to choose.
 - The usual direction stands where the sizes fit either way. A walk is said to have gone the other way only if that's clearly better. If it's only a little better, just the entries on which both ways agree are placed.
-- To tell whether a walk is complete, its limit on growth comes from the sizes taken by position. To tell which get a `!`, it comes from the sizes as the report places them, so an unplaced size doesn't count.
-- A row with an entry for every spot, some of them implausible, is still read by position unless another alignment is clearly better. A mature tree on a stump that was placed last year is left unplaced.
-- A size with implausible growth is shown with `!`. A later size may follow from it, or from the last one that wasn't doubted.
+- To tell whether a walk is complete, its limit on growth comes from the sizes taken by position. To tell which get a `!`, it comes from the sizes that the table shows, checks included, so an unplaced size doesn't count.
+- A row with an entry for every spot, some of them implausible, is still read by position unless another alignment is clearly better. A mature tree on a spot that showed a stump last year is left unplaced.
+- A size with implausible growth is shown with `!`, unless it's confirmed. A later size may follow from it, or from the last one that wasn't doubted.
 - A stump or a gap may have a sprout or a seedling, which grows from 0 cm. It's held to the walk's limit, but doesn't count towards it. A size of 0 is a seedling that's too short to measure, and not a gap.
-- A complete row that fits clearly better the other way round is read by position, with a `!` on each entry.
+- A complete row that fits clearly better the other way round is read by position, with a `!` on each unchecked entry other than `?`. That's a reason to walk again only while one of those is left, and it then stands in for "unlikely growth", even at a checked tree.
 - A known gap or stump that was passed, with a `?` or with no entry, is shown as `?` too, but isn't a reason to walk again. A spot is known to be empty if its latest entry other than `?` and its last undoubted one are both `x` or `g`.
-- A row is worth walking again if, in the latest year, a tree that may be standing is unmeasured, an entry is doubted, or a size wasn't placed. A possible stump is given as the last reason, even after "may have been walked the other way". "Unlikely growth" names such a tree only if its size is implausible too.
+- A row is worth walking again if, in the latest year, a tree that may be standing is unmeasured, an entry is doubted, or a size wasn't placed and isn't settled. A possible stump is given as the last reason, even after "may have been walked the other way". "Unlikely growth" names such a tree only if its size is implausible too.
+- A check takes the place of what the walk gave its tree, and of that tree's earlier check. One of 30 cm or more on last year's stump isn't placed: the tree is then unchecked and shows what the walk gave it, even if an earlier check was placed.
+- A checked size is confirmed if it's within 2 cm of the size that the walk gave that tree, or of the check that it replaced, placed or not. Checks before that one, and cancelled ones, confirm nothing.
+- An unplaced entry is settled if its stretch has a checked tree, and no unmeasured tree that may be standing. A tree that was struck out with `?` is checked, and unmeasured too. A check that isn't placed is never settled.
+- A row with a check in the latest year, placed or not, is never listed as "not walked".
 - Entries are separated by spaces, commas or line breaks, which marks don't need. `X` and `G` are accepted. A tally with any other character, such as a decimal point, is refused.
+- Pairs always need a separator, even after a mark. They're saved as typed, on one line. A refusal quotes the first bad pair.
 - A tally needs a part for every row, in order. A row that wasn't walked is left empty, as in `31 28//40 38`.
 - Years have four digits, and may be added in any order. Each report works out all the histories afresh.
-- A second walk for a year is refused without `--replace`, which also takes the place of that year's `rewalk`s. `rewalk` takes the whole row, in its usual direction.
-- The book is the text file BOOK/tallies.txt. Replaced walks stay in it. A wrong year or a wrong number of spots is mended by editing it. Of two lines for one year, the later counts. A save keeps the file's permissions, less the umask.
+- A second walk for a year is refused without `--replace`, which also takes the place of that year's `rewalk`s and checks. `rewalk` takes the whole row, in its usual direction, and cancels that row's checks for the year.
+- The book is the text file BOOK/tallies.txt. Replaced walks and checks stay in it, and a bad check line is refused even if it was cancelled. A wrong year or a wrong number of spots is mended by editing it. Of two lines for one year, the later counts. A save keeps the file's permissions, less the umask.
 - Any command makes the folder BOOK if it's missing, because the sandbox round Python does so as it starts.
-- The exit code is 2 for a wrong command line, which includes an `init` with a row of 0 or over 5000 spots, and 1 for a refused tally, a book that can't be read or saved, or output that can't be written, as to a closed pipe.
+- The exit code is 2 for a wrong command line, which includes an `init` with a row of 0 or over 5000 spots, and 1 for a refused tally or check, a book that can't be read or saved, or output that can't be written, as to a closed pipe.
