@@ -13,6 +13,10 @@ later line takes the place of an earlier one when the book is loaded:
     rows 4 4
     2024: 31 28 x 35/40 g 38 ?
     2024 row 2: 40 g 38 33
+    2024 row 1 check: 2=29 4=x
+
+A check gives single trees of a row an entry each, by their numbers from the
+bottom up. A later walk of that row in that year cancels it.
 """
 
 import contextlib
@@ -24,12 +28,16 @@ from dataclasses import dataclass, field
 FILE_NAME = "tallies.txt"
 STUMP, GAP, SKIPPED = "x", "g", "?"
 MAX_SPOTS = 5000  # In one row. src/book.stet has this limit too.
+MAX_GIRTH = 2**63 - 1  # The most that fits the command's types, as in a tally.
 
 ENTRY = re.compile(r"[0-9]+|[^ \t\r\n,]")
+WORD = re.compile(r"[^ \t\r\n,]+")
+PAIR = re.compile(r"([0-9]+)=([0-9]+|[xXgG?])")
 PLAN_LINE = re.compile(r"rows((?: [1-9][0-9]*)+)")
 
 # A number with more digits than this allows wouldn't fit the command's types.
 WALK_LINE = re.compile(r"([1-9][0-9]{3})(?: row ([0-9]{1,19}))?:(.*)")
+CHECK_LINE = re.compile(r"([1-9][0-9]{3}) row ([0-9]{1,19}) check:(.*)")
 
 
 class TallyError(Exception):
@@ -49,6 +57,34 @@ def parse_row(text):
     return entries
 
 
+def parse_pairs(text, spot_count):
+    """Returns a (tree, entry) for each pair of one check, such as "3=38 7=x", as they were typed."""
+    pairs = {}
+    for word in WORD.findall(text):
+        match = PAIR.fullmatch(word)
+        if not match:
+            raise TallyError(f"'{word}' isn't a tree's number, = and one size, x, g or ?")
+        if not match[1].strip("0") or _is_over(match[1], spot_count):
+            raise TallyError(f"'{word}' names no tree of this row, which has {spot_count}")
+        if match[2].isdigit() and _is_over(match[2], MAX_GIRTH):
+            raise TallyError(f"the size in '{word}' has too many digits")
+
+        tree = int(match[1].lstrip("0"))
+        if tree in pairs:
+            raise TallyError(f"'{word}' names tree {tree} a second time")
+        [pairs[tree]] = parse_row(match[2])
+
+    if not pairs:
+        raise TallyError("a check needs at least one pair, such as 3=38")
+    return list(pairs.items())
+
+
+def _is_over(digits, limit):
+    """The digits are counted first, since int() refuses thousands of them."""
+    digits = digits.lstrip("0") or "0"
+    return len(digits) > len(str(limit)) or int(digits) > limit
+
+
 def read_row(row_number, spot_count, text):
     """Returns what stands at each spot of a row, from the bottom up, or None where nothing is known.
 
@@ -63,12 +99,19 @@ def read_row(row_number, spot_count, text):
 class Book:
     spot_counts: list
     walks: dict = field(default_factory=dict)  # For each year, a text for each row.
+    checks: dict = field(default_factory=dict)  # For each year, each row's pairs, oldest first.
 
     def apply(self, line):
-        """Takes in a line that records a walk of the woodlot or of one row."""
+        """Takes in a line that records a walk of the woodlot or of one row, or a check."""
+        if check := CHECK_LINE.fullmatch(line):
+            self.add_check(int(check[1]), int(check[2]), check[3])
+            return
+
         match = WALK_LINE.fullmatch(line)
         if not match:
-            raise TallyError("expected 'YEAR: TALLY' or 'YEAR row N: TALLY'")
+            raise TallyError(
+                "expected 'YEAR: TALLY' or 'YEAR row N: TALLY' or 'YEAR row N check: PAIRS'"
+            )
 
         year, rows = int(match[1]), [row.strip() for row in match[3].split("/")]
         if match[2] is None:
@@ -83,15 +126,24 @@ class Book:
                 " (keep the slash of a row that you didn't walk)"
             )
         self.walks[year] = rows
+        self.checks[year] = [[] for _ in rows]
 
     def _set_row(self, year, row_number, rows):
+        self._require_row(year, row_number)
+        if len(rows) != 1:
+            raise TallyError("the tally of one row can't have a slash")
+        self.walks[year][row_number - 1] = rows[0]
+        self.checks[year][row_number - 1] = []
+
+    def add_check(self, year, row_number, text):
+        self._require_row(year, row_number)
+        self.checks[year][row_number - 1] += parse_pairs(text, self.spot_counts[row_number - 1])
+
+    def _require_row(self, year, row_number):
         if year not in self.walks:
             raise TallyError(f"there's no walk for {year}")
         if not 1 <= row_number <= len(self.spot_counts):
             raise TallyError(f"there's no row {row_number}")
-        if len(rows) != 1:
-            raise TallyError("the tally of one row can't have a slash")
-        self.walks[year][row_number - 1] = rows[0]
 
 
 def create(folder, spot_counts):
@@ -112,19 +164,30 @@ def add_walk(folder, year, tally, replace=False):
     with _locked(folder) as handle:
         if not replace and year in load(folder).walks:
             raise TallyError(f"there's a walk for {year} already")
-        _add_line(folder, handle, str(year), tally)
+        _add_tally(folder, handle, str(year), tally)
 
 
 def rewalk_row(folder, year, row_number, tally):
     with _locked(folder) as handle:
-        _add_line(folder, handle, f"{year} row {row_number}", tally)
+        _add_tally(folder, handle, f"{year} row {row_number}", tally)
 
 
-def _add_line(folder, folder_handle, heading, tally):
-    """Saves the book with one more line, if it can be loaded and read with that line."""
+def check_trees(folder, year, row_number, pairs):
+    with _locked(folder) as handle:
+        # The pairs are tried as typed, since the line would make a space of any kind of blank.
+        load(folder).add_check(year, row_number, pairs)
+        _add_line(folder, handle, f"{year} row {row_number} check", pairs)
+
+
+def _add_tally(folder, folder_handle, heading, tally):
     for row in tally.split("/"):
         parse_row(row)
-    line = f"{heading}: {' '.join(tally.split())}"
+    _add_line(folder, folder_handle, heading, tally)
+
+
+def _add_line(folder, folder_handle, heading, typed):
+    """Saves the book with one more line, if it can be loaded with that line."""
+    line = f"{heading}: {' '.join(typed.split())}"
 
     text = _read(folder)
     _parse_book(text).apply(line)
@@ -138,8 +201,7 @@ def _parse_book(text):
         raise TallyError(f"{FILE_NAME}, line 1: expected 'rows' and the number of spots in each")
 
     counts = plan[1].split()
-    # The digits are counted first, since int() refuses thousands of them.
-    if any(len(count) > len(str(MAX_SPOTS)) or int(count) > MAX_SPOTS for count in counts):
+    if any(_is_over(count, MAX_SPOTS) for count in counts):
         raise TallyError(f"{FILE_NAME}, line 1: a row can have at most {MAX_SPOTS} spots")
 
     book = Book([int(count) for count in counts])

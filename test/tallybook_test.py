@@ -35,6 +35,24 @@ class Reading(unittest.TestCase):
         self.assertEqual(tallybook.read_row(2, 3, "31 35"), [None, 35, 31])
         self.assertEqual(tallybook.read_row(1, 1, "31 35"), [31])
 
+    def test_pairs_come_in_any_order_with_any_separator(self):
+        self.assertEqual(
+            tallybook.parse_pairs(" 7=X,3=038\r\n010=?\t1=g, 2=0", 10),
+            [(7, "x"), (3, 38), (10, "?"), (1, "g"), (2, 0)],
+        )
+        zeros = "0" * 5000
+        self.assertEqual(tallybook.parse_pairs(f"{zeros}1={zeros}{2**63 - 1}", 1), [(1, 2**63 - 1)])
+
+    def test_a_bad_pair_is_quoted(self):
+        malformed = ["3", "3=", "=38", "x=3", "3=38x", "3=xx", "3=x4=g", "3==38", "3=38.5", "3=-1"]
+        odd = ["-3=38", "3=38/4=40", "\u0663=38", "3=\u0663", "3=38\u00a04=40", "3='", "3=\\"]
+        outside = ["0=38", "00=38", "5=38", "9" * 5000 + "=38"]
+        too_large = [f"3={2**63}", "3=" + "9" * 5000]
+        for pair in malformed + odd + outside + too_large + ["2=50", "2=x", "02=51"]:
+            with self.subTest(pair=pair[:20]), self.assertRaises(TallyError) as refusal:
+                tallybook.parse_pairs(f"2=50 {pair} 1=20", 4)
+            self.assertIn(f"'{pair}'", str(refusal.exception))
+
 
 class Storing(unittest.TestCase):
     def setUp(self):
@@ -52,6 +70,21 @@ class Storing(unittest.TestCase):
             self.file.read_text(), "rows 2 2\n2024: 31 28 / 40\n2024 row 2: 40 38\n2024: /x x\n"
         )
 
+    def test_checks_are_kept_in_order_until_their_row_is_walked_again(self):
+        tallybook.add_walk(self.folder, 2025, "36 33/45")
+        tallybook.check_trees(self.folder, 2024, 1, "2=29\n1=x")
+        tallybook.check_trees(self.folder, 2024, 1, "2=30")
+        tallybook.check_trees(self.folder, 2024, 2, "1=38")
+        tallybook.check_trees(self.folder, 2025, 2, "1=43")
+        first, later = [(2, 29), (1, "x"), (2, 30)], [[], [(1, 43)]]
+        self.assertEqual(tallybook.load(self.folder).checks, {2024: [first, [(1, 38)]], 2025: later})
+
+        tallybook.rewalk_row(self.folder, 2024, 2, "40 38")
+        self.assertEqual(tallybook.load(self.folder).checks, {2024: [first, []], 2025: later})
+        tallybook.add_walk(self.folder, 2024, "/", replace=True)
+        self.assertEqual(tallybook.load(self.folder).checks, {2024: [[], []], 2025: later})
+        self.assertIn("\n2024 row 1 check: 2=29 1=x\n", self.file.read_text())
+
     def test_a_refusal_changes_nothing(self):
         before = self.file.read_text()
         for message, change, *arguments in [
@@ -63,6 +96,13 @@ class Storing(unittest.TestCase):
             ("no row 0", tallybook.rewalk_row, 2024, 0, "1"),
             ("no row 3", tallybook.rewalk_row, 2024, 3, "1"),
             ("can't have a slash", tallybook.rewalk_row, 2024, 1, "1/2"),
+            ("no walk for 2025", tallybook.check_trees, 2025, 1, "1=30"),
+            ("no row -1", tallybook.check_trees, 2024, -1, "1=30"),
+            ("no row 0", tallybook.check_trees, 2024, 0, "1=30"),
+            ("no row 3", tallybook.check_trees, 2024, 3, "1=30"),
+            ("at least one pair", tallybook.check_trees, 2024, 1, " ,\n"),
+            ("'3=30'", tallybook.check_trees, 2024, 1, "1=30 3=30"),
+            ("isn't a tree's number", tallybook.check_trees, 2024, 1, "1=30\u00a02=30"),
         ]:
             self.assertRaisesRegex(TallyError, message, change, self.folder, *arguments)
             self.assertEqual(self.file.read_text(), before)
@@ -137,6 +177,21 @@ class Storing(unittest.TestCase):
             {2024: ["32 29", "40 38"], 2025: ["1", "2"], 2026: ["3", "4"]},
         )
 
+    def test_checks_at_the_same_time_as_other_saves_are_all_kept(self):
+        with mock.patch("os.fsync", lambda _: time.sleep(0.02)), ThreadPoolExecutor(4) as pool:
+            saves = [
+                pool.submit(tallybook.check_trees, self.folder, 2024, 1, "1=32"),
+                pool.submit(tallybook.add_walk, self.folder, 2025, "1/2"),
+                pool.submit(tallybook.check_trees, self.folder, 2024, 1, "2=29"),
+                pool.submit(tallybook.rewalk_row, self.folder, 2024, 2, "40 38"),
+            ]
+            for save in saves:
+                save.result()
+
+        book = tallybook.load(self.folder)
+        self.assertEqual(book.walks, {2024: ["31 28", "40 38"], 2025: ["1", "2"]})
+        self.assertEqual(sorted(book.checks[2024][0]), [(1, 32), (2, 29)])
+
     def test_a_book_saved_by_an_editor_is_read_and_added_to(self):
         self.file.write_bytes(b"\xef\xbb\xbfrows 2 2\r\n2024: 31 28/40")
         tallybook.add_walk(self.folder, 2025, "1/2")
@@ -154,6 +209,20 @@ class Storing(unittest.TestCase):
     def test_a_damaged_line_is_named(self):
         self.file.write_text("rows 2 2\r\n\r\n2024 31 28/40 38\r\n")
         self.assertRaisesRegex(TallyError, "line 3", tallybook.load, self.folder)
+
+    def test_so_is_a_bad_check_though_it_was_cancelled(self):
+        for line in [
+            "2025 row 1 check: 1=30",
+            "2024 row 3 check: 1=30",
+            "2024 check: 1=30",
+            "2024 row 1 check:",
+            "2024 row 1 check: 30",
+            "2024 row 1 check: 3=30",
+            "2024 row 1 check: 1=30 1=31",
+            f"2024 row 1 check: 1={2**63}",
+        ]:
+            self.file.write_text(f"rows 2 2\n2024: /\n{line}\n2024: /\n2025: /\n")
+            self.assertRaisesRegex(TallyError, "line 3", tallybook.load, self.folder)
 
 
 unittest.main()
