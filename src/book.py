@@ -3,9 +3,18 @@
 import contextlib
 
 import tallybook
-from stet import BookError, Mark, SavedRow, Walk
+from stet import BookError, Mark, Pair, SavedRow, Walk
 
-MARKS = {tallybook.STUMP: Mark.stump, tallybook.GAP: Mark.gap, None: Mark.unmeasured}
+MARKS = {
+    tallybook.STUMP: Mark.stump,
+    tallybook.GAP: Mark.gap,
+    tallybook.SKIPPED: Mark.unmeasured,
+    None: Mark.unmeasured,
+}
+
+
+def mark_of(entry):
+    return Mark.girth(entry) if isinstance(entry, int) else MARKS[entry]
 
 
 @contextlib.contextmanager
@@ -32,12 +41,22 @@ def rewalk_row(folder, year, row_number, tally):
         tallybook.rewalk_row(folder, year, row_number, tally)
 
 
+def check_trees(folder, year, row_number, pairs):
+    with reporting_errors():
+        tallybook.check_trees(folder, year, row_number, pairs)
+
+
+def walk_of(book, year, index):
+    pairs = [Pair(tree, mark_of(entry)) for tree, entry in book.checks[year][index]]
+    return Walk(year, book.walks[year][index], pairs)
+
+
 def load(folder):
     with reporting_errors():
         book = tallybook.load(folder)
-    walks = sorted(book.walks.items())
+    years = sorted(book.walks)
     return [
-        SavedRow(spot_count, [Walk(year, rows[index]) for year, rows in walks])
+        SavedRow(spot_count, [walk_of(book, year, index) for year in years])
         for index, spot_count in enumerate(book.spot_counts)
     ]
 
@@ -45,4 +64,4 @@ def load(folder):
 def read_row(row_number, spot_count, tally):
     with reporting_errors():
         spots = tallybook.read_row(row_number, spot_count, tally)
-    return [Mark.girth(spot) if isinstance(spot, int) else MARKS[spot] for spot in spots]
+    return [mark_of(spot) for spot in spots]

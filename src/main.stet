@@ -13,6 +13,8 @@ import ./tally
 // A tally looks like "31 28 x 35/40 g 38 ?". It goes up row 1, down row 2 and so on, with a slash
 // between rows. A number is a girth in centimetres, x is a stump, g is a gap, and ? is a tree that
 // wasn't measured.
+//
+// Pairs look like "3=38 7=x". Each is a tree's number in the report, = and one such entry.
 data Options {
   book: cli.File,  // the folder that the tallies are kept in
   command: Command,
@@ -22,6 +24,7 @@ type Command =
   | init(spots: SpotCounts)                    // start a book, given each row's planting spots
   | add(year: Year, tally: Text, AddOptions)   // save a year's walk
   | rewalk(year: Year, row: Int, tally: Text)  // save one row that was walked again
+  | check(year: Year, row: Int, pairs: Text)   // save single trees that were measured again
   | report                                     // print the histories, and rows to walk again
   | compare                                    // list where the old reader differs
 
@@ -63,10 +66,22 @@ fn run(command: Command, folder: Path) {
     command == :rewalk(saved_year, saved_row, typed)
   }
 
+  // So was a check.
+  claim if succeeds and command is :check(year, row_number, pairs) {
+    Book.check_trees(_, year, row_number, pairs) returned _
+  }
+
+  claim before Book.check_trees(_, saved_year, saved_row, typed) {
+    command == :check(saved_year, saved_row, typed)
+  }
+
   // A new book has the rows that were asked for.
   claim if succeeds and command is :init(spot_counts) { Book.create(_, spot_counts) returned _ }
 
-  claim Book.create.calls.size + Book.add_walk.calls.size + Book.rewalk_row.calls.size
+  claim Book.create.calls.size
+      + Book.add_walk.calls.size
+      + Book.rewalk_row.calls.size
+      + Book.check_trees.calls.size
     <= if command is :report | :compare { 0 } else { 1 }
 
   // One saved tally that can't be read would stop every report.
@@ -98,6 +113,8 @@ fn run(command: Command, folder: Path) {
       tally.check(text)
       Book.rewalk_row(grants.writable(folder), year, row_number, text)
     }
+    :check(year, row_number, pairs) =>
+      Book.check_trees(grants.writable(folder), year, row_number, pairs)
     :report => io.write_stdout(report.text(read_rows(Book.load(grants.readable(folder)))))
     :compare => io.write_stdout(comparison.text(Book.load(grants.readable(folder))))
   }

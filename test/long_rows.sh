@@ -21,7 +21,8 @@ for spots in 5001 9999 10000 4294967297 9999999999999999 99999999999999999 \
     test ! -e new/tallies.txt
 
     printf 'rows %s\n2024: //\n' "$rows" | tee before > old/tallies.txt
-    for command in report compare 'add 2025 //' 'add 2024 --replace //' 'rewalk 2024 2 20'; do
+    for command in report compare 'add 2025 //' 'add 2024 --replace //' 'rewalk 2024 2 20' \
+      'check 2024 2 1=20'; do
       expect_refusal 1 5000 old $command
       grep -qF 'line 1:' err
       cmp before old/tallies.txt
