@@ -9,7 +9,7 @@ pub fn text(saved_rows: [SavedRow]) -> Text {
     row = Row.read(index + 1, saved)
     for at, walk in saved.walks {
       old_marks = OldReader.read_row(row.number, row.spot_count, walk.tally)
-      for spot, mark in row.visits[at].reading.marks() {
+      for spot, mark in row.visits[at].marks() {
         if mark != old_marks[spot] {
           lines.push(["{row.number}", "{walk.year}", "{spot + 1}", "{old_marks[spot]}", "{mark}"])
         }

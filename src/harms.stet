@@ -2,7 +2,7 @@
 part of history
 
 // **A careful walk is never scrambled.** If every tree had a size on the last walk, and has gained
-// from 0 to 15 cm a year since, each is shown with the size that was typed for it.
+// from 0 to 15 cm a year since, the walk gives each the size that was typed for it.
 pub proof fn steady_trees_keep_their_sizes(row: Row, at: Size) {
   require 1 <= at < row.visits.size
 
@@ -12,7 +12,7 @@ pub proof fn steady_trees_keep_their_sizes(row: Row, at: Size) {
 
   require typed.size == row.spot_count
   require every spot in 0..row.spot_count {
-    before.reading.mark_at(spot) is :girth(then)
+    rules.shown(before, spot) is :girth(then)
       and typed[spot] is :girth(now)
       and then <= now <= then + 15 * (visit.year - before.year)
   }
@@ -31,9 +31,9 @@ pub proof fn wild_sizes_are_doubted(row: Row, at: Size, spot: Size) {
 
   spec before = row.visits[at - 1]
   spec visit = row.visits[at]
-  claim if before.reading.mark_at(spot) is :girth(then)
+  claim if rules.shown(before, spot) is :girth(then)
       and before.statuses[spot] is not :doubted(_)
-      and visit.reading.mark_at(spot) is :girth(now)
+      and rules.shown(visit, spot) is :girth(now)
       and (now < then - 2 or now > then + 30 * (visit.year - before.year)) {
     visit.statuses[spot] is :doubted(_)
   }
@@ -45,9 +45,9 @@ pub proof fn skipped_trees_are_missed(row: Row, at: Size, spot: Size) {
   require at < row.visits.size, spot < row.spot_count
 
   spec visit = row.visits[at]
-  claim if visit.reading.mark_at(spot) == :unmeasured and visit.statuses[spot] != :missed {
+  claim if rules.shown(visit, spot) == :unmeasured and visit.statuses[spot] != :missed {
     any before in row.visits[..at] {
-      before.reading.mark_at(spot) is :stump | :gap and before.statuses[spot] is not :doubted(_)
+      rules.shown(before, spot) is :stump | :gap and before.statuses[spot] is not :doubted(_)
     }
   }
 }
@@ -75,7 +75,7 @@ pub proof fn unplaced_stumps_are_remembered(row: Row, at: Size, entry: Size, sto
   require could_be_at(before, entry, stop)
   require every other in 0..row.spot_count {
     if could_be_at(before, entry, other) {
-      visit.reading.mark_at(rules.along(before, other)) is :girth(girth) and girth >= 30
+      rules.shown(visit, rules.along(before, other)) is :girth(girth) and girth >= 30
     }
   }
 

@@ -1,7 +1,8 @@
 // A row's walks, each read in the light of those before it.
 part harms, pasts
 
-import ./book { SavedRow, SpotCount, Walk, Year }
+import ./book { Pair, SavedRow, SpotCount, Walk, Year }
+import ./checks { Check, by_spot }
 import ./growth { Limit, Past, Sighting }
 import ./placing
 import ./reading { Direction, Reading }
@@ -20,13 +21,25 @@ pub data Doubt {
   may_be_stump: Bool,  // An x that wasn't placed last year may belong here.
 } where is_unlikely or may_be_stump
 
-// One year's walk of one row.
+// One year's walk of one row, and the checks that followed it.
 pub data Visit {
   year: Year,
-  reading: Reading,
+  reading: Reading,        // the walk alone
+  pairs: List<Pair>,       // as they were saved
+  checks: List<Check>,     // one for each spot
   statuses: List<Status>,  // one for each spot
   may_be_reversed: Bool,
 }
+
+// Returns what the table shows at a spot.
+pub fn Visit.mark_at(self, spot: Size) -> Mark {
+  require spot < @reading.spot_count(), spot < @checks.size
+  claim result == rules.shown(self, spot)
+
+  @checks[spot].shown_over(@reading.mark_at(spot))
+}
+
+pub fn Visit.marks(self) -> List<Mark> { List.filled_by(@checks.size, spot => @mark_at(spot)) }
 
 pub type Row {
   pub readonly number: Int,
@@ -34,19 +47,31 @@ pub type Row {
   pub readonly visits: List<Visit> = [],
 }
   claim every visit in @visits {
-    visit.reading.spot_count() == @spot_count and visit.statuses.size == @spot_count
+    visit.reading.spot_count() == @spot_count
+      and visit.checks.size == @spot_count
+      and visit.statuses.size == @spot_count
   }
   claim every later in 0..@visits.size {
     every earlier in 0..later { @visits[earlier].year < @visits[later].year }
   }
 
-  // **A recorded stump is never a mature tree the next year.**
+  // **A tree has the latest check that names it,** which is placed unless a stump rules it out.
+  claim every at, visit in @visits {
+    every spot, check in visit.checks {
+      check == rules.check_from(
+        visit.pairs,
+        spot,
+        rules.was_stump_last_year(@visits[..at], visit.year, spot),
+      )
+    }
+  }
+
+  // **A spot that shows a stump never shows a mature tree the next year, checked or not.**
   claim every before in @visits {
     every after in @visits {
       if after.year == before.year + 1 {
         every spot in 0..@spot_count {
-          if before.reading.mark_at(spot) == :stump
-              and after.reading.mark_at(spot) is :girth(girth) {
+          if rules.shown(before, spot) == :stump and rules.shown(after, spot) is :girth(girth) {
             girth < 30
           }
         }
@@ -67,7 +92,7 @@ pub type Row {
   // **A complete walk is read by position.**
   claim every at, visit in @visits {
     if rules.is_complete(@visits[..at], visit, @number) {
-      rules.all_shown(visit) == rules.by_position(visit.reading.entries, @number)
+      rules.all_walked(visit) == rules.by_position(visit.reading.entries, @number)
     }
   }
 
@@ -95,11 +120,12 @@ spec fn are_visits_of(visits: [Visit], walks: [Walk]) -> Bool {
     visits[at].year == walk.year
       and tally.parse_row(walk.tally) returns entries
       and visits[at].reading.entries == entries
+      and visits[at].pairs == walk.pairs
   }
 }
 
 pub fn Row.read(number: Int, saved: SavedRow) -> Row {
-  // **No saved walk is lost,** and a row is only refused for a tally that can't be read.
+  // **No saved walk or check is lost,** and a row is only refused for a tally that can't be read.
   claim if succeeds { result.number == number and result.is_history_of(saved) }
   claim succeeds == every walk in saved.walks { tally.parse_row(walk.tally) succeeds }
 
@@ -115,37 +141,45 @@ pub fn Row.read(number: Int, saved: SavedRow) -> Row {
     }
 
     // allow(slow-guard): The order of the years comes from Python, and a book has few of them.
-    row.add_walk(walk.year, entries)
+    row.add_walk(walk.year, entries, walk.pairs)
   }
 
   row
 }
 
-pub fn Row.add_walk(edit self, year: Year, entries: [Mark]) {
+pub fn Row.add_walk(edit self, year: Year, entries: [Mark], pairs: [Pair] = []) {
   require @is_before(year)
 
   // Earlier years are never rewritten, and the new one holds just what was typed.
   claim @number == old @number and @spot_count == old @spot_count
   claim @visits.size == old @visits.size + 1 and @visits[..@visits.size - 1] == old @visits
-  claim @visits.last() is some(visit) and visit.year == year and visit.reading.entries == entries
+  claim @visits.last() is some(visit)
+    and visit.year == year
+    and visit.reading.entries == entries
+    and visit.pairs == pairs
+
+  // **A check never moves an entry.** The walk is placed by the earlier years alone.
+  claim @visits.last() is some(visit)
+    and visit.reading == placing.read((old self).pasts(year), entries, Direction.usual_for(@number))
 
   pasts = @pasts(year)
   reading = placing.read(pasts, entries, Direction.usual_for(@number))
   may_be_reversed = placing.may_be_reversed(pasts, entries, Direction.usual_for(@number))
-  marks = reading.marks()
+  checks = by_spot(pairs, pasts)
+  marks = List.filled_by(@spot_count, spot => checks[spot].shown_over(reading.mark_at(spot)))
   limit = growth.limit_of_walk(pasts, marks)
   suspects = @possible_stumps(year, marks)
   statuses = List.filled_by(@spot_count, spot => {
     status(pasts[spot], marks[spot], limit, may_be_reversed, suspects[spot])
   })
 
-  visit = Visit { year, reading, statuses, may_be_reversed }
+  visit = Visit { year, reading, pairs, checks, statuses, may_be_reversed }
 
   // Row's claims are in the terms of rules.stet, and the code above works from the pasts.
   proof completeness_agrees(pasts, @visits, visit, @number)
   prove rules.all_shown(visit) == marks
   prove if rules.is_complete(@visits, visit, @number) {
-    marks == rules.by_position(entries, @number)
+    rules.all_walked(visit) == rules.by_position(entries, @number)
   }
 
   proof walk_agrees(pasts, @visits, year, marks)
@@ -201,7 +235,7 @@ fn Row.pasts(self, year: Year) -> List<Past> {
   List.filled_by(@spot_count, spot => Past {
     was_stump_last_year: @visits.last() is some(last)
       and last.year + 1 == year
-      and last.reading.mark_at(spot) == :stump,
+      and last.mark_at(spot) == :stump,
     sightings: @sightings(spot, year),
   })
 }
@@ -226,7 +260,7 @@ fn Row.sightings(self, spot: Size, year: Year) -> List<Sighting> {
         and every before in 0..at { @visits[before].year < latest.year }
     }
 
-    mark = visit.reading.mark_at(spot)
+    mark = visit.mark_at(spot)
     if mark == :unmeasured { continue }
 
     is_doubted = visit.statuses[spot] is :doubted(_)

@@ -55,7 +55,7 @@ fn table_lines(row: Row) -> List<List<Text>> {
 }
 
 fn cell(visit: Visit, spot: Size) -> Text {
-  mark = visit.reading.mark_at(spot)
+  mark = visit.mark_at(spot)
   if visit.statuses[spot] is :doubted(_) { "!{mark}" } else { "{mark}" }
 }
 
@@ -72,7 +72,24 @@ fn remarks(visit: Visit, usual: Direction) -> Text {
     remarks.add("{visit.year}: not placed: {unplaced.join(", ")}\n")
   }
 
+  checked = checked_trees(visit)
+  if not checked.is_empty() { remarks.add("{visit.year}: checked: {checked.join(", ")}\n") }
+
   remarks
+}
+
+// Names each tree that has a check, with whichever of its check and its entry isn't in the table.
+fn checked_trees(visit: Visit) -> List<Text> {
+  var trees = List<Text>()
+  for spot, check in visit.checks {
+    match check {
+      :unchecked => {}
+      :placed(_) => trees.push("tree {spot + 1} (was {visit.reading.mark_at(spot)})")
+      :not_placed(mark) => trees.push("tree {spot + 1} ({mark} not placed)")
+    }
+  }
+
+  trees
 }
 
 // Only the latest walk counts, since it's too late to measure an earlier year again.
@@ -103,7 +120,9 @@ fn reasons_to_walk_again(visit: Visit) -> List<Text> {
   claim result.is_empty() != calls_for_another_walk(visit)
 
   entries = visit.reading.entries
-  if entries.is_empty() and visit.statuses.has(:missed) { return ["not walked"] }
+  if entries.is_empty() and visit.pairs.is_empty() and visit.statuses.has(:missed) {
+    return ["not walked"]
+  }
 
   var reasons = List<Text>()
   if trees_with(visit, status => status == :missed) is some(trees) {
@@ -117,6 +136,7 @@ fn reasons_to_walk_again(visit: Visit) -> List<Text> {
   }
 
   unplaced = visit.reading.unplaced().count(entry => entries[entry] is :girth(_))
+    + visit.checks.count(check => check is :not_placed(_))
   if unplaced > 0 {
     reasons.push("{unplaced.with_noun("size", "sizes")} not placed")
   }

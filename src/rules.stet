@@ -1,12 +1,33 @@
 // The rules on growth as the owner gave them, for claims to use. They look only at what the report
-// shows of the `earlier` walks, and must share no code with growth.stet or stumps.stet, which they
-// judge.
+// shows of the `earlier` walks, and must share no code with growth.stet, checks.stet or
+// stumps.stet, which they judge.
+import ./book { Pair }
+import ./checks { Check }
 import ./history { Doubt, Status, Visit }
 import ./reading { Reading }
 import ./tally { Mark }
 
-pub spec fn shown(visit: Visit, spot: Int) -> Mark {
+// What the walk gave a spot.
+pub spec fn walked(visit: Visit, spot: Int) -> Mark {
   if 0 <= spot < visit.reading.spot_count() { visit.reading.mark_at(spot) } else { :unmeasured }
+}
+
+// Each checked tree shows its check instead.
+pub spec fn shown(visit: Visit, spot: Int) -> Mark {
+  if visit.checks.get(spot) is some(:placed(mark)) { mark } else { walked(visit, spot) }
+}
+
+// What the pairs give a spot, with the oldest first.
+pub spec fn entered_for(pairs: [Pair], spot: Int) -> [Mark] {
+  pairs.filter(pair => pair.tree == spot + 1).map(pair => pair.mark)
+}
+
+// A later check of a tree replaces the earlier. One of 30 or more isn't placed on last year's
+// stump.
+pub spec fn check_from(pairs: [Pair], spot: Int, was_stump: Bool) -> Check {
+  mark = entered_for(pairs, spot).last() else return :unchecked
+  if was_stump and mark is :girth(girth) and girth >= 30 { return :not_placed(mark) }
+  :placed(mark)
 }
 
 pub spec fn is_doubted(visit: Visit, spot: Int) -> Bool {
@@ -86,6 +107,10 @@ pub spec fn is_complete(earlier: [Visit], visit: Visit, row_number: Int) -> Bool
   marks = by_position(visit.reading.entries, row_number)
   marks.size == visit.reading.spot_count()
     and every spot in 0..marks.size { fits(earlier, visit.year, marks, spot) }
+}
+
+pub spec fn all_walked(visit: Visit) -> [Mark] {
+  range_list(0, visit.reading.spot_count()).map(spot => walked(visit, spot))
 }
 
 pub spec fn all_shown(visit: Visit) -> [Mark] {

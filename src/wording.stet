@@ -18,16 +18,36 @@ spec fn listed_entries(visit: Visit) -> [[u8]] {
     .map(entry => spelling(entries[entry]) + " (entry " + signed_decimal(entry + 1) + ")")
 }
 
+// A check is listed with what the walk gave its tree, or else as not placed.
+spec fn listed_check(visit: Visit, spot: Int) -> [u8] {
+  tree = "tree " + signed_decimal(spot + 1)
+  if visit.checks.get(spot) is some(:not_placed(mark)) {
+    tree + " (" + spelling(mark) + " not placed)"
+  } else {
+    tree + " (was " + spelling(rules.walked(visit, spot)) + ")"
+  }
+}
+
+spec fn listed_checks(visit: Visit) -> [[u8]] {
+  range_list(0, visit.checks.size)
+    .filter(spot => visit.checks.get(spot) != some(:unchecked))
+    .map(spot => listed_check(visit, spot))
+}
+
+spec fn remark_of(visit: Visit, label: [u8], items: [[u8]]) -> [u8] {
+  if items.is_empty() { [] } else { signed_decimal(visit.year) + label + items.join(", ") + "\n" }
+}
+
 spec fn remarks_on(visit: Visit, usual: Direction) -> [u8] {
-  year = signed_decimal(visit.year)
-  listed = listed_entries(visit)
   turned: [u8] = if visit.reading.direction == usual {
     []
   } else {
-    year + ": walked the other way\n"
+    signed_decimal(visit.year) + ": walked the other way\n"
   }
 
-  turned + if listed.is_empty() { [] } else { year + ": not placed: " + listed.join(", ") + "\n" }
+  turned
+    + remark_of(visit, ": not placed: ", listed_entries(visit))
+    + remark_of(visit, ": checked: ", listed_checks(visit))
 }
 
 spec fn cell_for(visit: Visit, spot: Int) -> [u8] {
@@ -58,6 +78,7 @@ spec fn calls_for_another_walk(visit: Visit) -> Bool {
   visit.statuses.has(:missed)
     or visit.statuses.any(status => status is :doubted(_))
     or visit.may_be_reversed
+    or visit.checks.any(check => check is :not_placed(_))
     or any entry, mark in visit.reading.entries {
       mark is :girth(_) and not visit.reading.matches.has(entry)
     }

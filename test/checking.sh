@@ -28,8 +28,83 @@ test ! -s out
 test ! -s err
 echo '2026 row 2 check: 3=38,1=45' | cat before - | diff - plot/tallies.txt
 
+woodlot plot report
+diff - out <<'END'
+Row 1
+tree  2024  2025  2026
+   1    20    26    31
+   2    45     x     x
+   3    31    36    42
+   4     g     ?     g
+   5    38    43    49
+
+Row 2
+tree  2024  2025  2026
+   1    33    39    45
+   2    40    45    50
+   3    27    33    38
+   4    52    57    63
+2025: walked the other way
+2026: checked: tree 1 (was 44), tree 3 (was ?)
+
+Girths are in cm. x stump, g gap, ? unmeasured, ! doubtful
+
+No row needs walking again.
+END
+
+woodlot plot compare
+diff - out <<'END'
+row  year  tree  old  new
+  1  2025     4   43    ?
+  1  2025     5    ?   43
+  2  2025     1   57   39
+  2  2025     2   33   45
+  2  2025     3   45   33
+  2  2025     4   39   57
+  2  2026     1    ?   45
+  2  2026     2   44   50
+  2  2026     3   50   38
+END
+
 # A bad check line stops every command, as any damaged line does.
 echo '2026 row 2 check: 5=38' >> plot/tallies.txt
 for command in report compare 'add 2027 /' 'rewalk 2026 2 63' 'check 2026 2 1=45'; do
   expect_refusal 1 "tallies.txt, line 6: '5=38'" plot $command
 done
+
+# A later walk cancels the checks of its rows in its year, and no others.
+cat > plot/tallies.txt <<'END'
+rows 3 3
+2024: 20 45 70/70 45 20
+2024 row 1 check: 1=21
+2025: 25 ? 75/75 ? 25
+2025 row 1 check: 2=50
+2025 row 2 check: 2=50
+2025 row 2: 76 ? 26
+2026: 30 ? 80/80 ? 30
+2026 row 1 check: 2=55
+2026: 31 ? 81/81 ? 31
+2026 row 2 check: 2=X
+END
+woodlot plot report
+diff - out <<'END'
+Row 1
+tree  2024  2025  2026
+   1    21    25    31
+   2    45    50     ?
+   3    70    75    81
+2024: checked: tree 1 (was 20)
+2025: checked: tree 2 (was ?)
+
+Row 2
+tree  2024  2025  2026
+   1    20    26    31
+   2    45     ?     x
+   3    70    76    81
+2026: checked: tree 2 (was ?)
+
+Girths are in cm. x stump, g gap, ? unmeasured, ! doubtful
+
+Worth walking again:
+  row 1: tree 2 unmeasured
+END

@@ -1,0 +1,77 @@
+import ./book { SavedRow, SpotCount, Walk }
+import ./history { Row }
+import ./report
+
+fn pair_of(word: Str) -> Pair {
+  (number, some(entry)) = word.cut('=') else panic("'{word}' should be a pair")
+  Pair { tree: number.to_int() else panic("no tree in '{word}'"), mark: tally.parse_row(entry)[0] }
+}
+
+// Reads row 1 from consecutive years, from 2024. A | comes between a year's tally and its pairs.
+fn row_of(spot_count: SpotCount, years: [Str]) -> Row {
+  walks = List.filled_by(years.size, index => {
+    (typed, pairs) = years[index].cut('|')
+    Walk { year: 2024 + index, tally: typed, pairs: (pairs else "").words().map(pair_of) }
+  })
+
+  Row.read(1, SavedRow { spot_count, walks })
+}
+
+// Returns what the report says of the last year: its column, its remarks and any reasons to walk
+// again.
+fn last_of(spot_count: SpotCount, years: [Str]) -> Text {
+  lines = report.text([row_of(spot_count, years)]).lines()
+  column = lines[2..2 + spot_count].filter_map(line => line.words().last()).join(" ")
+  remarks = lines.filter_map(line => line.strip_prefix("{2023 + years.size}: "))
+  reasons = lines.filter_map(line => line.strip_prefix("  row 1: "))
+  ([column] + (remarks + reasons).map(line => "{line}")).join(" / ")
+}
+
+test "a checked tree shows its latest check, and the last remark has what the walk gave it" {
+  expect last_of(3, ["20 45 70", "75 25 | 3=x 2=60 2=50"])
+    == "25 50 x / walked the other way / checked: tree 2 (was ?), tree 3 (was 75)"
+}
+
+test "a check doesn't help to place its own year's walk" {
+  expect last_of(4, ["20 45 45 70", "25 50 75 | 2=x"])
+    == "25 x ? 75 / not placed: 50 (entry 2) / checked: tree 2 (was ?) / tree 3 unmeasured; 1 size not placed"
+}
+
+test "later walks are lined up with a check" {
+  expect last_of(3, ["| 1=20 2=45 3=70", "25 75"]) == "25 ? 75 / tree 2 unmeasured"
+  expect last_of(3, ["20 45 70 | 2=g", "25 75"]) == "25 ? 75"
+}
+
+test "a ? strikes out an entry" {
+  expect last_of(2, ["20 45", "25 99 | 2=?"])
+    == "25 ? / checked: tree 2 (was 99) / tree 2 unmeasured"
+  expect last_of(2, ["20 g", "25 99 | 2=?"]) == "25 ? / checked: tree 2 (was 99)"
+  expect last_of(2, ["20 x | 2=?", "25 50"]) == "25 50"
+}
+
+test "a mature check isn't placed on last year's stump, and the walk's entry stays" {
+  expect last_of(2, ["20 x", "25 9 | 2=12 2=30"])
+    == "25 9 / checked: tree 2 (30 not placed) / 1 size not placed"
+  expect last_of(2, ["20 x", "25 9 | 2=29"])
+    == "25 !29 / checked: tree 2 (was 9) / unlikely growth at tree 2"
+  expect last_of(2, ["20 x", "25 ?", "30 ? | 2=30"]) == "30 30 / checked: tree 2 (was ?)"
+}
+
+test "a checked stump rules out next year's mature tree, walked or checked" {
+  expect last_of(2, ["20 45 | 2=x", "25 50 | 2=50"])
+    == "25 ? / not placed: 50 (entry 2) / checked: tree 2 (50 not placed) / 2 sizes not placed"
+}
+
+test "the limit on growth comes from what the table shows" {
+  expect last_of(2, ["20 45", "38 ?"]) == "!38 ? / tree 2 unmeasured; unlikely growth at tree 1"
+  expect last_of(2, ["20 45", "38 ? | 2=63"]) == "38 63 / checked: tree 2 (was ?)"
+  expect last_of(2, ["20 45", "38 63 | 2=x"])
+    == "!38 x / checked: tree 2 (was 63) / unlikely growth at tree 1"
+}
+
+test "a row with a check isn't said not to have been walked" {
+  expect last_of(2, ["20 45", "| 1=?"]) == "? ? / checked: tree 1 (was ?) / trees 1, 2 unmeasured"
+  expect last_of(2, ["20 x", "| 2=50"])
+    == "? ? / checked: tree 2 (50 not placed) / tree 1 unmeasured; 1 size not placed"
+  expect last_of(2, ["20 45 | 1=21", ""]) == "? ? / not walked"
+}
