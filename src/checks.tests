@@ -75,3 +75,48 @@ test "a row with a check isn't said not to have been walked" {
     == "? ? / checked: tree 2 (50 not placed) / tree 1 unmeasured; 1 size not placed"
   expect last_of(2, ["20 45 | 1=21", ""]) == "? ? / not walked"
 }
+
+// Whether tree 2 gets a ! for a size that's far below last year's.
+fn is_doubted(year: Str) -> Bool { last_of(3, ["20 60 90", year]).contains("!") }
+
+test "a size is confirmed within 2 cm of the walk's, or of the check that it replaced" {
+  girth = each(47..=53)
+  expect is_doubted("25 50 95 | 2={girth}") == (girth is 47 | 53)
+  expect is_doubted("25 ? 95 | 2=50 2={girth}") == (girth is 47 | 53)
+}
+
+test "only the check that it replaced counts, and only that tree's" {
+  expect is_doubted("25 ? 95 | 2=50 2={each("40", "?", "x")} 2=50")
+  expect is_doubted("25 ? 95 | 1=50 2=50 1=25")
+  expect not is_doubted("25 50 95 | 2=40 2=50")
+}
+
+test "a check that wasn't placed can confirm the next, but not the walk's size" {
+  expect last_of(2, ["20 x", "25 ? | 2=30 2=29"]) == "25 29 / checked: tree 2 (was ?)"
+  expect last_of(2, ["20 x", "25 29 | 2=30"])
+    == "25 !29 / checked: tree 2 (30 not placed) / unlikely growth at tree 2; 1 size not placed"
+}
+
+test "the next year follows from a confirmed size alone" {
+  expect last_of(3, ["20 60 90", "25 50 95 | 2=50", "30 70 100"])
+    == "30 !70 100 / unlikely growth at tree 2"
+}
+
+test "a possible stump is cleared only by a confirmed size" {
+  expect last_of(4, ["20 45 45 70", "25 x 75", "30 55 55 80 | 2=57 3=58"])
+    == "30 57 !58 80 / checked: tree 2 (was 55), tree 3 (was 55) / possible stump last year at tree 3"
+}
+
+test "a walk may have been reversed only while one of its doubted entries is unchecked" {
+  first = "30 32 34 36 38"
+  expect last_of(5, [first, "? 42 40 38 36 | 2=38 3=40 4=42"])
+    .ends_with("/ tree 1 unmeasured; may have been walked the other way")
+  expect last_of(5, [first, "? 42 40 38 36 | 2=38 3=40 4=42 5=44"]).ends_with("/ tree 1 unmeasured")
+  expect last_of(5, [first, "? 42 40 38 36 | 1=36 2=38 3=40 4=42 5=99"])
+    .ends_with("/ unlikely growth at tree 5")
+}
+
+test "until then, that reason stands for a checked tree's unlikely growth too" {
+  expect last_of(4, ["30 32 34 36", "42 40 38 36 | 1=36 2=99"])
+    == "36 !99 !38 !36 / checked: tree 1 (was 42), tree 2 (was 40) / may have been walked the other way"
+}

@@ -25,7 +25,7 @@ pub proof fn steady_trees_keep_their_sizes(row: Row, at: Size) {
 }
 
 // **A wild size never passes unmarked.** If a tree had an undoubted size on the last walk, one
-// that's over 2 cm less, or over 30 cm a year more, is doubted.
+// that's over 2 cm less, or over 30 cm a year more, is doubted unless it was measured twice.
 pub proof fn wild_sizes_are_doubted(row: Row, at: Size, spot: Size) {
   require 1 <= at < row.visits.size, spot < row.spot_count
 
@@ -35,7 +35,7 @@ pub proof fn wild_sizes_are_doubted(row: Row, at: Size, spot: Size) {
       and before.statuses[spot] is not :doubted(_)
       and rules.shown(visit, spot) is :girth(now)
       and (now < then - 2 or now > then + 30 * (visit.year - before.year)) {
-    visit.statuses[spot] is :doubted(_)
+    visit.statuses[spot] is :doubted(_) or rules.is_confirmed(visit, spot)
   }
 }
 
@@ -63,7 +63,8 @@ spec fn could_be_at(reading: Reading, entry: Int, stop: Int) -> Bool {
 }
 
 // **A stump never grows back unnoticed, though it wasn't placed.** If every spot where it could
-// have stood has a size of 30 cm or more the next year, each of those sizes is doubted.
+// have stood has a size of 30 cm or more the next year, each of those sizes is doubted or
+// was measured twice.
 pub proof fn unplaced_stumps_are_remembered(row: Row, at: Size, entry: Size, stop: Size) {
   require 1 <= at < row.visits.size, stop < row.spot_count
 
@@ -79,7 +80,8 @@ pub proof fn unplaced_stumps_are_remembered(row: Row, at: Size, entry: Size, sto
     }
   }
 
-  claim rules.is_doubted(visit, rules.along(before, stop))
+  spec spot = rules.along(before, stop)
+  claim rules.is_doubted(visit, spot) or rules.is_confirmed(visit, spot)
 
   full_stretch_lacks_room(before, rules.all_shown(visit), entry, stop)
 }

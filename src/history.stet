@@ -17,7 +17,7 @@ pub type Status =
   | doubted(Doubt)  // The mark may be mistyped, or belong to another tree.
 
 pub data Doubt {
-  is_unlikely: Bool,   // The size is implausible, or the whole walk may have been reversed.
+  is_unlikely: Bool,   // The size is implausible, or it's from a walk that may have been reversed.
   may_be_stump: Bool,  // An x that wasn't placed last year may belong here.
 } where is_unlikely or may_be_stump
 
@@ -80,11 +80,11 @@ pub type Row {
   }
 
   // **If last year's unplaced stumps can't all fit in their stretch, its mature sizes are
-  // doubted.**
+  // doubted,** unless they're confirmed.
   claim every at, visit in @visits {
     every spot in 0..@spot_count {
       if rules.may_be_stump(@visits[..at], visit.year, rules.all_shown(visit), spot) {
-        rules.is_doubted(visit, spot)
+        rules.is_doubted(visit, spot) or rules.is_confirmed(visit, spot)
       }
     }
   }
@@ -97,7 +97,8 @@ pub type Row {
   }
 
   // **Just the unlikely sizes and the possible stumps are doubted, and just the trees that may be
-  // standing are missed.** Only a complete walk is doubted as a whole.
+  // standing are missed.** Only a complete walk is doubted as a whole, and a confirmed size never
+  // is.
   claim every at, visit in @visits {
     every spot, status in visit.statuses { status == rules.status_at(@visits[..at], visit, spot) }
   }
@@ -170,7 +171,10 @@ pub fn Row.add_walk(edit self, year: Year, entries: [Mark], pairs: [Pair] = []) 
   limit = growth.limit_of_walk(pasts, marks)
   suspects = @possible_stumps(year, marks)
   statuses = List.filled_by(@spot_count, spot => {
-    status(pasts[spot], marks[spot], limit, may_be_reversed, suspects[spot])
+    if checks[spot].is_confirmed(reading.mark_at(spot)) { return Status.settled }
+
+    may_be_misplaced = may_be_reversed and checks[spot] is not :placed(_, _)
+    status(pasts[spot], marks[spot], limit, may_be_misplaced, suspects[spot])
   })
 
   visit = Visit { year, reading, pairs, checks, statuses, may_be_reversed }
@@ -197,14 +201,14 @@ fn status(
   past: Past,
   mark: Mark,
   limit: Limit,
-  may_be_reversed: Bool,
+  may_be_misplaced: Bool,
   may_be_stump: Bool,
 ) -> Status {
   if mark == :unmeasured {
     return if past.is_known_gap() { :settled } else { :missed }
   }
 
-  is_unlikely = may_be_reversed or not past.is_plausible(mark, limit)
+  is_unlikely = may_be_misplaced or not past.is_plausible(mark, limit)
   if is_unlikely or may_be_stump { :doubted(Doubt { is_unlikely, may_be_stump }) } else { :settled }
 }
 

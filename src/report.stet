@@ -84,7 +84,7 @@ fn checked_trees(visit: Visit) -> List<Text> {
   for spot, check in visit.checks {
     match check {
       :unchecked => {}
-      :placed(_) => trees.push("tree {spot + 1} (was {visit.reading.mark_at(spot)})")
+      :placed(_, _) => trees.push("tree {spot + 1} (was {visit.reading.mark_at(spot)})")
       :not_placed(mark) => trees.push("tree {spot + 1} ({mark} not placed)")
     }
   }
@@ -129,7 +129,7 @@ fn reasons_to_walk_again(visit: Visit) -> List<Text> {
     reasons.push("{trees} unmeasured")
   }
 
-  if visit.may_be_reversed {
+  if visit.may_be_reversed and doubts_unchecked_entry(visit) {
     reasons.push("may have been walked the other way")
   } else if trees_with(visit, is_unlikely) is some(trees) {
     reasons.push("unlikely growth at {trees}")
@@ -146,6 +146,14 @@ fn reasons_to_walk_again(visit: Visit) -> List<Text> {
   }
 
   reasons
+}
+
+fn doubts_unchecked_entry(visit: Visit) -> Bool {
+  for spot, check in visit.checks {
+    if check is not :placed(_, _) and visit.statuses[spot] is :doubted(_) { return true }
+  }
+
+  false
 }
 
 fn is_unlikely(status: Status) -> Bool { status is :doubted(doubt) and doubt.is_unlikely }

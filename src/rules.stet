@@ -14,7 +14,7 @@ pub spec fn walked(visit: Visit, spot: Int) -> Mark {
 
 // Each checked tree shows its check instead.
 pub spec fn shown(visit: Visit, spot: Int) -> Mark {
-  if visit.checks.get(spot) is some(:placed(mark)) { mark } else { walked(visit, spot) }
+  if visit.checks.get(spot) is some(:placed(mark, _)) { mark } else { walked(visit, spot) }
 }
 
 // What the pairs give a spot, with the oldest first.
@@ -25,9 +25,26 @@ pub spec fn entered_for(pairs: [Pair], spot: Int) -> [Mark] {
 // A later check of a tree replaces the earlier. One of 30 or more isn't placed on last year's
 // stump.
 pub spec fn check_from(pairs: [Pair], spot: Int, was_stump: Bool) -> Check {
-  mark = entered_for(pairs, spot).last() else return :unchecked
+  entered = entered_for(pairs, spot)
+  mark = entered.last() else return :unchecked
   if was_stump and mark is :girth(girth) and girth >= 30 { return :not_placed(mark) }
-  :placed(mark)
+  :placed(mark, entered.get(entered.size - 2))
+}
+
+// A tree whose check isn't placed counts as unchecked.
+pub spec fn is_checked(visit: Visit, spot: Int) -> Bool {
+  visit.checks.get(spot) is some(:placed(_, _))
+}
+
+// A checked size is confirmed if it's within 2 cm of the walk's, or of the check that it replaced.
+pub spec fn confirms(check: Check, by_walk: Mark) -> Bool {
+  :placed(:girth(girth), replaced) = check else return false
+  (by_walk is :girth(first) and first - 2 <= girth <= first + 2)
+    or (replaced is some(:girth(second)) and second - 2 <= girth <= second + 2)
+}
+
+pub spec fn is_confirmed(visit: Visit, spot: Int) -> Bool {
+  visit.checks.get(spot) is some(check) and confirms(check, walked(visit, spot))
 }
 
 pub spec fn is_doubted(visit: Visit, spot: Int) -> Bool {
@@ -130,7 +147,10 @@ pub spec fn status_at(earlier: [Visit], visit: Visit, spot: Int) -> Status {
     return if is_known_empty(earlier, spot) { :settled } else { :missed }
   }
 
-  is_unlikely = visit.may_be_reversed or not fits(earlier, visit.year, all_shown(visit), spot)
+  if is_confirmed(visit, spot) { return :settled }
+
+  is_unlikely = visit.may_be_reversed and not is_checked(visit, spot)
+    or not fits(earlier, visit.year, all_shown(visit), spot)
   is_suspect = may_be_stump(earlier, visit.year, all_shown(visit), spot)
   if not is_unlikely and not is_suspect { return :settled }
   :doubted(Doubt { is_unlikely, may_be_stump: is_suspect })

@@ -77,7 +77,6 @@ spec fn section_for(row: Row) -> [u8] {
 spec fn calls_for_another_walk(visit: Visit) -> Bool {
   visit.statuses.has(:missed)
     or visit.statuses.any(status => status is :doubted(_))
-    or visit.may_be_reversed
     or visit.checks.any(check => check is :not_placed(_))
     or any entry, mark in visit.reading.entries {
       mark is :girth(_) and not visit.reading.matches.has(entry)

@@ -108,3 +108,64 @@ Girths are in cm. x stump, g gap, ? unmeasured, ! doubtful
 Worth walking again:
   row 1: tree 2 unmeasured
 END
+
+# Two measurements that agree clear a !, and a check is never doubted for a reversal.
+cat > plot/tallies.txt <<'END'
+rows 4 4 4 4 4
+2024: 20 43 60 35/35 60 43 20/20 43 60 35/35 60 43 20/30 32 34 36
+2025: 25 39 66 41/41 66 39 25/25 ? 66 41/41 66 84 25/42 40 38 36
+2025 row 1 check: 2=37
+2025 row 2 check: 2=36
+2025 row 3 check: 2=37
+2025 row 3 check: 2=39
+2025 row 4 check: 2=48
+2025 row 5 check: 1=36
+END
+woodlot plot report
+diff - out <<'END'
+Row 1
+tree  2024  2025
+   1    20    25
+   2    43    37
+   3    60    66
+   4    35    41
+2025: checked: tree 2 (was 39)
+
+Row 2
+tree  2024  2025
+   1    20    25
+   2    43   !36
+   3    60    66
+   4    35    41
+2025: checked: tree 2 (was 39)
+
+Row 3
+tree  2024  2025
+   1    20    25
+   2    43    39
+   3    60    66
+   4    35    41
+2025: checked: tree 2 (was ?)
+
+Row 4
+tree  2024  2025
+   1    20    25
+   2    43    48
+   3    60    66
+   4    35    41
+2025: checked: tree 2 (was 84)
+
+Row 5
+tree  2024  2025
+   1    30    36
+   2    32   !40
+   3    34   !38
+   4    36   !36
+2025: checked: tree 1 (was 42)
+
+Girths are in cm. x stump, g gap, ? unmeasured, ! doubtful
+
+Worth walking again:
+  row 2: unlikely growth at tree 2
+  row 5: may have been walked the other way
+END
