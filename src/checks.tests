@@ -120,3 +120,37 @@ test "until then, that reason stands for a checked tree's unlikely growth too" {
   expect last_of(4, ["30 32 34 36", "42 40 38 36 | 1=36 2=99"])
     == "36 !99 !38 !36 / checked: tree 1 (was 42), tree 2 (was 40) / may have been walked the other way"
 }
+
+fn reasons(spot_count: SpotCount, years: [Str]) -> Text {
+  lines = report.text([row_of(spot_count, years)]).lines()
+  lines.filter_map(line => line.strip_prefix("  row 1: ")).join("")
+}
+
+test "a size is settled once its own stretch has a check and no missed tree" {
+  first = "20 45 45 70 99"
+  walk = each("25 50 75 104", "104 75 50 25")
+  expect reasons(5, [first, "{walk} | 2=50 3=x"]) == ""
+  expect reasons(5, [first, "{walk} | 2=50 3=?"]) == "tree 3 unmeasured; 1 size not placed"
+  expect reasons(5, [first, "{walk} | 2=50 3=x 4=?"]) == "tree 4 unmeasured"
+}
+
+test "a known gap needn't be checked, but a stretch needs a check that was placed" {
+  expect reasons(5, ["20 45 g 45 70", "25 50 75 | 2=50 4=50"]) == ""
+  expect reasons(3, ["20 x 70", "25 50 75 | 1=25 3=75"]) == "1 size not placed"
+  expect reasons(3, ["20 x 70", "25 50 75 | 2=50"]) == "2 sizes not placed"
+  expect reasons(3, ["20 x 70", "25 50 75 | 2={each("x", "?")}"]) == ""
+}
+
+test "an entry whose stretch has no spots can't be settled, even if a bound is struck out" {
+  expect reasons(3, ["20 45 g", "25 140 50 g | 1=25 2=50 3=g"]) == "1 size not placed"
+  expect reasons(3, ["20 45 g", "25 50 g 140 900 | 3=?"]) == "2 sizes not placed"
+}
+
+test "an x doubts the next year until it's settled" {
+  years: [Str] = ["20 45 45 70 99", "30 55 55 80 109"]
+  walk = each("25 x 75 104", "104 75 x 25")
+  expect reasons(5, [years[0], "{walk} | 2=50 3=50", years[1]]) == ""
+  expect reasons(5, [years[0], "{walk} | 2=50", years[1]])
+    == "possible stump last year at trees 2, 3"
+  expect reasons(3, ["90 45 45", "95 x | 2=50 3=50", "100 55 55"]) == ""
+}

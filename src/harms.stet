@@ -52,19 +52,9 @@ pub proof fn skipped_trees_are_missed(row: Row, at: Size, spot: Size) {
   }
 }
 
-// Whether an entry that wasn't placed could have been made at a stop: the two are on the same side
-// of every size, x and g that was placed.
-spec fn could_be_at(reading: Reading, entry: Int, stop: Int) -> Bool {
-  every other, matched in reading.matches {
-    if matched is some(placed) and reading.entries[placed] != :unmeasured {
-      (placed < entry and other < stop) or (placed > entry and other > stop)
-    }
-  }
-}
-
 // **A stump never grows back unnoticed, though it wasn't placed.** If every spot where it could
 // have stood has a size of 30 cm or more the next year, each of those sizes is doubted or
-// was measured twice.
+// was measured twice, unless checks settled the stump.
 pub proof fn unplaced_stumps_are_remembered(row: Row, at: Size, entry: Size, stop: Size) {
   require 1 <= at < row.visits.size, stop < row.spot_count
 
@@ -73,9 +63,10 @@ pub proof fn unplaced_stumps_are_remembered(row: Row, at: Size, entry: Size, sto
 
   require visit.year == row.visits[at - 1].year + 1
   require entry < before.entries.size and before.entries[entry] == :stump
-  require could_be_at(before, entry, stop)
+  require not rules.is_settled(row.visits[at - 1], entry)
+  require rules.could_be_at(before, entry, stop)
   require every other in 0..row.spot_count {
-    if could_be_at(before, entry, other) {
+    if rules.could_be_at(before, entry, other) {
       rules.shown(visit, rules.along(before, other)) is :girth(girth) and girth >= 30
     }
   }
@@ -83,17 +74,22 @@ pub proof fn unplaced_stumps_are_remembered(row: Row, at: Size, entry: Size, sto
   spec spot = rules.along(before, stop)
   claim rules.is_doubted(visit, spot) or rules.is_confirmed(visit, spot)
 
-  full_stretch_lacks_room(before, rules.all_shown(visit), entry, stop)
+  full_stretch_lacks_room(row.visits[at - 1], rules.all_shown(visit), entry, stop)
 }
 
-proof fn full_stretch_lacks_room(before: Reading, marks: [Mark], entry: Size, stop: Size) {
+proof fn full_stretch_lacks_room(visit: Visit, marks: [Mark], entry: Size, stop: Size) {
+  spec before = visit.reading
+
+  require not rules.is_settled(visit, entry)
   require entry < before.entries.size and before.entries[entry] == :stump
-  require stop < before.spot_count() and could_be_at(before, entry, stop)
+  require stop < before.spot_count() and rules.could_be_at(before, entry, stop)
   require every other in 0..before.spot_count() {
-    if could_be_at(before, entry, other) { rules.is_mature_at(marks, rules.along(before, other)) }
+    if rules.could_be_at(before, entry, other) {
+      rules.is_mature_at(marks, rules.along(before, other))
+    }
   }
 
-  claim rules.may_be_stump_of(before, marks, rules.along(before, stop))
+  claim rules.may_be_stump_of(visit, marks, rules.along(before, stop))
 
   spec first = rules.bound_before(before, stop)
   spec last = rules.bound_after(before, stop)

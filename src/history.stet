@@ -80,7 +80,7 @@ pub type Row {
   }
 
   // **If last year's unplaced stumps can't all fit in their stretch, its mature sizes are
-  // doubted,** unless they're confirmed.
+  // doubted,** unless they're confirmed or the stumps are settled.
   claim every at, visit in @visits {
     every spot in 0..@spot_count {
       if rules.may_be_stump(@visits[..at], visit.year, rules.all_shown(visit), spot) {
@@ -221,9 +221,7 @@ fn Row.possible_stumps(self, year: Year, marks: [Mark]) -> List<Bool> {
     is_suspect == rules.may_be_stump(@visits, year, marks, spot)
   }
 
-  if @visits.last() is some(last) and last.year + 1 == year {
-    return stumps.suspects(last.reading, marks)
-  }
+  if @visits.last() is some(last) and last.year + 1 == year { return stumps.suspects(last, marks) }
 
   List.filled(@spot_count, false)
 }

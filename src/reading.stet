@@ -49,6 +49,12 @@ pub fn Reading.new(
 
 pub fn Reading.spot_count(self) -> Size { @matches.size }
 
+pub fn Reading.spot_of(self, stop: Size) -> Size {
+  require stop < @spot_count()
+
+  if @direction == :up { stop } else { @spot_count() - 1 - stop }
+}
+
 // Returns the index of the entry that belongs to a spot.
 pub fn Reading.entry_at(self, spot: Size) -> Size? {
   require spot < @spot_count()

@@ -5,6 +5,7 @@ import unicode
 import ./history { Row, Status, Visit }
 import ./reading { Direction }
 import ./rules
+import ./settling
 import ./tally { Mark }
 
 const key = "Girths are in cm. x stump, g gap, ? unmeasured, ! doubtful\n"
@@ -135,7 +136,8 @@ fn reasons_to_walk_again(visit: Visit) -> List<Text> {
     reasons.push("unlikely growth at {trees}")
   }
 
-  unplaced = visit.reading.unplaced().count(entry => entries[entry] is :girth(_))
+  unplaced = visit.reading.unplaced()
+      .count(entry => entries[entry] is :girth(_) and not settling.is_settled(visit, entry))
     + visit.checks.count(check => check is :not_placed(_))
   if unplaced > 0 {
     reasons.push("{unplaced.with_noun("size", "sizes")} not placed")

@@ -1,6 +1,6 @@
 // The rules on growth as the owner gave them, for claims to use. They look only at what the report
-// shows of the `earlier` walks, and must share no code with growth.stet, checks.stet or
-// stumps.stet, which they judge.
+// shows of the `earlier` walks, and must share no code with growth.stet, checks.stet,
+// settling.stet or stumps.stet, which they judge.
 import ./book { Pair }
 import ./checks { Check }
 import ./history { Doubt, Status, Visit }
@@ -200,16 +200,49 @@ pub spec fn is_mature_at(marks: [Mark], spot: Int) -> Bool {
   marks.get(spot) is some(:girth(girth)) and girth >= 30
 }
 
-pub spec fn may_be_stump_of(reading: Reading, marks: [Mark], spot: Int) -> Bool {
+pub spec fn is_missed(visit: Visit, spot: Int) -> Bool { visit.statuses.get(spot) == some(:missed) }
+
+// Whether the stretch between two bounds has a checked tree, and no unmeasured tree that may be
+// standing.
+pub spec fn settles(visit: Visit, first: Int, last: Int) -> Bool {
+  (any stop in first + 1..last { is_checked(visit, along(visit.reading, stop)) })
+    and every stop in first + 1..last { not is_missed(visit, along(visit.reading, stop)) }
+}
+
+// Whether an entry that wasn't placed could have been made at a stop: the two are on the same side
+// of every size, x and g that was placed.
+pub spec fn could_be_at(reading: Reading, entry: Int, stop: Int) -> Bool {
+  every other, matched in reading.matches {
+    if matched is some(placed) and reading.entries[placed] != :unmeasured {
+      (placed < entry and other < stop) or (placed > entry and other > stop)
+    }
+  }
+}
+
+// An entry that wasn't placed is settled if it could have been made at a checked tree, and not at
+// an unmeasured tree that may be standing.
+pub spec fn is_settled(visit: Visit, entry: Int) -> Bool {
+  reading = visit.reading
+  (any stop in 0..reading.spot_count() {
+    could_be_at(reading, entry, stop) and is_checked(visit, along(reading, stop))
+  })
+    and every stop in 0..reading.spot_count() {
+      if could_be_at(reading, entry, stop) { not is_missed(visit, along(reading, stop)) }
+    }
+}
+
+pub spec fn may_be_stump_of(before: Visit, marks: [Mark], spot: Int) -> Bool {
+  reading = before.reading
   stop = along(reading, spot)
   is_mature_at(marks, spot)
     and not is_bound(reading, stop)
     and lacks_room(reading, bound_before(reading, stop), bound_after(reading, stop), marks)
+    and not settles(before, bound_before(reading, stop), bound_after(reading, stop))
 }
 
 // Whether a walk shows a mature size at a spot that may have been entered as a stump last year.
 pub spec fn may_be_stump(earlier: [Visit], year: Int, marks: [Mark], spot: Int) -> Bool {
   any before in earlier {
-    before.year == year - 1 and may_be_stump_of(before.reading, marks, spot)
+    before.year == year - 1 and may_be_stump_of(before, marks, spot)
   }
 }

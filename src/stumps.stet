@@ -1,20 +1,24 @@
 // What follows from an x that wasn't placed. It lies in a stretch: the spots between the nearest
 // placed entries before and after it, other than a ?. Which of them it was can't be known, but the
-// next year they can't all be mature trees.
+// next year they can't all be mature trees, unless checks have settled it.
 import ./growth
+import ./history { Visit }
 import ./placing { along }
 import ./reading { Reading }
 import ./rules
+import ./settling
 import ./tally { Mark }
 
-// Says of each spot whether its size in `marks` may be on a stump that `last_year` didn't place.
-pub fn suspects(last_year: Reading, marks: [Mark]) -> List<Bool> {
-  require marks.size == last_year.spot_count()
+// Says of each spot whether its size in `marks` may be on a stump that the walk `before` didn't
+// place.
+pub fn suspects(before: Visit, marks: [Mark]) -> List<Bool> {
+  require marks.size == before.reading.spot_count()
   claim result.size == marks.size
   claim every spot, is_suspect in result {
-    is_suspect == rules.may_be_stump_of(last_year, marks, spot)
+    is_suspect == rules.may_be_stump_of(before, marks, spot)
   }
 
+  last_year = before.reading
   entries = last_year.entries
   stops = along(marks, last_year.direction)
 
@@ -25,25 +29,27 @@ pub fn suspects(last_year: Reading, marks: [Mark]) -> List<Bool> {
       and found.size <= stop
       and first_entry == rules.entry_of(last_year, found.size - 1) + 1
       and every other in found.size..stop { not rules.is_bound(last_year, other) }
-    invariant are_suspects(found, last_year, marks)
+    invariant are_suspects(found, before, marks)
 
     entry = matched else continue
     if entries[entry] == :unmeasured { continue }
 
     proof stretch_agrees(last_year, marks, stops, found.size - 1, stop)
-    found += suspects_in_stretch(entries[first_entry..entry], stops[found.size..stop])
+    is_settled = settling.settles(before, found.size, stop)
+    found += suspects_in_stretch(entries[first_entry..entry], stops[found.size..stop], is_settled)
     found.push(false)
     first_entry = entry + 1
   }
 
   proof stretch_agrees(last_year, marks, stops, found.size - 1, stops.size)
-  found += suspects_in_stretch(entries[first_entry..], stops[found.size..])
+  is_settled = settling.settles(before, found.size, stops.size)
+  found += suspects_in_stretch(entries[first_entry..], stops[found.size..], is_settled)
   along(found, last_year.direction)
 }
 
 // `entries` were typed in the stretch last year, and `marks` are what it shows now.
-fn suspects_in_stretch(entries: [Mark], marks: [Mark]) -> List<Bool> {
-  lacks_room = is_crowded(entries, marks)
+fn suspects_in_stretch(entries: [Mark], marks: [Mark], is_settled: Bool) -> List<Bool> {
+  lacks_room = not is_settled and is_crowded(entries, marks)
   marks.map(mark => lacks_room and growth.is_mature(mark))
 }
 
@@ -56,9 +62,9 @@ spec fn is_bound_or_start(reading: Reading, stop: Int) -> Bool {
   stop == -1 or rules.is_bound(reading, stop)
 }
 
-spec fn are_suspects(found: [Bool], reading: Reading, marks: [Mark]) -> Bool {
+spec fn are_suspects(found: [Bool], before: Visit, marks: [Mark]) -> Bool {
   every stop, is_suspect in found {
-    is_suspect == rules.may_be_stump_of(reading, marks, rules.along(reading, stop))
+    is_suspect == rules.may_be_stump_of(before, marks, rules.along(before.reading, stop))
   }
 }
 

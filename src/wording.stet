@@ -79,7 +79,9 @@ spec fn calls_for_another_walk(visit: Visit) -> Bool {
     or visit.statuses.any(status => status is :doubted(_))
     or visit.checks.any(check => check is :not_placed(_))
     or any entry, mark in visit.reading.entries {
-      mark is :girth(_) and not visit.reading.matches.has(entry)
+      mark is :girth(_)
+        and not visit.reading.matches.has(entry)
+        and not rules.is_settled(visit, entry)
     }
 }
 
