@@ -1,4 +1,5 @@
 import ./book { Walk }
+import ./rechecks { Rechecks }
 import ./woodlots { Woodlot }
 
 fn saved(first: Str, second: Str) -> SavedRow {
@@ -38,12 +39,19 @@ test "each tree on which they differ has a line" {
 }
 
 test "it lists just the trees that don't have the entry at their position" (lot: Woodlot) {
-  rows = lot.saved()
+  expect_differences_listed(lot.saved())
+}
+
+test "it gives a checked tree's check as new" (lot: Woodlot, rechecks: Rechecks) {
+  expect_differences_listed(rechecks.added_to(lot.saved()))
+}
+
+fn expect_differences_listed(rows: [SavedRow]) {
   var expected = List<Text>()
   for index, row in rows {
     for at, visit in Row.read(index + 1, row).visits {
       typed = row.walks[at].tally.words().list()
-      for spot, mark in visit.reading.marks() {
+      for spot, mark in visit.marks() {
         stop = if index % 2 == 0 { spot } else { row.spot_count - 1 - spot }
         by_position = typed.get(stop) else "?"
         if by_position != "{mark}" {

@@ -1,10 +1,12 @@
 // Checks whole histories against the rules on growth as the owner gave them. The model reads only
-// what a report shows, and shares no code with growth.stet or stumps.stet.
-import ./book { OldReader }
+// what a report shows, and shares no code with growth.stet, checks.stet, settling.stet or
+// stumps.stet.
+import ./book { OldReader, SavedRow }
 import ./history { Row }
 import ./reading { Reading }
+import ./rechecks { Rechecks }
 import ./tally { Mark }
-import ./woodlots { Coppice }
+import ./woodlots { Coppice, Woodlot }
 
 data Earlier { years: Int, mark: Mark, is_doubted: Bool }
 
@@ -12,7 +14,7 @@ data Earlier { years: Int, mark: Mark, is_doubted: Bool }
 fn earlier_entries(row: Row, spot: Size, year: Int) -> List<Earlier> {
   entries = row.visits.reversed().map(visit => Earlier {
     years: year - visit.year,
-    mark: visit.reading.mark_at(spot),
+    mark: visit.mark_at(spot),
     is_doubted: visit.statuses[spot] is :doubted(_),
   })
 
@@ -66,22 +68,47 @@ fn model_stretch(reading: Reading, unplaced: Int) -> List<Int> {
   List.filled_by(end - first, offset => first + offset)
 }
 
+// Returns a tree's checks in a year with the latest first, or nothing if it counts as unchecked.
+fn model_checks(row: Row, at: Size, spot: Size) -> List<Mark> {
+  visit = row.visits[at]
+  marks = visit.pairs.reversed().filter(pair => pair.tree == spot + 1).map(pair => pair.mark)
+  was_stump = earlier_entries(row, spot, visit.year).first() is some(latest)
+    and latest.years == 1
+    and latest.mark == :stump
+  if was_stump and marks.first() is some(:girth(girth)) and girth >= 30 { [] } else { marks }
+}
+
+pub fn model_is_confirmed(row: Row, at: Size, spot: Size) -> Bool {
+  marks = model_checks(row, at, spot)
+  some(:girth(girth)) = marks.first() else return false
+  others = [row.visits[at].reading.mark_at(spot)].list() + marks[1..].first_items(1)
+  others.any(other => other is :girth(size) and -2 <= size - girth <= 2)
+}
+
+pub fn model_is_settled(row: Row, at: Size, unplaced: Int) -> Bool {
+  visit = row.visits[at]
+  spots = model_stretch(visit.reading, unplaced)
+    .map(stop => if visit.reading.direction == :up { stop } else { row.spot_count - 1 - stop })
+  spots.any(spot => not model_checks(row, at, spot).is_empty())
+    and spots.all(spot => visit.statuses[spot] != :missed)
+}
+
 // Returns the spots whose sizes in a walk are doubted for a stump that wasn't placed the year
 // before.
 pub fn model_possible_stumps(row: Row, at: Size) -> Set<Int> {
   var doubted = Set<Int>()
-  before = row.visits.first_where(visit => visit.year == row.visits[at].year - 1)?.reading
-    else return doubted
+  last = row.visits.find_where(visit => visit.year == row.visits[at].year - 1) else return doubted
 
-  marks = row.visits[at].reading.marks()
+  before = row.visits[last].reading
+  marks = row.visits[at].marks()
   stretches = before.unplaced()
-    .filter(entry => before.entries[entry] == :stump)
+    .filter(entry => before.entries[entry] == :stump and not model_is_settled(row, last, entry))
     .map(entry => model_stretch(before, entry))
   for stops in stretches {
     spots = stops.map(stop => if before.direction == :up { stop } else { marks.size - 1 - stop })
     mature = spots.filter(spot => marks[spot] is :girth(girth) and girth >= 30)
     if spots.size - mature.size < stretches.count(other => other == stops) {
-      doubted.extend(mature)
+      doubted.extend(mature.filter(spot => not model_is_confirmed(row, at, spot)))
     }
   }
 
@@ -90,12 +117,15 @@ pub fn model_possible_stumps(row: Row, at: Size) -> Set<Int> {
 
 fn expect_doubts_of_model(row: Row, at: Size) {
   visit = row.visits[at]
-  marks = visit.reading.marks()
+  marks = visit.marks()
   possible_stumps = model_possible_stumps(row, at)
   for spot, is_plausible in model_plausible(row, visit.year, marks) {
-    is_doubted = not is_plausible
+    check = model_checks(row, at, spot).first()
+    expect marks[spot] == (check else visit.reading.mark_at(spot))
+
+    is_doubted = not is_plausible and not model_is_confirmed(row, at, spot)
       or possible_stumps.has(spot)
-      or visit.may_be_reversed and marks[spot] != :unmeasured
+      or visit.may_be_reversed and check is none and marks[spot] != :unmeasured
     expect (visit.statuses[spot] is :doubted(_)) == is_doubted
   }
 }
@@ -165,6 +195,29 @@ test "among stumps that can't be placed, just the unlikely sizes and possible st
     row = Row.read(index + 1, saved)
     for at in 0..row.visits.size { expect_doubts_of_model(row, at) }
   }
+}
+
+fn expect_checks_of_model(saved: [SavedRow]) {
+  for index, checked in saved {
+    row = Row.read(index + 1, checked)
+    for at, visit in row.visits {
+      expect_doubts_of_model(row, at)
+
+      var without = copy checked
+      without.walks[at].pairs = []
+      alone = Row.read(index + 1, without).visits[at]
+      expect visit.reading == alone.reading and visit.may_be_reversed == alone.may_be_reversed
+    }
+  }
+}
+
+test "checks never move their own year's walk, and just the right sizes get a !" (
+  lot: Woodlot,
+  coppice: Coppice,
+  rechecks: Rechecks,
+) {
+  expect_checks_of_model(rechecks.added_to(lot.saved()))
+  expect_checks_of_model(rechecks.added_to(coppice.saved()))
 }
 
 type SteadyGain = Int where 0 <= it <= 30

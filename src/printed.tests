@@ -2,7 +2,8 @@
 // share no code with the histories or the report.
 import ./book { SavedRow, Walk }
 import ./history { Row }
-import ./model { model_plausible, model_possible_stumps }
+import ./model { model_is_confirmed, model_is_settled, model_plausible, model_possible_stumps }
+import ./rechecks { Rechecks }
 import ./report
 import ./woodlots { Coppice, Woodlot }
 
@@ -11,8 +12,18 @@ fn report_on(saved: [SavedRow]) -> Text {
 }
 
 // What the report says of one walk. `cells` are from the bottom of the row up.
-data Column { year: Int, cells: List<Text>, is_reversed: Bool, unplaced: List<Unplaced> }
+data Column {
+  year: Int,
+  cells: List<Text>,
+  is_reversed: Bool,
+  unplaced: List<Unplaced>,
+  checked: List<Checked> = [],
+}
+
 data Unplaced { word: Text, entry_number: Int }
+
+// `word` is what the walk gave the tree, or else the check that wasn't placed.
+data Checked { tree: Int, word: Text, is_placed: Bool }
 
 fn words_of(line: Str) -> List<Text> { line.words().map(word => "{word}") }
 
@@ -42,8 +53,11 @@ fn read_section(section: Str, row_number: Int, spot_count: Size) -> List<Column>
     (year, some(remark)) = line.cut_text(": ") else panic("'{line}' should be a remark")
     edit column = columns.first_where(each => each.year == number_of(year))
       else panic("{year} should have a column")
+    expect column.checked.is_empty()  // That's a year's last remark.
     if remark.strip_prefix("not placed: ") is some(list) {
       for item in list.split_text(", ") { column.unplaced.push(read_unplaced(item)) }
+    } else if remark.strip_prefix("checked: ") is some(list) {
+      for item in list.split_text(", ") { column.checked.push(read_checked(item)) }
     } else {
       expect remark == "walked the other way"
       column.is_reversed = true
@@ -58,8 +72,37 @@ fn read_unplaced(item: Str) -> Unplaced {
   Unplaced { word, entry_number: number_of(rest.trim_suffix(")")) }
 }
 
-// Each entry is either listed as not placed or shown at one tree, and those at trees are in the
-// order walked. No tree shows anything else but a ?.
+fn read_checked(item: Str) -> Checked {
+  match item.words().list() {
+    ["tree", tree, "(was", word] => Checked {
+      tree: number_of(tree),
+      word: word.trim_suffix(")"),
+      is_placed: true,
+    }
+    ["tree", tree, word, "not", "placed)"] => Checked {
+      tree: number_of(tree),
+      word: word.trim_prefix("("),
+      is_placed: false,
+    }
+    else => panic("'{item}' should name a checked tree")
+  }
+}
+
+// Just the trees that were named are listed, and each shows its latest check or has it as not
+// placed.
+fn expect_checks_shown(walk: Walk, column: Column) {
+  expect column.checked.map(checked => checked.tree)
+    == Set.of(walk.pairs.map(pair => Int(pair.tree))).keys().sorted()
+
+  for checked in column.checked {
+    pair = walk.pairs.last_where(each => each.tree == checked.tree) else panic("it was named")
+    cell = column.cells[checked.tree - 1].trim_prefix("!")
+    expect "{pair.mark}" == if checked.is_placed { cell } else { checked.word[..] }
+  }
+}
+
+// Each entry is either listed as not placed or given to one tree, and those at trees are in the
+// order walked. No unchecked tree shows anything else but a ?.
 fn expect_accounted_for(walk: Walk, column: Column, row_number: Int) {
   var typed = words_of(walk.tally)
   for unplaced in reverse column.unplaced {
@@ -67,6 +110,10 @@ fn expect_accounted_for(walk: Walk, column: Column, row_number: Int) {
   }
 
   var shown = column.cells.map(cell => "{cell.trim_prefix("!")}")
+  for checked in column.checked {
+    if checked.is_placed { shown[checked.tree - 1] = checked.word }
+  }
+
   if (row_number % 2 == 0) != column.is_reversed { shown.reverse() }
   expect shown.filter(word => word != "?") == typed.filter(word => word != "?")
 }
@@ -91,6 +138,7 @@ fn expect_faithful_report(saved: [SavedRow]) {
     expect columns.map(column => column.year) == row.walks.map(walk => Int(walk.year))
     for at, column in columns {
       expect_accounted_for(row.walks[at], column, index + 1)
+      expect_checks_shown(row.walks[at], column)
       if at > 0 { expect_no_tree_on_stump(columns[at - 1], column) }
     }
   }
@@ -122,16 +170,17 @@ fn name_trees(numbers: [Text]) -> Text {
 }
 
 // The table doesn't show why a walk was doubted, so `may_be_reversed` comes from the history.
-// Nor does it show why a size was, which comes from the model.
+// Nor does it show why a size was, or which entries are settled, which come from the model.
 fn expected_reasons(columns: [Column], row: Row) -> List<Text> {
   latest = columns[columns.size - 1]
   visit = row.visits[columns.size - 1]
-  is_plausible = model_plausible(row, visit.year, visit.reading.marks())
+  is_plausible = model_plausible(row, visit.year, visit.marks())
   possible_stumps = model_possible_stumps(row, columns.size - 1)
 
   var missed = List<Text>(), unlikely = List<Text>(), stumps = List<Text>(), reasons = List<Text>()
   for spot, cell in latest.cells {
     if cell == "?" and may_have_tree(columns, spot) { missed.push("{spot + 1}") }
+    if model_is_confirmed(row, columns.size - 1, spot) { expect not cell.starts_with("!") }
     if possible_stumps.has(spot) {
       expect cell.starts_with("!")
       stumps.push("{spot + 1}")
@@ -142,14 +191,23 @@ fn expected_reasons(columns: [Column], row: Row) -> List<Text> {
   }
 
   if not missed.is_empty() { reasons.push("{name_trees(missed)} unmeasured") }
-  if visit.may_be_reversed {
-    expect latest.cells.all(cell => cell == "?" or cell.starts_with("!"))
+
+  var unchecked = copy latest.cells
+  for checked in reverse latest.checked {
+    if checked.is_placed { unchecked.remove(checked.tree - 1) }
+  }
+
+  if visit.may_be_reversed and unchecked.any(cell => cell != "?") {
+    expect unchecked.all(cell => cell == "?" or cell.starts_with("!"))
     reasons.push("may have been walked the other way")
   } else if not unlikely.is_empty() {
     reasons.push("unlikely growth at {name_trees(unlikely)}")
   }
 
-  match latest.unplaced.count(unplaced => unplaced.word.to_int() is not none) {
+  unsettled = latest.unplaced
+    .filter(unplaced => unplaced.word.to_int() is not none)
+    .count(unplaced => not model_is_settled(row, columns.size - 1, unplaced.entry_number - 1))
+  match unsettled + latest.checked.count(checked => not checked.is_placed) {
     0 => {}
     1 => reasons.push("1 size not placed")
     count => reasons.push("{count} sizes not placed")
@@ -173,7 +231,8 @@ fn expect_rows_listed(saved: [SavedRow]) {
     reasons = expected_reasons(columns, Row.read(index + 1, row))
     if reasons.is_empty() { continue }
 
-    why = if row.walks[last].tally.is_empty() { "not walked" } else { reasons.join("; ") }
+    is_unvisited = row.walks[last].tally.is_empty() and row.walks[last].pairs.is_empty()
+    why = if is_unvisited { "not walked" } else { reasons.join("; ") }
     lines.add("  row {index + 1}: {why}\n")
   }
 
@@ -194,4 +253,15 @@ test "the report is as faithful and lists the right rows among stumps that can't
 ) {
   expect_faithful_report(coppice.saved())
   expect_rows_listed(coppice.saved())
+}
+
+test "with checks too, the report shows all that was typed and lists the right rows" (
+  lot: Woodlot,
+  coppice: Coppice,
+  rechecks: Rechecks,
+) {
+  for saved in [rechecks.added_to(lot.saved()), rechecks.added_to(coppice.saved())] {
+    expect_faithful_report(saved)
+    expect_rows_listed(saved)
+  }
 }
