@@ -29,11 +29,11 @@ pub data Visit {
   checks: List<Check>,     // one for each spot
   statuses: List<Status>,  // one for each spot
   may_be_reversed: Bool,
-}
+} where checks.size == reading.spot_count() and statuses.size == reading.spot_count()
 
 // Returns what the table shows at a spot.
 pub fn Visit.mark_at(self, spot: Size) -> Mark {
-  require spot < @reading.spot_count(), spot < @checks.size
+  require spot < @reading.spot_count()
   claim result == rules.shown(self, spot)
 
   @checks[spot].shown_over(@reading.mark_at(spot))
@@ -47,9 +47,7 @@ pub type Row {
   pub readonly visits: List<Visit> = [],
 }
   claim every visit in @visits {
-    visit.reading.spot_count() == @spot_count
-      and visit.checks.size == @spot_count
-      and visit.statuses.size == @spot_count
+    visit.reading.spot_count() == @spot_count and visit.statuses.size == @spot_count
   }
   claim every later in 0..@visits.size {
     every earlier in 0..later { @visits[earlier].year < @visits[later].year }

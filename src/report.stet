@@ -81,6 +81,8 @@ fn remarks(visit: Visit, usual: Direction) -> Text {
 
 // Names each tree that has a check, with whichever of its check and its entry isn't in the table.
 fn checked_trees(visit: Visit) -> List<Text> {
+  claim result == listed_checks(visit)
+
   var trees = List<Text>()
   for spot, check in visit.checks {
     match check {
@@ -120,8 +122,7 @@ fn rows_to_walk_again(rows: [Row]) -> Text {
 fn reasons_to_walk_again(visit: Visit) -> List<Text> {
   claim result.is_empty() != calls_for_another_walk(visit)
 
-  entries = visit.reading.entries
-  if entries.is_empty() and visit.pairs.is_empty() and visit.statuses.has(:missed) {
+  if visit.reading.entries.is_empty() and visit.pairs.is_empty() and visit.statuses.has(:missed) {
     return ["not walked"]
   }
 
@@ -136,9 +137,7 @@ fn reasons_to_walk_again(visit: Visit) -> List<Text> {
     reasons.push("unlikely growth at {trees}")
   }
 
-  unplaced = visit.reading.unplaced()
-      .count(entry => entries[entry] is :girth(_) and not settling.is_settled(visit, entry))
-    + visit.checks.count(check => check is :not_placed(_))
+  unplaced = unsettled_sizes(visit) + visit.checks.count(check => check is :not_placed(_))
   if unplaced > 0 {
     reasons.push("{unplaced.with_noun("size", "sizes")} not placed")
   }
@@ -148,6 +147,14 @@ fn reasons_to_walk_again(visit: Visit) -> List<Text> {
   }
 
   reasons
+}
+
+fn unsettled_sizes(visit: Visit) -> Size {
+  claim (result > 0) == has_unsettled_size(visit)
+
+  visit.reading.unplaced().count(entry => {
+    visit.reading.entries[entry] is :girth(_) and not settling.is_settled(visit, entry)
+  })
 }
 
 fn doubts_unchecked_entry(visit: Visit) -> Bool {

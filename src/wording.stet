@@ -78,11 +78,15 @@ spec fn calls_for_another_walk(visit: Visit) -> Bool {
   visit.statuses.has(:missed)
     or visit.statuses.any(status => status is :doubted(_))
     or visit.checks.any(check => check is :not_placed(_))
-    or any entry, mark in visit.reading.entries {
-      mark is :girth(_)
-        and not visit.reading.matches.has(entry)
-        and not rules.is_settled(visit, entry)
-    }
+    or has_unsettled_size(visit)
+}
+
+spec fn has_unsettled_size(visit: Visit) -> Bool {
+  any entry, mark in visit.reading.entries {
+    mark is :girth(_)
+      and not visit.reading.matches.has(entry)
+      and not rules.is_settled(visit, entry)
+  }
 }
 
 spec fn is_worth_walking(row: Row) -> Bool {
