@@ -102,3 +102,56 @@ proof fn full_stretch_lacks_room(visit: Visit, marks: [Mark], entry: Size, stop:
       .count(other => not rules.is_mature_at(marks, rules.along(before, other)))
     == 0
 }
+
+// **A check never goes astray.** The last pair that names a tree is shown at that tree, unless it
+// would put a mature tree on last year's stump, and then it's kept as not placed.
+pub proof fn checks_reach_their_trees(row: Row, at: Size, index: Size) {
+  require at < row.visits.size, index < row.visits[at].pairs.size
+
+  spec visit = row.visits[at]
+  spec pair = visit.pairs[index]
+  spec spot = pair.tree - 1
+
+  require spot < row.spot_count
+  require every later in index + 1..visit.pairs.size { visit.pairs[later].tree != pair.tree }
+
+  claim if pair.mark is :girth(girth)
+      and girth >= 30
+      and rules.was_stump_last_year(row.visits[..at], visit.year, spot) {
+    visit.checks[spot] == :not_placed(pair.mark)
+      and visit.mark_at(spot) == visit.reading.mark_at(spot)
+  } else {
+    visit.mark_at(spot) == pair.mark
+  }
+}
+
+// **A check never touches another tree.** One that no pair names shows what the walk gave it, and
+// isn't confirmed.
+pub proof fn unnamed_trees_keep_their_entries(row: Row, at: Size, spot: Size) {
+  require at < row.visits.size, spot < row.spot_count
+
+  spec visit = row.visits[at]
+
+  require every pair in visit.pairs { pair.tree != spot + 1 }
+
+  claim visit.mark_at(spot) == visit.reading.mark_at(spot) and not rules.is_confirmed(visit, spot)
+}
+
+// **A size that's right can always be cleared.** If a tree's latest check repeats the walk's size,
+// it has no !.
+pub proof fn repeated_sizes_are_cleared(row: Row, at: Size, spot: Size) {
+  require at < row.visits.size, spot < row.spot_count
+
+  spec visit = row.visits[at]
+  spec walked = visit.reading.mark_at(spot)
+
+  require walked is :girth(_) and rules.entered_for(visit.pairs, spot).last() == walked
+
+  claim visit.mark_at(spot) == walked and visit.statuses[spot] == :settled
+}
+
+// **Nothing is settled unless the owner went back.**
+pub proof fn only_checks_settle(row: Row, at: Size, entry: Size) {
+  require at < row.visits.size, row.visits[at].pairs.is_empty()
+  claim not rules.is_settled(row.visits[at], entry)
+}
