@@ -57,3 +57,18 @@ Girths are in cm. x stump, g gap, ? unmeasured, ! doubtful
 Worth walking again:
   row 1: possible stump last year at trees 2500, 2501
 END
+
+# A short first walk can't be placed at all, and is settled by checking every tree.
+woodlot checked init 5000
+woodlot checked add 2024 "$(seq 500)"
+woodlot checked check 2024 1 "$(seq 5000 | sed 's/$/=20/')"
+woodlot checked report
+test "$(grep -c '^ *[0-9]*  *20$' out)" = 5000
+test "$(grep -o '(entry [0-9]*)' out | wc -l)" = 500
+test "$(grep -o 'tree [0-9]* (was ?)' out | wc -l)" = 5000
+grep -qx 'No row needs walking again.' out
+
+woodlot checked check 2024 1 '5000=?'
+woodlot checked report
+grep -qx '  row 1: tree 5000 unmeasured; 500 sizes not placed' out
+expect_refusal 1 "'5001=20'" checked check 2024 1 '5001=20'
