@@ -39,6 +39,28 @@ Girths are in cm. x stump, g gap, ? unmeasured, ! doubtful
 Worth walking again:
   row 2: tree 3 unmeasured
 ```
+To clear that, go back to just tree 3 of row 2, and save a check. Here the owner measures tree 1 again on the way.
+
+```sh
+woodlot plot check 2026 2 "3=38 1=45"
+woodlot plot report
+```
+Row 1 is as it was, and the rest is now:
+```text
+Row 2
+tree  2024  2025  2026
+   1    33    39    45
+   2    40    45    50
+   3    27    33    38
+   4    52    57    63
+2025: walked the other way
+2026: checked: tree 1 (was 44), tree 3 (was ?)
+
+Girths are in cm. x stump, g gap, ? unmeasured, ! doubtful
+
+No row needs walking again.
+```
+The other commands are:
 ```sh
 woodlot plot compare                       # lists the trees on which the old reader differs
 woodlot plot rewalk 2026 2 "63 38 50 44"   # saves row 2, walked again
@@ -47,11 +69,21 @@ woodlot plot add 2026 --replace "31 x 42 g 49/63 38 50 44"
 
 legacy/tallybook.py is the old Python module. The command calls it to save and load the book, and for the old reader's side of `compare`. NOTES.md has the finer rules.
 
+## Checking single trees
+Each pair of a check is a tree's number in the report, `=`, and one entry, with no space inside. Pairs come in any order, separated by spaces, commas or line breaks. `3=?` strikes out tree 3's entry. If a pair is malformed, is outside the row or names a tree twice, the message quotes it and nothing is saved.
+
+- **The walk is placed just as it would be without that year's checks.** Then each checked tree shows its check, and the year's last remark says what the walk gave it. The doubts, the later years and `compare` go by what the table shows.
+- A later check of a tree replaces the earlier. A later `rewalk` of that row and year, or `add --replace` of that year, cancels its checks.
+- **To clear a `!` on a size that's right, measure it again.** A checked size is **confirmed** if it's within 2 cm of the size that the walk gave that tree, or of the check that it replaced. It then never gets a `!`.
+- A check of 30 cm or more isn't placed if its spot shows a stump the year before, and the tree counts as unchecked. If the stump was the mistake, check that tree in the stump's year.
+- A walk that may have been reversed doubts only its unchecked entries for that.
+- Every entry that wasn't placed has a stretch, as an `x` does below. It's **settled** once that has a checked tree, and no unmeasured tree that may be standing. It's still listed as not placed, but is no reason to walk again, and a settled `x` doubts nothing.
+
 ## How much a tree may grow
-A size is plausible if it's at most 2 cm below the tree's last one, since the tape may read short, and hasn't gained more than the limit for each year between. If the last one was doubted, it may follow from the last undoubted one instead. Any other size gets a `!`. A tree is mature from 30 cm, and is never put on a stump that was placed last year.
+A size is plausible if it's at most 2 cm below the tree's last one, since the tape may read short, and hasn't gained more than the limit for each year between. If the last one was doubted, it may follow from the last undoubted one instead. Any other size gets a `!`, unless it's confirmed. A tree is mature from 30 cm, and is never put on a spot that showed a stump last year.
 
 Each walk of each row has its own limit, which applies to sprouts and seedlings too:
-- Take each tree that gets a size in this walk, and whose latest earlier entry other than `?` is a size too, doubted or not. Its gain is the difference divided by the years between, rounded down.
+- Take each tree that shows a size this year, walked or checked, and whose latest earlier entry other than `?` is a size too, doubted or not. Its gain is the difference divided by the years between, rounded down.
 - The middle gain is the median of these, or the lower of the two middle ones.
 - **The limit is twice the middle gain, but at least 15 and at most 30 cm a year.** With fewer than two gains, it's 15.
 
@@ -60,7 +92,7 @@ A reversed walk that's plausible as it stands counts as complete, which is likel
 ## A stump that wasn't placed
 After `20 45 45 70`, the `x` in `25 x 75` could be tree 2 or tree 3, so it's listed as not placed. If the next year's walk is `30 55 55 80`, both trees show `!55`, and the row is listed with `possible stump last year at trees 2, 3`. The rule is:
 - Take the walk in the direction that the report gives it. An `x` that wasn't placed lies in a **stretch**: the spots strictly between those of the nearest placed entries before and after it. A placed `?` doesn't bound a stretch. Where there's no such entry, the stretch runs to that end of the row. It may have no spots, and then nothing is doubted.
-- In the very next calendar year, count the stretch's spots that don't show a size of 30 cm or more. **If they're fewer than its unplaced `x` entries, every size of 30 or more in the stretch gets a `!`.**
+- In the very next calendar year, count the stretch's spots that don't show a size of 30 cm or more. **If they're fewer than its unplaced `x` entries, every size of 30 or more in the stretch gets a `!`,** unless it's confirmed or the `x` entries are settled.
 - Those sizes stay at their trees, and later years treat them as any other doubted size.
 
 The report can't know which tree was the stump, so **this can doubt a standing tree too.** An unplaced `g` rules nothing out.
@@ -69,39 +101,44 @@ The report can't know which tree was the stump, so **this can doubt a standing t
 - **A `?` typed at a known gap or stump just passes the spot.** So `25 ? 65` after `20 g 60` isn't a reason to walk again, even if you meant a seedling that you didn't measure.
 - **A second reversed walk in a row may follow from the doubted one, and then isn't reported.** After `30 32 34 36`, `42 40 38 36` is reported as perhaps reversed, but `48 46 44 42` the next year isn't.
 - **Skips and reversals are lined up only in rows that gain up to 24 cm a year.** In a faster row they're likelier to put a size on a wrong tree.
+- **A size whose stretch has no spots can't be settled,** as with the 140 in `25 50 75 140` after `20 45 70`. Only a `rewalk` or `add --replace` clears it.
 
 ## What's proved
 These hold for any book, whenever the command gives an answer. That it never crashes isn't proved.
 
 **Each row's history**
-- It has every walk that was loaded for the row, under its year, with all of its entries. A row is refused only if one of its tallies can't be read.
-- A measurement belongs to at most one tree, and matches never cross within a row. Each entry is at a tree or else counts as not placed.
-- A spot that's shown as a stump in one year never has a tree of 30 cm or more in the next.
-- If last year's unplaced stumps can't all fit in their stretch, every size of 30 cm or more there gets a `!`.
-- A tree's size is always one of the entries for that row and year. A tree that was given no entry is unmeasured.
-- A row with a plausible entry for every spot is read by position, in fast rows too, and whether or not it has possible stumps.
-- Just the implausible sizes and the possible stumps get a `!`, unless the walk is complete and may have been reversed, when every size, `x` and `g` in it does.
+- It has every walk that was loaded for the row, under its year, with all of its entries and checks. A row is refused only if one of its tallies can't be read.
+- A walk's entry belongs to at most one tree, and its matches never cross within a row. Each entry is given to a tree or else counts as not placed.
+- A year's checks have no part in placing its walk. A tree shows the latest check that names it, unless that's 30 cm or more on last year's stump. Any other tree shows what the walk gave it.
+- A spot that shows a stump in one year never shows a tree of 30 cm or more in the next, checked or not.
+- If last year's unplaced stumps can't all fit in their stretch and aren't settled, every size of 30 cm or more there gets a `!` or is confirmed.
+- A tree's size is always one of the entries or checks for that row and year. A tree that was given neither is unmeasured.
+- A walk with a plausible entry for every spot is read by position, in fast rows too, and whether or not it has possible stumps.
+- Just the implausible sizes and the possible stumps get a `!`, unless the walk is complete and may have been reversed, when every unchecked size, `x` and `g` in it does too. A confirmed size never gets one.
 - An unmeasured spot counts as a missed tree, unless its latest entry other than `?` and its last undoubted one are both `x` or `g`.
 
-"Plausible", the limit and a stretch there are those of the sections above. src/rules.stet states them in terms of what the earlier years show, apart from the code that works them out. src/harms.stet proves some consequences in plain numbers: a walk in the usual direction that gives every spot a size, 0 to 15 cm a year above its size on the last walk, is never moved. And a tree's size always gets a `!` if it's over 2 cm below an undoubted one from the last walk, or over 30 cm a year above it. If every spot where an unplaced `x` could have stood has a size of 30 or more the next year, each of those gets a `!`.
+"Plausible", "confirmed", "settled", the limit and a stretch there are those of the sections above. src/rules.stet states them in terms of what the earlier years show, apart from the code that works them out. src/harms.stet proves some consequences in plain numbers: a walk in the usual direction that gives every spot a size, 0 to 15 cm a year above its size on the last walk, is never moved. And a tree's size, unless it's confirmed, always gets a `!` if it's over 2 cm below an undoubted one from the last walk, or over 30 cm a year above it. If every spot where an unplaced, unsettled `x` could have stood has a size of 30 or more the next year, each of those gets a `!` or is confirmed. A check that repeats the walk's size always clears its `!`, and nothing is confirmed or settled without a check.
 
 **The report**
 - What `report` prints is made from the histories of all the rows that were loaded. Each row's table is given a cell for every tree and walk, with just what the history has there.
 - Every entry that was given to no tree is listed as not placed, under its row and year, and no other is. Every walk that was turned round is remarked on.
-- A row is listed to walk again just when its latest walk has a missed tree, a doubt or an unplaced size.
+- Every tree with a check is listed in its year's last remark, by rising tree, with what the walk gave it or else with the check that wasn't placed.
+- A row is listed to walk again just when its latest year has a missed tree, a doubt, an unplaced size that isn't settled, or an unplaced check.
 
 **Saving**
 - An `add` or a `rewalk` that succeeds has handed its tally to the Python module as it was typed, and Python reported no error. A tally that can't be read is never handed over, and `add` asks to replace a walk only with `--replace`.
+- A `check` that succeeds has handed it the year, the row and the pairs as they were typed, and Python reported no error.
 - An `init` that succeeds has handed it the numbers of spots as they were typed.
 - `report` and `compare` never ask it to save.
 
 ## What's only tested
-The proofs start at the entries that the parser finds in what Python loads. That Python gives the years in order is checked each time that a history is worked out, and that no row has over 5000 spots each time that a length is read from it or from the command line. These are only tested:
+The proofs start at the entries that the parser finds in what Python loads, and at the pairs that Python gives. That the years are in order, and each pair's tree is in its row, is checked each time that a history is worked out, and that no row has over 5000 spots each time that a length is read from it or from the command line. These are only tested:
 - **Parsing,** against the Python parser.
-- **All of the Python.** Drawn adds, replacements and rewalks are compared with a plain model. Saving is tried with several commands at once, with a failure at each sync and at the rename, and for the order of those, but not with a real power cut.
+- **All of the Python.** That includes reading pairs, refusing bad ones and cancelling checks. Drawn adds, replacements, rewalks and checks are compared with a plain model. Saving is tried with several commands at once, with a failure at each sync and at the rename, and for the order of those, but not with a real power cut.
 - **That a book with a row of over 5000 spots is refused** and left as it is, which the Python does.
 - **That the old reader reads by position,** and so agrees on complete walks, and what `compare` lists.
-- **The spacing of the tables,** which a library does, and the wording of the reasons to walk again. The printed reports of drawn books are read back, and each typed entry is found in them.
+- **The spacing of the tables,** which a library does, and the wording of the reasons to walk again. The printed reports of drawn books are read back, and each typed entry and each tree's latest check is found in them.
+- **That a book without checks reads as it did before there were any.**
 - **Whether a complete walk may have been reversed,** and where the entries of an imperfect walk go and which way it went. The proofs would still hold if none of those entries were placed, or if a skipped tree were given its neighbour's size. So it's only tested that a possible stump keeps its size in an imperfect walk too.
 
 **Which tree was skipped is a judgement, and can be wrong.** The search is tested against trying every alignment of short rows, and on drawn rows whose trees all gain the same, where a skip must never put a size on a wrong tree. It's scored on simulated rows of 20, in which 5% of trees are skipped and 20% of walks are reversed:
