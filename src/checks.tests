@@ -8,7 +8,7 @@ fn pair_of(word: Str) -> Pair {
 }
 
 // Reads row 1 from consecutive years, from 2024. A | comes between a year's tally and its pairs.
-fn row_of(spot_count: SpotCount, years: [Str]) -> Row {
+pub fn row_of(spot_count: SpotCount, years: [Str]) -> Row {
   walks = List.filled_by(years.size, index => {
     (typed, pairs) = years[index].cut('|')
     Walk { year: 2024 + index, tally: typed, pairs: (pairs else "").words().map(pair_of) }
@@ -19,7 +19,7 @@ fn row_of(spot_count: SpotCount, years: [Str]) -> Row {
 
 // Returns what the report says of the last year: its column, its remarks and any reasons to walk
 // again.
-fn last_of(spot_count: SpotCount, years: [Str]) -> Text {
+pub fn last_of(spot_count: SpotCount, years: [Str]) -> Text {
   lines = report.text([row_of(spot_count, years)]).lines()
   column = lines[2..2 + spot_count].filter_map(line => line.words().last()).join(" ")
   remarks = lines.filter_map(line => line.strip_prefix("{2023 + years.size}: "))
@@ -39,7 +39,7 @@ test "a check doesn't help to place its own year's walk" {
 
 test "later walks are lined up with a check" {
   expect last_of(3, ["| 1=20 2=45 3=70", "25 75"]) == "25 ? 75 / tree 2 unmeasured"
-  expect last_of(3, ["20 45 70 | 2=g", "25 75"]) == "25 ? 75"
+  expect last_of(3, ["20 45 70 | 2=g", "25 75"]) == "25 g 75"
 }
 
 test "a ? strikes out an entry" {

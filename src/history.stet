@@ -31,7 +31,7 @@ pub data Visit {
   may_be_reversed: Bool,
 } where checks.size == reading.spot_count() and statuses.size == reading.spot_count()
 
-// Returns what the table shows at a spot.
+// Returns a spot's entry, checked or walked. carrying.stet may print a stump or a gap for a ?.
 pub fn Visit.mark_at(self, spot: Size) -> Mark {
   require spot < @reading.spot_count()
   claim result == rules.shown(self, spot)

@@ -1,6 +1,6 @@
 // Checks whole histories against the rules on growth as the owner gave them. The model reads only
-// what a report shows, and shares no code with growth.stet, checks.stet, settling.stet or
-// stumps.stet.
+// what a report shows, and shares no code with growth.stet, checks.stet, settling.stet,
+// stumps.stet or carrying.stet.
 import ./book { OldReader, SavedRow }
 import ./history { Row }
 import ./reading { Reading }
@@ -113,6 +113,29 @@ pub fn model_possible_stumps(row: Row, at: Size) -> Set<Int> {
   }
 
   doubted
+}
+
+// Returns the stump or the gap that a cell has in place of a ?, if it has one.
+pub fn model_carried(row: Row, at: Size, spot: Size) -> Mark? {
+  visit = row.visits[at]
+  entries = earlier_entries(row, spot, visit.year)
+  latest = try entries.first()
+  trusted = try entries.first_where(entry => not entry.is_doubted)
+  if latest.mark is :girth(_) or trusted.mark is :girth(_) { return none }
+
+  reading = visit.reading
+  stop = if reading.direction == :up { spot } else { row.spot_count - 1 - spot }
+  if reading.matches[stop] is not none or not model_checks(row, at, spot).is_empty() { return none }
+  if reading.entries.is_empty() { return none }
+
+  sizes = reading.unplaced().filter(entry => reading.entries[entry] is :girth(_))
+  if sizes.any(entry => model_stretch(reading, entry).has(stop)) { return none }
+
+  is_mature_next_year = row.visits.any(next => {
+    next.year == visit.year + 1 and next.mark_at(spot) is :girth(girth) and girth >= 30
+  })
+
+  if trusted.mark == :stump and is_mature_next_year { none } else { trusted.mark }
 }
 
 fn expect_doubts_of_model(row: Row, at: Size) {

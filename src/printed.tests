@@ -2,7 +2,9 @@
 // share no code with the histories or the report.
 import ./book { SavedRow, Walk }
 import ./history { Row }
-import ./model { model_is_confirmed, model_is_settled, model_plausible, model_possible_stumps }
+import ./model {
+  model_carried, model_is_confirmed, model_is_settled, model_plausible, model_possible_stumps,
+}
 import ./rechecks { Rechecks }
 import ./report
 import ./woodlots { Coppice, Woodlot }
@@ -88,6 +90,20 @@ fn read_checked(item: Str) -> Checked {
   }
 }
 
+// Expects each stump and gap that the model carries over, and puts a ? back in its cell. Any other
+// x or g then has to be one that was typed.
+fn without_carried(take columns: List<Column>, row: Row) -> List<Column> {
+  for at, edit column in columns {
+    for spot, edit cell in column.cells {
+      mark = model_carried(row, at, spot) else continue
+      expect cell == "{mark}"
+      cell = "?"
+    }
+  }
+
+  columns
+}
+
 // Just the trees that were named are listed, and each shows its latest check or has it as not
 // placed.
 fn expect_checks_shown(walk: Walk, column: Column) {
@@ -136,10 +152,10 @@ fn expect_faithful_report(saved: [SavedRow]) {
   for index, row in saved {
     columns = read_section(sections[index], index + 1, row.spot_count)
     expect columns.map(column => column.year) == row.walks.map(walk => Int(walk.year))
-    for at, column in columns {
+    for at, column in without_carried(columns, Row.read(index + 1, row)) {
       expect_accounted_for(row.walks[at], column, index + 1)
       expect_checks_shown(row.walks[at], column)
-      if at > 0 { expect_no_tree_on_stump(columns[at - 1], column) }
+      if at > 0 { expect_no_tree_on_stump(columns[at - 1], columns[at]) }
     }
   }
 }
@@ -228,7 +244,8 @@ fn expect_rows_listed(saved: [SavedRow]) {
   for index, row in saved {
     columns = read_section(sections[index], index + 1, row.spot_count)
     last = row.walks.size - 1
-    reasons = expected_reasons(columns, Row.read(index + 1, row))
+    worked_out = Row.read(index + 1, row)
+    reasons = expected_reasons(without_carried(columns, worked_out), worked_out)
     if reasons.is_empty() { continue }
 
     is_unvisited = row.walks[last].tally.is_empty() and row.walks[last].pairs.is_empty()

@@ -2,6 +2,7 @@
 part wording
 
 import unicode
+import ./carrying
 import ./history { Row, Status, Visit }
 import ./reading { Direction }
 import ./rules
@@ -47,17 +48,19 @@ fn lay_out(lines: [List<Text>]) -> Text {
 fn table_lines(row: Row) -> List<List<Text>> {
   claim is_table_of(result, row)
 
+  columns = List.filled_by(row.visits.size, at => carrying.column(row, at))
   var lines: List<List<Text>> = [["tree"] + row.visits.map(visit => "{visit.year}")]
   for spot in 0..row.spot_count {
-    lines.push(["{spot + 1}"] + row.visits.map(visit => cell(visit, spot)))
+    cells =
+      List.filled_by(columns.size, at => cell(columns[at][spot], row.visits[at].statuses[spot]))
+    lines.push(["{spot + 1}"] + cells)
   }
 
   lines
 }
 
-fn cell(visit: Visit, spot: Size) -> Text {
-  mark = visit.mark_at(spot)
-  if visit.statuses[spot] is :doubted(_) { "!{mark}" } else { "{mark}" }
+fn cell(mark: Mark, status: Status) -> Text {
+  if status is :doubted(_) { "!{mark}" } else { "{mark}" }
 }
 
 // Says what the table can't show.

@@ -1,6 +1,6 @@
 // The rules on growth as the owner gave them, for claims to use. They look only at what the report
 // shows of the `earlier` walks, and must share no code with growth.stet, checks.stet,
-// settling.stet or stumps.stet, which they judge.
+// settling.stet, stumps.stet or carrying.stet, which they judge.
 import ./book { Pair }
 import ./checks { Check }
 import ./history { Doubt, Status, Visit }
@@ -12,7 +12,8 @@ pub spec fn walked(visit: Visit, spot: Int) -> Mark {
   if 0 <= spot < visit.reading.spot_count() { visit.reading.mark_at(spot) } else { :unmeasured }
 }
 
-// Each checked tree shows its check instead.
+// Each checked tree shows its check instead. A stump or a gap that's carried over counts as a ?
+// here, and in every rule but `printed`.
 pub spec fn shown(visit: Visit, spot: Int) -> Mark {
   if visit.checks.get(spot) is some(:placed(mark, _)) { mark } else { walked(visit, spot) }
 }
@@ -244,5 +245,42 @@ pub spec fn may_be_stump_of(before: Visit, marks: [Mark], spot: Int) -> Bool {
 pub spec fn may_be_stump(earlier: [Visit], year: Int, marks: [Mark], spot: Int) -> Bool {
   any before in earlier {
     before.year == year - 1 and may_be_stump_of(before, marks, spot)
+  }
+}
+
+// Whether a spot is in the stretch of a size that wasn't placed, settled or not.
+pub spec fn may_have_unplaced_size(reading: Reading, spot: Int) -> Bool {
+  any entry, mark in reading.entries {
+    mark is :girth(_)
+      and not reading.matches.has(entry)
+      and could_be_at(reading, entry, along(reading, spot))
+  }
+}
+
+// Whether a row was walked, and nothing that was typed for it belongs to a spot or may be its size.
+pub spec fn is_walked_past(visit: Visit, spot: Int) -> Bool {
+  not visit.reading.entries.is_empty()
+    and visit.reading.matches.get(along(visit.reading, spot)) is some(none)
+    and not is_checked(visit, spot)
+    and not may_have_unplaced_size(visit.reading, spot)
+}
+
+pub spec fn is_mature_in(visits: [Visit], year: Int, spot: Int) -> Bool {
+  any visit in visits {
+    visit.year == year and shown(visit, spot) is :girth(girth) and girth >= 30
+  }
+}
+
+// The mark in a cell. A known empty spot that was walked past has its last undoubted entry, unless
+// that would put a stump in the year before a mature tree.
+pub spec fn printed(visits: [Visit], at: Int, spot: Int) -> Mark {
+  visit = visits.get(at) else return :unmeasured
+  if is_walked_past(visit, spot)
+      and is_known_empty(visits[..at], spot)
+      and trusted(visits[..at], spot) is some(sure)
+      and not (shown(sure, spot) == :stump and is_mature_in(visits, visit.year + 1, spot)) {
+    shown(sure, spot)
+  } else {
+    shown(visit, spot)
   }
 }

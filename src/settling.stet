@@ -28,6 +28,22 @@ pub fn settles(visit: Visit, first: Size, end: Size) -> Bool {
   has_check
 }
 
+// Says of each spot whether it's in the stretch of a size that wasn't placed.
+pub fn in_stretches_of_sizes(reading: Reading) -> List<Bool> {
+  claim result.size == reading.spot_count()
+  claim every spot, is_inside in result { is_inside == rules.may_have_unplaced_size(reading, spot) }
+
+  var found = List.filled(reading.spot_count(), false)
+  for entry in reading.unplaced() {
+    if reading.entries[entry] is not :girth(_) { continue }
+
+    (first, end) = stretch_of(reading, entry)
+    for stop in first..end { found[reading.spot_of(stop)] = true }
+  }
+
+  found
+}
+
 // Returns the first stop of an unplaced entry's stretch, and the one after its last.
 fn stretch_of(reading: Reading, unplaced: Size) -> (Size, Size) {
   require not reading.matches.has(unplaced)

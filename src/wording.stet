@@ -50,9 +50,14 @@ spec fn remarks_on(visit: Visit, usual: Direction) -> [u8] {
     + remark_of(visit, ": checked: ", listed_checks(visit))
 }
 
-spec fn cell_for(visit: Visit, spot: Int) -> [u8] {
-  doubt: [u8] = if rules.is_doubted(visit, spot) { "!" } else { "" }
-  doubt + spelling(rules.shown(visit, spot))
+spec fn cell_for(visits: [Visit], at: Int, spot: Int) -> [u8] {
+  doubt: [u8] = if visits.get(at) is some(visit) and rules.is_doubted(visit, spot) {
+    "!"
+  } else {
+    ""
+  }
+
+  doubt + spelling(rules.printed(visits, at, spot))
 }
 
 // A table has a heading, and then a line for each tree. It has a column for each walk.
@@ -62,8 +67,9 @@ spec fn is_table_of(lines: [List<Text>], row: Row) -> Bool {
     and lines[0][0] == "tree"
     and (every at, visit in row.visits { lines[0][at + 1] == signed_decimal(visit.year) })
     and every spot in 0..row.spot_count {
-      lines[spot + 1][0] == signed_decimal(spot + 1)
-        and every at, visit in row.visits { lines[spot + 1][at + 1] == cell_for(visit, spot) }
+      lines[spot + 1][0] == signed_decimal(spot + 1) and every at in 0..row.visits.size {
+        lines[spot + 1][at + 1] == cell_for(row.visits, at, spot)
+      }
     }
 }
 

@@ -35,7 +35,7 @@ tree  2024  2025  2026
    1    20    26    31
    2    45     x     x
    3    31    36    42
-   4     g     ?     g
+   4     g     g     g
    5    38    43    49
 
 Row 2

@@ -1,0 +1,49 @@
+// A known stump or gap may be left out of a walk, and is then carried over into that year's cell.
+// That's only for printing. It isn't an entry, so no history is worked out from it.
+import ./growth
+import ./history { Row }
+import ./rules
+import ./settling
+import ./tally { Mark }
+
+// Returns the marks that are printed for one walk of a row.
+pub fn column(row: Row, at: Size) -> List<Mark> {
+  require at < row.visits.size
+  claim result.size == row.spot_count
+  claim every spot, mark in result { mark == rules.printed(row.visits, at, spot) }
+
+  visit = row.visits[at]
+  reading = visit.reading
+  if reading.entries.is_empty() or not reading.matches.has(none) { return visit.marks() }
+
+  may_have_sprout = settling.in_stretches_of_sizes(reading)
+  List.filled_by(row.spot_count, spot => {
+    is_passed = reading.entry_at(spot) is none and visit.checks[spot] is not :placed(_, _)
+    if not is_passed or visit.statuses[spot] == :missed or may_have_sprout[spot] {
+      return visit.mark_at(spot)
+    }
+
+    // No stump may be seen to become a mature tree in a year.
+    mark = last_undoubted(row, at, spot)
+    if mark == :stump and is_mature_next_year(row, at, spot) { Mark.unmeasured } else { mark }
+  })
+}
+
+fn last_undoubted(row: Row, at: Size, spot: Size) -> Mark {
+  require at < row.visits.size, spot < row.spot_count
+
+  for visit in reverse row.visits[..at] {
+    mark = visit.mark_at(spot)
+    if mark != :unmeasured and visit.statuses[spot] is not :doubted(_) { return mark }
+  }
+
+  panic("a spot that wasn't missed has an undoubted entry")
+}
+
+fn is_mature_next_year(row: Row, at: Size, spot: Size) -> Bool {
+  require at < row.visits.size, spot < row.spot_count
+
+  row.visits.get(at + 1) is some(next)
+    and next.year == row.visits[at].year + 1
+    and growth.is_mature(next.mark_at(spot))
+}

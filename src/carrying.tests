@@ -1,0 +1,73 @@
+import ./checks { last_of, row_of }
+import ./book { SavedRow, SpotCount, Walk }
+import ./report
+
+// Returns one tree's line of the report, without its number.
+fn line_of(row: Row, tree: Size) -> Text {
+  report.text([row]).lines()[1 + tree].words().list()[1..].join(" ")
+}
+
+test "a stump or a gap that was walked past is shown as what it is, year after year" {
+  walk = each("25 65", "65 25")
+  expect last_of(4, ["20 x g 60", walk]).starts_with("25 x g 65")
+  expect last_of(4, ["20 x g 60", walk, "30 70", "35 75"]) == "35 x g 75"
+  expect last_of(4, ["x 20 60 g", walk]).starts_with("x 25 65 g")
+}
+
+test "a tree that was missed keeps its ?, even if its spot was once empty" {
+  expect last_of(4, ["20 g 60 90", "25 65"]) == "25 g 65 ? / tree 4 unmeasured"
+  expect last_of(3, ["50 x 90", "55 9 95", "60 100"]) == "60 ? 100 / tree 2 unmeasured"
+  expect last_of(3, ["50 g 90", "55 95 | 2=4", "60 100"]) == "60 ? 100 / tree 2 unmeasured"
+  expect line_of(row_of(3, ["20 g 60", "25 200 65", "30 70"]), 2) == "g !200 ?"
+}
+
+test "a ? that was typed, and a row that wasn't walked, keep their ? for that year alone" {
+  year = each("25 ? 65", "25 65 | 2=?", "", " , ", "| 1=25 3=65")
+  expect line_of(row_of(3, ["20 g 60", year, "30 70"]), 2) == "g ? g"
+}
+
+test "so does the stretch of a size that wasn't placed, settled or not" {
+  first = "20 g g 60 x 90"
+  expect last_of(6, [first, "25 4 65 95"])
+    == "25 ? ? 65 x 95 / not placed: 4 (entry 2) / 1 size not placed"
+  expect last_of(6, [first, "95 65 4 25"])
+    == "25 ? ? 65 x 95 / walked the other way / not placed: 4 (entry 3) / 1 size not placed"
+  expect last_of(6, [first, "25 4 65 95 | 2=4"])
+    == "25 4 ? 65 x 95 / not placed: 4 (entry 2) / checked: tree 2 (was ?)"
+  expect last_of(6, [first, "25 4 65 95", "30 70 100"]) == "30 g g 70 x 100"
+}
+
+test "an x or a check that wasn't placed doesn't keep a ?" {
+  expect last_of(4, ["20 x x 60", "25 x 65"]) == "25 x x 65 / not placed: x (entry 2)"
+  expect last_of(3, ["20 x 60", "25 65 | {each("", "2=?")} 2=50"])
+    == "25 x 65 / checked: tree 2 (50 not placed) / 1 size not placed"
+}
+
+test "it's the last undoubted entry that's carried over, and a doubted one isn't enough" {
+  expect line_of(row_of(5, ["30 32 g 34 36", "42 40 x 38 36", "42 44 46 48"]), 3) == "g !x g"
+  expect line_of(row_of(5, ["30 32 ? 34 36", "42 40 x 38 36", "42 44 46 48"]), 3) == "? !x ?"
+  expect line_of(row_of(3, ["20 x 60", "25 65 | 2=g", "30 70"]), 2) == "x g g"
+}
+
+test "what's carried over is no entry, for the remarks or for growth" {
+  years: [Str] = ["50 x g 90", "55 95 | 3=4", "60 20 9 100"]
+  expect last_of(4, years[..2]) == "55 x 4 95 / checked: tree 3 (was ?)"
+  expect last_of(4, years) == "60 20 9 100"
+  expect line_of(row_of(4, years), 2) == "x x 20"
+}
+
+test "a stump keeps its ? in just the year before a mature tree, walked, checked or doubted" {
+  expect line_of(row_of(3, ["60 x 90", "65 95", "70 30 100"]), 2) == "x ? 30"
+  expect line_of(row_of(3, ["60 x 90", "65 95", "70 100 | 2=30"]), 2) == "x ? 30"
+  expect line_of(row_of(3, ["60 x 90", "65 95", "70 100", "75 50 105"]), 2) == "x x ? !50"
+  expect line_of(row_of(3, ["60 x 90", "65 95", "70 29 100"]), 2) == "x x 29"
+  expect line_of(row_of(3, ["60 g 90", "65 95", "70 30 100"]), 2) == "g g 30"
+
+  walks = [
+    Walk { year: 2024, tally: "60 x 90" },
+    Walk { year: 2025, tally: "65 95" },
+    Walk { year: 2027, tally: "75 30 105" },
+  ]
+
+  expect line_of(Row.read(1, SavedRow { spot_count: 3, walks }), 2) == "x x 30"
+}
