@@ -1,6 +1,7 @@
 // Shows where this reader departs from the old one.
 import unicode
 import ./book { OldReader, SavedRow }
+import ./carrying
 import ./history { Row }
 
 pub fn text(saved_rows: [SavedRow]) -> Text {
@@ -9,7 +10,7 @@ pub fn text(saved_rows: [SavedRow]) -> Text {
     row = Row.read(index + 1, saved)
     for at, walk in saved.walks {
       old_marks = OldReader.read_row(row.number, row.spot_count, walk.tally)
-      for spot, mark in row.visits[at].marks() {
+      for spot, mark in carrying.column(row, at) {
         if mark != old_marks[spot] {
           lines.push(["{row.number}", "{walk.year}", "{spot + 1}", "{old_marks[spot]}", "{mark}"])
         }

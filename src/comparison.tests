@@ -1,4 +1,5 @@
 import ./book { Walk }
+import ./model { model_carried }
 import ./rechecks { Rechecks }
 import ./woodlots { Woodlot }
 
@@ -38,6 +39,17 @@ test "each tree on which they differ has a line" {
     """
 }
 
+test "a stump or a gap that's carried over is given as new, whatever the old reader has" {
+  expect text([saved("20 g 60", "25 65"), saved("20 60 x", "25 65"), saved("20 x 60", "25 ? 65")])
+    == """
+      row  year  tree  old  new
+        1  2025     2   65    g
+        1  2025     3    ?   65
+        2  2025     1    ?    x
+
+      """
+}
+
 test "it lists just the trees that don't have the entry at their position" (lot: Woodlot) {
   expect_differences_listed(lot.saved())
 }
@@ -49,9 +61,11 @@ test "it gives a checked tree's check as new" (lot: Woodlot, rechecks: Rechecks)
 fn expect_differences_listed(rows: [SavedRow]) {
   var expected = List<Text>()
   for index, row in rows {
-    for at, visit in Row.read(index + 1, row).visits {
+    worked_out = Row.read(index + 1, row)
+    for at, visit in worked_out.visits {
       typed = row.walks[at].tally.words().list()
-      for spot, mark in visit.marks() {
+      for spot, entry in visit.marks() {
+        mark = model_carried(worked_out, at, spot) else entry
         stop = if index % 2 == 0 { spot } else { row.spot_count - 1 - spot }
         by_position = typed.get(stop) else "?"
         if by_position != "{mark}" {

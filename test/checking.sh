@@ -55,7 +55,7 @@ END
 woodlot plot compare
 diff - out <<'END'
 row  year  tree  old  new
-  1  2025     4   43    ?
+  1  2025     4   43    g
   1  2025     5    ?   43
   2  2025     1   57   39
   2  2025     2   33   45

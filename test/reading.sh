@@ -32,7 +32,7 @@ woodlot lot add 2026 '30 70/50 g'
 woodlot lot compare
 diff - out <<'END'
 row  year  tree  old  new
-  1  2026     2   70    ?
+  1  2026     2   70    x
   1  2026     3    ?   70
 END
 
