@@ -31,6 +31,7 @@ pub fn column(row: Row, at: Size) -> List<Mark> {
 
 fn last_undoubted(row: Row, at: Size, spot: Size) -> Mark {
   require at < row.visits.size, spot < row.spot_count
+  claim rules.trusted(row.visits[..at], spot) is some(sure) and result == rules.shown(sure, spot)
 
   for visit in reverse row.visits[..at] {
     mark = visit.mark_at(spot)
@@ -42,6 +43,7 @@ fn last_undoubted(row: Row, at: Size, spot: Size) -> Mark {
 
 fn is_mature_next_year(row: Row, at: Size, spot: Size) -> Bool {
   require at < row.visits.size, spot < row.spot_count
+  claim result == rules.is_mature_in(row.visits, row.visits[at].year + 1, spot)
 
   row.visits.get(at + 1) is some(next)
     and next.year == row.visits[at].year + 1

@@ -155,3 +155,36 @@ pub proof fn only_checks_settle(row: Row, at: Size, entry: Size) {
   require at < row.visits.size, row.visits[at].pairs.is_empty()
   claim not rules.is_settled(row.visits[at], entry)
 }
+
+// **Carrying over only ever turns a ? into an x or a g,** and never that of a missed tree. So no
+// size, ! or reason to walk again is hidden by it or made up.
+pub proof fn carrying_hides_nothing(row: Row, at: Size, spot: Size) {
+  require at < row.visits.size, spot < row.spot_count
+
+  spec visit = row.visits[at]
+  spec cell = rules.printed(row.visits, at, spot)
+  claim if cell != visit.mark_at(spot) {
+    visit.mark_at(spot) == :unmeasured
+      and cell is :stump | :gap
+      and visit.statuses[spot] == :settled
+  }
+}
+
+// **A missed tree is never printed as a stump or a gap.** If it had a size, doubted or not, and no
+// entry since, it has a ?.
+pub proof fn missed_trees_stay_unmeasured(row: Row, sized: Size, at: Size, spot: Size) {
+  require sized < at < row.visits.size, spot < row.spot_count
+  require row.visits[sized].mark_at(spot) is :girth(_)
+  require every later in sized + 1..at + 1 { rules.shown(row.visits[later], spot) == :unmeasured }
+
+  claim rules.printed(row.visits, at, spot) == :unmeasured
+}
+
+// **No printed stump is a mature tree the next year,** whether it was entered or carried over.
+pub proof fn printed_stumps_never_mature(row: Row, before: Size, after: Size, spot: Size) {
+  require before < row.visits.size, after < row.visits.size, spot < row.spot_count
+  require row.visits[after].year == row.visits[before].year + 1
+  require rules.printed(row.visits, before, spot) == :stump
+
+  claim if rules.printed(row.visits, after, spot) is :girth(girth) { girth < 30 }
+}

@@ -34,11 +34,26 @@ pub fn in_stretches_of_sizes(reading: Reading) -> List<Bool> {
   claim every spot, is_inside in result { is_inside == rules.may_have_unplaced_size(reading, spot) }
 
   var found = List.filled(reading.spot_count(), false)
-  for entry in reading.unplaced() {
-    if reading.entries[entry] is not :girth(_) { continue }
+  for entry, mark in reading.entries {
+    invariant found.size == reading.spot_count() and every spot, is_inside in found {
+      is_inside == any done in 0..entry {
+        reading.entries[done] is :girth(_)
+          and not reading.matches.has(done)
+          and rules.could_be_at(reading, done, rules.along(reading, spot))
+      }
+    }
+
+    if mark is not :girth(_) or reading.matches.has(entry) { continue }
 
     (first, end) = stretch_of(reading, entry)
-    for stop in first..end { found[reading.spot_of(stop)] = true }
+    spec before = found
+    for stop in first..end {
+      invariant found.size == before.size and every spot, is_inside in found {
+        is_inside == (before[spot] or first <= rules.along(reading, spot) < stop)
+      }
+
+      found[reading.spot_of(stop)] = true
+    }
   }
 
   found
