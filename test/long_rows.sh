@@ -72,3 +72,15 @@ woodlot checked check 2024 1 '5000=?'
 woodlot checked report
 grep -qx '  row 1: tree 5000 unmeasured; 500 sizes not placed' out
 expect_refusal 1 "'5001=20'" checked check 2024 1 '5001=20'
+
+# All but the ends of the longest row are stumps and gaps, which are walked past for two years. In
+# the second, a seedling could be at any of them.
+woodlot cleared init 5000
+woodlot cleared add 2024 "50 $(seq 2499 | sed 's/.*/xg/') 90"
+woodlot cleared add 2025 '55 95'
+woodlot cleared add 2026 '60 4 100'
+woodlot cleared report
+test "$(grep -c '^ *[0-9]*  *\([xg]\)  *\1  *?$' out)" = 4998
+grep -qx '  row 1: 1 size not placed' out
+woodlot cleared compare
+test "$(grep -c '^ *1  2025 .* [xg]$' out)" = 4998
