@@ -4,11 +4,11 @@ Keeps the trunk sizes from a yearly walk of a woodlot, and prints each tree's hi
 Build it with `stet release -o out/woodlot`, which needs Python 3.11 or later, and put out/ on your PATH.
 
 ## Using it
-Walk up row 1, down row 2, and so on, and type a slash between rows. A number is a girth in whole centimetres, `x` is a stump, `g` is a gap, and `?` is a tree that you didn't measure. The first walk of a row needs an entry for every planting spot. After that, known gaps and stumps can be left out.
+Walk up row 1, down row 2, and so on, and type a slash between rows. A number is a girth in whole centimetres, `x` is a stump, `g` is a gap, and `?` is a tree that you didn't measure. The first walk of a row needs an entry for every planting spot. After that, known gaps and stumps can be left out, and are still shown.
 
 A row may have at most 5000 spots, and `init` refuses more. If a book already has a longer row, the other commands refuse it and leave it as it is, so mend line 1 of its tallies.txt.
 
-This starts a book in the folder plot, for rows of 5 and 4 spots. In 2025 the owner passes a gap and walks row 2 the wrong way, and in 2026 misses a tree.
+This starts a book in the folder plot, for rows of 5 and 4 spots. In 2025 the owner passes the gap at tree 4 of row 1, which still shows as `g`, and walks row 2 the wrong way, and in 2026 misses a tree.
 
 ```sh
 woodlot plot init 5 4
@@ -23,7 +23,7 @@ tree  2024  2025  2026
    1    20    26    31
    2    45     x     x
    3    31    36    42
-   4     g     ?     g
+   4     g     g     g
    5    38    43    49
 
 Row 2
@@ -68,6 +68,15 @@ woodlot plot add 2026 --replace "31 x 42 g 49/63 38 50 44"
 ```
 
 legacy/tallybook.py is the old Python module. The command calls it to save and load the book, and for the old reader's side of `compare`. NOTES.md has the finer rules.
+
+## Stumps and gaps that you walk past
+After `20 x g 60`, the walk `25 65` shows 25, x, g and 65. A spot is known to be empty if its latest entry other than `?` and its last undoubted one are both `x` or `g`. When a walk gives such a spot no entry, and it has no placed check, that last undoubted entry is **carried over** into its cell, with no `!`, for as many years as you pass it. These keep their `?`:
+- A spot that was given a `?` that you typed, in the walk or in a check.
+- A row whose tally is empty that year.
+- A spot in the stretch of a size that wasn't placed, settled or not, since that may be a seedling or a sprout there.
+- A stump whose spot shows 30 cm or more the very next year, since a stump is never shown becoming a mature tree in a year.
+
+`compare` gives what's carried over as new. But it isn't an entry, so **every other rule on this page takes that cell as `?`,** and a check there is remarked on with `was ?`.
 
 ## Checking single trees
 Each pair of a check is a tree's number in the report, `=`, and one entry, with no space inside. Pairs come in any order, separated by spaces, commas or line breaks. `3=?` strikes out tree 3's entry. If a pair is malformed, is outside the row or names a tree twice, the message quotes it and nothing is saved.
@@ -120,7 +129,9 @@ These hold for any book, whenever the command gives an answer. That it never cra
 "Plausible", "confirmed", "settled", the limit and a stretch there are those of the sections above. src/rules.stet states them in terms of what the earlier years show, apart from the code that works them out. src/harms.stet proves some consequences in plain numbers: a walk in the usual direction that gives every spot a size, 0 to 15 cm a year above its size on the last walk, is never moved. And a tree's size, unless it's confirmed, always gets a `!` if it's over 2 cm below an undoubted one from the last walk, or over 30 cm a year above it. If every spot where an unplaced, unsettled `x` could have stood has a size of 30 or more the next year, each of those gets a `!` or is confirmed. A check that repeats the walk's size always clears its `!`, and nothing is confirmed or settled without a check.
 
 **The report**
-- What `report` prints is made from the histories of all the rows that were loaded. Each row's table is given a cell for every tree and walk, with just what the history has there.
+- What `report` prints is made from the histories of all the rows that were loaded. Each row's table is given a cell for every tree and walk, with just what the history has there, or else the stump or gap that's carried over by the rules above.
+- Carrying over only turns a `?` into an `x` or a `g`, with no `!`, and never the `?` of a missed tree. A tree whose latest entry is a size, doubted or not, keeps its `?`.
+- No `x` in a table, even one that's carried over, has a size of 30 cm or more in the next year.
 - Every entry that was given to no tree is listed as not placed, under its row and year, and no other is. Every walk that was turned round is remarked on.
 - Every tree with a check is listed in its year's last remark, by rising tree, with what the walk gave it or else with the check that wasn't placed.
 - A row is listed to walk again just when its latest year has a missed tree, a doubt, an unplaced size that isn't settled, or an unplaced check.
@@ -138,7 +149,7 @@ The proofs start at the entries that the parser finds in what Python loads, and 
 - **That a book with a row of over 5000 spots is refused** and left as it is, which the Python does.
 - **That the old reader reads by position,** and so agrees on complete walks, and what `compare` lists.
 - **The spacing of the tables,** which a library does, and the wording of the reasons to walk again. The printed reports of drawn books are read back, and each typed entry and each tree's latest check is found in them.
-- **That a book without checks reads as it did before there were any.**
+- **That a book without checks reads as it did before there were any,** but for the stumps and gaps that are carried over.
 - **Whether a complete walk may have been reversed,** and where the entries of an imperfect walk go and which way it went. The proofs would still hold if none of those entries were placed, or if a skipped tree were given its neighbour's size. So it's only tested that a possible stump keeps its size in an imperfect walk too.
 
 **Which tree was skipped is a judgement, and can be wrong.** The search is tested against trying every alignment of short rows, and on drawn rows whose trees all gain the same, where a skip must never put a size on a wrong tree. It's scored on simulated rows of 20, in which 5% of trees are skipped and 20% of walks are reversed:
