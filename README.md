@@ -113,27 +113,31 @@ The report can't know which tree was the stump, so **this can doubt a standing t
 - **A size whose stretch has no spots can't be settled,** as with the 140 in `25 50 75 140` after `20 45 70`. Only a `rewalk` or `add --replace` clears it.
 
 ## What's proved
-These hold for any book, whenever the command gives an answer. That it never crashes isn't proved.
+These hold for any book, whenever the command gives an answer. That it never crashes isn't proved. A walk is **complete** if it has a plausible entry for every spot. Any other is **imperfect**, even one that only leaves out known gaps and stumps, and **it isn't proved that an imperfect walk's entries reach the right trees.**
 
-**Each row's history**
+**Each row's history,** in which a stump or a gap that's carried over counts as `?`
 - It has every walk that was loaded for the row, under its year, with all of its entries and checks. A row is refused only if one of its tallies can't be read.
 - A walk's entry belongs to at most one tree, and its matches never cross within a row. Each entry is given to a tree or else counts as not placed.
 - A year's checks have no part in placing its walk. A tree shows the latest check that names it, unless that's 30 cm or more on last year's stump. Any other tree shows what the walk gave it.
 - A spot that shows a stump in one year never shows a tree of 30 cm or more in the next, checked or not.
-- If last year's unplaced stumps can't all fit in their stretch and aren't settled, every size of 30 cm or more there gets a `!` or is confirmed.
+- If last year's unplaced stumps can't all fit in their stretch and aren't settled, every size of 30 cm or more there gets a `!` or is confirmed. Any spot without such a size counts as room for a stump, even an old gap.
 - A tree's size is always one of the entries or checks for that row and year. A tree that was given neither is unmeasured.
-- A walk with a plausible entry for every spot is read by position, in fast rows too, and whether or not it has possible stumps.
-- Just the implausible sizes and the possible stumps get a `!`, unless the walk is complete and may have been reversed, when every unchecked size, `x` and `g` in it does too. A confirmed size never gets one.
+- A complete walk is read by position, in fast rows too, and whether or not it has possible stumps.
+- Implausible sizes and possible stumps get a `!`, unless they're confirmed. So does every unchecked size, `x` and `g` of a complete walk that may have been reversed. Nothing else gets one.
 - An unmeasured spot counts as a missed tree, unless its latest entry other than `?` and its last undoubted one are both `x` or `g`.
 
-"Plausible", "confirmed", "settled", the limit and a stretch there are those of the sections above. src/rules.stet states them in terms of what the earlier years show, apart from the code that works them out. src/harms.stet proves some consequences in plain numbers: a walk in the usual direction that gives every spot a size, 0 to 15 cm a year above its size on the last walk, is never moved. And a tree's size, unless it's confirmed, always gets a `!` if it's over 2 cm below an undoubted one from the last walk, or over 30 cm a year above it. If every spot where an unplaced, unsettled `x` could have stood has a size of 30 or more the next year, each of those gets a `!` or is confirmed. A check that repeats the walk's size always clears its `!`, and nothing is confirmed or settled without a check.
+"Plausible", "confirmed", "settled", "stretch" and "possible stump" mean what they do in the sections above, and src/rules.stet defines them for the proofs. src/harms.stet also proves these, in plain numbers:
+- If every spot had a size on the last walk, and each has gained 0 to 15 cm a year, a walk of them all in the usual direction puts each size on its own tree.
+- If a tree had an undoubted size on the last walk, a new one that's over 2 cm less, or over 30 cm a year more, gets a `!` or is confirmed.
+- If every spot where an unplaced, unsettled `x` could have stood has a size of 30 cm or more the next year, each of those gets a `!` or is confirmed.
+- A check that repeats the walk's size always clears its `!`, and nothing is confirmed or settled without a check.
 
 **The report**
-- What `report` prints is made from the histories of all the rows that were loaded. Each row's table is given a cell for every tree and walk, with just what the history has there, or else the stump or gap that's carried over by the rules above.
-- Carrying over only turns a `?` into an `x` or a `g`, with no `!`, and never the `?` of a missed tree. A tree whose latest entry is a size, doubted or not, keeps its `?`.
+- `report` covers every row that was loaded. Each row's table has a cell for every tree and walk, which holds what the history has there, or the stump or gap that's carried over by the rules above.
+- Carrying over only turns a `?` into an `x` or a `g`, with no `!`. It never does so at a missed tree, such as one whose latest entry is a size, doubted or not. A size that wasn't placed is no tree's entry, so its spot can show `x` or `g` again the next year.
 - No `x` in a table, even one that's carried over, has a size of 30 cm or more in the next year.
-- Every entry that was given to no tree is listed as not placed, under its row and year, and no other is. Every walk that was turned round is remarked on.
-- Every tree with a check is listed in its year's last remark, by rising tree, with what the walk gave it or else with the check that wasn't placed.
+- Every entry that was given to no tree is listed as not placed, under its row and year, and no other is. Every walk that's read against the usual direction has a remark that says so.
+- Every tree with a check is listed in its year's last remark, in order of their numbers, with what the walk gave it or else with the check that wasn't placed.
 - A row is listed to walk again just when its latest year has a missed tree, a doubt, an unplaced size that isn't settled, or an unplaced check.
 
 **Saving**
@@ -143,14 +147,15 @@ These hold for any book, whenever the command gives an answer. That it never cra
 - `report` and `compare` never ask it to save.
 
 ## What's only tested
-The proofs start at the entries that the parser finds in what Python loads, and at the pairs that Python gives. That the years are in order, and each pair's tree is in its row, is checked each time that a history is worked out, and that no row has over 5000 spots each time that a length is read from it or from the command line. These are only tested:
+The proofs take on trust what Python loads, and the entries that the parser finds in it. Three things are checked as the command runs: that the years are in order, that each pair's tree is in its row, and that no row has over 5000 spots. These are only tested:
 - **Parsing,** against the Python parser.
 - **All of the Python.** That includes reading pairs, refusing bad ones and cancelling checks. Drawn adds, replacements, rewalks and checks are compared with a plain model. Saving is tried with several commands at once, with a failure at each sync and at the rename, and for the order of those, but not with a real power cut.
 - **That a book with a row of over 5000 spots is refused** and left as it is, which the Python does.
 - **That the old reader reads by position,** and so agrees on complete walks, and what `compare` lists.
-- **The spacing of the tables,** which a library does, and the wording of the reasons to walk again. The printed reports of drawn books are read back, and each typed entry and each tree's latest check is found in them.
+- **Which reasons are given for walking a row again, and which trees they name.**
+- **Printing the cells as a table,** which a library does. The printed reports of drawn books are read back, and each typed entry and each tree's latest check is found in them.
 - **That a book without checks reads as it did before there were any,** but for the stumps and gaps that are carried over.
-- **Whether a complete walk may have been reversed,** and where the entries of an imperfect walk go and which way it went. The proofs would still hold if none of those entries were placed, or if a skipped tree were given its neighbour's size. So it's only tested that a possible stump keeps its size in an imperfect walk too.
+- **Whether a complete walk may have been reversed,** and where the entries of an imperfect walk go and which way it went. The proofs would still hold if none of those entries were placed, or if a skipped tree were given its neighbour's size, `x` or `g`. So it's only tested that a possible stump keeps its size in an imperfect walk too.
 
 **Which tree was skipped is a judgement, and can be wrong.** The search is tested against trying every alignment of short rows, and on drawn rows whose trees all gain the same, where a skip must never put a size on a wrong tree. It's scored on simulated rows of 20, in which 5% of trees are skipped and 20% of walks are reversed:
 
@@ -163,4 +168,4 @@ The proofs start at the entries that the parser finds in what Python loads, and 
 | | 11 to 17 | 51% | 46% | 2.5% |
 | | 18 to 24 | 51% | 46% | 2.5% |
 
-Short rows do worse, since they give less to go on. So where trees are alike or rows are short, keep to the usual direction, and type `?` for any tree that you pass. A report on 1,000 trees over 15 years takes under half a second. Time and memory grow with the square of a row's length, and one imperfect walk of a row of 5,000 takes several seconds and 400 MB.
+Short rows do worse, since they give less to go on. So where trees are alike or rows are short, keep to the usual direction, type every stump and gap, and type `?` for any tree that you pass. A report on 1,000 trees over 15 years takes under half a second. Time and memory grow with the square of a row's length, and one imperfect walk of a row of 5,000 takes several seconds and 400 MB.
