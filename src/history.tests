@@ -59,6 +59,12 @@ test "it isn't doubted if it fits only a little better reversed" {
   expect last_of(3, ["30 32 35", "41 38 36"]) == "!41 !38 !36"
 }
 
+test "a ? at a known gap or stump moves no size, and doubts none" {
+  expect last_of(3, ["20 40 g", "25 58 ?"]) == "25 !58 ?"
+  expect last_of(4, ["18 g 25 28", "21 ? 32 310"]) == "21 ? 32 !310"
+  expect last_of(5, ["22 20 27 x x", "28 27 42 ? ?"]) == "28 27 42 ? ?"
+}
+
 test "the same tallies give an even row the mirror image of an odd row's history" (lot: Woodlot) {
   for saved in lot.saved() {
     odd = Row.read(1, saved)
