@@ -64,6 +64,14 @@ pub fn pair(past: Past, mark: Mark, pace: Pace) -> Cost? {
   cheapest
 }
 
+// **A ? says nothing about a spot, so no entry fits there better.** If one did, a ? could push the
+// sizes round it onto other trees.
+pub proof fn nothing_fits_better_than_a_pass(past: Past, mark: Mark, pace: Pace) {
+  claim if pair(past, mark, pace) is some(cost) {
+    pair(past, :unmeasured, pace) is some(passing) and passing <= cost
+  }
+}
+
 fn change(earlier: Sighting, mark: Mark, pace: Pace) -> Cost {
   if earlier.mark is :girth(_) and mark is :girth(girth) {
     // A tree has kept to the pace if its yearly gain rounds to the pace's.

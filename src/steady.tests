@@ -52,3 +52,46 @@ test "one mistyped size never moves a full walk, at any gain that a limit allows
     expect hillside.shown(typed) == typed
   }
 }
+
+// Young trees are small enough to be taken for a sprout or a seedling at an empty spot.
+type Young = Int where 18 <= it <= 30
+type Gain = Int where 0 <= it <= 12
+type Spot = tree(Young) | gap(is_passed: Bool) | stump(is_passed: Bool)
+
+fn Spot.first_entry(self) -> Mark {
+  match self {
+    :tree(girth) => :girth(girth)
+    :gap(_) => :gap
+    :stump(_) => :stump
+  }
+}
+
+fn Spot.second_entry(self, gain: Int) -> Mark {
+  match self {
+    :tree(girth) => :girth(girth + gain)
+    :gap(true) | :stump(true) => :unmeasured
+    else => @first_entry()
+  }
+}
+
+// One tree gains 3 cm more than the rest, which is too little to excuse another reading.
+test "empty spots that are typed or passed with ? never move a full walk or bring it a !" (
+  spots: [Spot; 8],
+  gain: Gain,
+) {
+  for vigorous in 0..spots.size {
+    // Each tree is mistyped in turn. At any other spot, nothing is.
+    for slip in 0..spots.size {
+      var typed = spots.map(spot => spot.second_entry(gain))
+      typed[vigorous] = spots[vigorous].second_entry(gain + 3)
+      if spots[slip] is :tree(_) { typed[slip] = :girth(999) }
+
+      var row = Row(1, spots.size)
+      row.add_walk(2020, spots.map(spot => spot.first_entry()))
+      row.add_walk(2021, typed)
+      expect row.visits[1].marks() == typed
+      expect row.visits[1].statuses.map(status => status is :doubted(_))
+        == typed.map(mark => mark == :girth(999))
+    }
+  }
+}
