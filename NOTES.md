@@ -23,6 +23,7 @@
 - A size that two trees could about equally well have goes to neither. Both are unmeasured, and the size is listed as not placed. That includes sizes that fit a slow row one way and a fast row another, as `44 64` does after `20 40 60`. How fast the row grew in earlier years isn't used to choose.
 - The usual direction stands where the sizes fit either way. A walk is said to have gone the other way only if that's clearly better. If it's only a little better, just the entries on which both ways agree are placed.
 - To tell whether a walk is complete, its limit on growth comes from the sizes taken by position. To tell which get a `!`, it comes from the sizes that the table shows, checks included, so an unplaced size doesn't count.
+- A `?` fits any spot as well as any other entry does, so it fits a known gap or stump as its own `g` or `x` would. It still shows as `?`.
 - A row with an entry for every spot, some of them implausible, is still read by position unless another alignment is clearly better. A mature tree on a spot that showed a stump last year is left unplaced.
 - A size with implausible growth is shown with `!`, unless it's confirmed. A later size may follow from it, or from the last one that wasn't doubted.
 - A stump or a gap may have a sprout or a seedling, which grows from 0 cm. It's held to the walk's limit, but doesn't count towards it. A size of 0 is a seedling that's too short to measure, and not a gap.

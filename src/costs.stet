@@ -50,6 +50,9 @@ pub fn skip(past: Past) -> Cost {
 // The cost of giving an entry to a spot, or none if that's ruled out.
 pub fn pair(past: Past, mark: Mark, pace: Pace) -> Cost? {
   claim (result is none) == past.rules_out(mark)
+  claim if result is some(cost) {
+    if past.sightings.is_empty() { cost == 20 } else { mark != :unmeasured or cost == 0 }
+  }
 
   if past.rules_out(mark) { return none }
   if past.sightings.is_empty() { return 20 }
@@ -87,7 +90,7 @@ fn change(earlier: Sighting, mark: Mark, pace: Pace) -> Cost {
 }
 
 table change_of_kind(earlier: Mark, later: Mark) -> Cost {
-  :girth(_) | :unmeasured => 0
+  _         | :unmeasured => 0
   :girth(_) | :stump      => 25  // felled
   :girth(_) | :gap        => 35  // died or uprooted
   :stump    | :stump      => 0
