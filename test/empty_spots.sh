@@ -40,3 +40,93 @@ Worth walking again:
   row 1: unlikely growth at tree 2
   row 2: unlikely growth at tree 4
 END
+
+# A size that has no other spot to stand at makes missed trees of its stretch.
+cat > plot/tallies.txt <<'END'
+rows 3 4 5 3
+2024: 20 x 60/60 g g 20/20 45 g 45 70/60 x 20
+2025: 25 45 65/65 4 25/25 50 75/65 45 25
+2026: 30 70/70 30/30 55 55 80/70 x 30
+END
+woodlot plot report
+diff - out <<'END'
+Row 1
+tree  2024  2025  2026
+   1    20    25    30
+   2     x     ?     ?
+   3    60    65    70
+2025: not placed: 45 (entry 2)
+
+Row 2
+tree  2024  2025  2026
+   1    20    25    30
+   2     g     ?     ?
+   3     g     ?     ?
+   4    60    65    70
+2025: not placed: 4 (entry 2)
+
+Row 3
+tree  2024  2025  2026
+   1    20    25    30
+   2    45     ?    55
+   3     g     ?     g
+   4    45     ?    55
+   5    70    75    80
+2025: not placed: 50 (entry 2)
+
+Row 4
+tree  2024  2025  2026
+   1    20    25    30
+   2     x     ?     x
+   3    60    65    70
+2025: not placed: 45 (entry 2)
+
+Girths are in cm. x stump, g gap, ? unmeasured, ! doubtful
+
+Worth walking again:
+  row 1: tree 2 unmeasured
+  row 2: trees 2, 3 unmeasured
+END
+
+# Each of those has to be checked.
+cat > plot/tallies.txt <<'END'
+rows 4 4 4
+2024: 20 g g 60/60 g g 20/20 g g 60
+2025: 25 4 65/65 4 25/25 4 65
+2025 row 2 check: 2=g
+2025 row 3 check: 2=g 3=4
+END
+woodlot plot report
+diff - out <<'END'
+Row 1
+tree  2024  2025
+   1    20    25
+   2     g     ?
+   3     g     ?
+   4    60    65
+2025: not placed: 4 (entry 2)
+
+Row 2
+tree  2024  2025
+   1    20    25
+   2     g     g
+   3     g     ?
+   4    60    65
+2025: not placed: 4 (entry 2)
+2025: checked: tree 2 (was ?)
+
+Row 3
+tree  2024  2025
+   1    20    25
+   2     g     g
+   3     g     4
+   4    60    65
+2025: not placed: 4 (entry 2)
+2025: checked: tree 2 (was ?), tree 3 (was ?)
+
+Girths are in cm. x stump, g gap, ? unmeasured, ! doubtful
+
+Worth walking again:
+  row 1: trees 2, 3 unmeasured; 1 size not placed
+  row 2: tree 3 unmeasured; 1 size not placed
+END
