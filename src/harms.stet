@@ -180,6 +180,34 @@ pub proof fn missed_trees_stay_unmeasured(row: Row, sized: Size, at: Size, spot:
   claim rules.printed(row.visits, at, spot) == :unmeasured
 }
 
+// **A size that wasn't placed is never written off.** If it can only have stood at known stumps or
+// gaps, each of them is a missed tree, and has a ?, until it gets an entry.
+pub proof fn unplaced_sizes_are_remembered(
+  row: Row,
+  sized: Size,
+  entry: Size,
+  stop: Size,
+  at: Size,
+) {
+  require sized <= at < row.visits.size, stop < row.spot_count
+
+  spec reading = row.visits[sized].reading
+  spec spot = rules.along(reading, stop)
+
+  require entry < reading.entries.size and reading.entries[entry] is :girth(_)
+  require rules.could_be_at(reading, entry, stop)
+  require every other in 0..row.spot_count {
+    if rules.could_be_at(reading, entry, other) {
+      rules.is_known_empty(row.visits[..sized], rules.along(reading, other))
+    }
+  }
+
+  require every later in sized..at + 1 { rules.shown(row.visits[later], spot) == :unmeasured }
+
+  claim row.visits[at].statuses[spot] == :missed
+  claim rules.printed(row.visits, at, spot) == :unmeasured
+}
+
 // **No printed stump is a mature tree the next year,** whether it was entered or carried over.
 pub proof fn printed_stumps_never_mature(row: Row, before: Size, after: Size, spot: Size) {
   require before < row.visits.size, after < row.visits.size, spot < row.spot_count

@@ -68,6 +68,38 @@ fn model_stretch(reading: Reading, unplaced: Int) -> List<Int> {
   List.filled_by(end - first, offset => first + offset)
 }
 
+fn model_spots(reading: Reading, unplaced: Int) -> List<Int> {
+  model_stretch(reading, unplaced)
+    .map(stop => if reading.direction == :up { stop } else { reading.spot_count() - 1 - stop })
+}
+
+// Whether a spot is known to be empty after a row's first `walks` walks and their checks.
+pub fn model_is_known_empty(row: Row, walks: Size, spot: Size) -> Bool {
+  visits = row.visits[..walks]
+  latest = visits.find_last_where(visit => visit.mark_at(spot) != :unmeasured) else return false
+  trusted = visits.last_where(visit => {
+    visit.mark_at(spot) != :unmeasured and visit.statuses[spot] is not :doubted(_)
+  }) else return false
+
+  if visits[latest].mark_at(spot) is :girth(_) or trusted.mark_at(spot) is :girth(_) {
+    return false
+  }
+
+  for at in latest + 1..walks {
+    reading = visits[at].reading
+    stretches = reading.unplaced()
+      .filter(entry => reading.entries[entry] is :girth(_))
+      .map(entry => model_spots(reading, entry))
+      .filter(spots => spots.has(spot))
+    spots = stretches.first() else continue
+    if stretches.size > spots.count(other => not model_is_known_empty(row, at, other)) {
+      return false
+    }
+  }
+
+  true
+}
+
 // Returns a tree's checks in a year with the latest first, or nothing if it counts as unchecked.
 fn model_checks(row: Row, at: Size, spot: Size) -> List<Mark> {
   visit = row.visits[at]
@@ -87,8 +119,7 @@ pub fn model_is_confirmed(row: Row, at: Size, spot: Size) -> Bool {
 
 pub fn model_is_settled(row: Row, at: Size, unplaced: Int) -> Bool {
   visit = row.visits[at]
-  spots = model_stretch(visit.reading, unplaced)
-    .map(stop => if visit.reading.direction == :up { stop } else { row.spot_count - 1 - stop })
+  spots = model_spots(visit.reading, unplaced)
   spots.any(spot => not model_checks(row, at, spot).is_empty())
     and spots.all(spot => visit.statuses[spot] != :missed)
 }
@@ -118,10 +149,8 @@ pub fn model_possible_stumps(row: Row, at: Size) -> Set<Int> {
 // Returns the stump or the gap that a cell has in place of a ?, if it has one.
 pub fn model_carried(row: Row, at: Size, spot: Size) -> Mark? {
   visit = row.visits[at]
-  entries = earlier_entries(row, spot, visit.year)
-  latest = try entries.first()
-  trusted = try entries.first_where(entry => not entry.is_doubted)
-  if latest.mark is :girth(_) or trusted.mark is :girth(_) { return none }
+  if not model_is_known_empty(row, at, spot) { return none }
+  trusted = try earlier_entries(row, spot, visit.year).first_where(entry => not entry.is_doubted)
 
   reading = visit.reading
   stop = if reading.direction == :up { spot } else { row.spot_count - 1 - spot }
@@ -150,6 +179,9 @@ fn expect_doubts_of_model(row: Row, at: Size) {
       or possible_stumps.has(spot)
       or visit.may_be_reversed and check is none and marks[spot] != :unmeasured
     expect (visit.statuses[spot] is :doubted(_)) == is_doubted
+
+    is_missed = marks[spot] == :unmeasured and not model_is_known_empty(row, at + 1, spot)
+    expect (visit.statuses[spot] == :missed) == is_missed
   }
 }
 

@@ -3,7 +3,8 @@
 import ./book { SavedRow, Walk }
 import ./history { Row }
 import ./model {
-  model_carried, model_is_confirmed, model_is_settled, model_plausible, model_possible_stumps,
+  model_carried, model_is_confirmed, model_is_known_empty, model_is_settled, model_plausible,
+  model_possible_stumps,
 }
 import ./rechecks { Rechecks }
 import ./report
@@ -174,19 +175,13 @@ test "it does so for a long row with many years and many strays" {
   expect_faithful_report([SavedRow { spot_count: 120, walks }])
 }
 
-// A spot is known to be empty if its latest entry and its last undoubted one are both x or g.
-fn may_have_tree(columns: [Column], spot: Size) -> Bool {
-  entries = columns.map(column => column.cells[spot]).filter(cell => cell != "?")
-  trusted = entries.last_where(cell => not cell.starts_with("!")) else return true
-  [trusted, entries[entries.size - 1]].any(cell => cell.trim_prefix("!").to_int() is not none)
-}
-
 fn name_trees(numbers: [Text]) -> Text {
   if numbers.size == 1 { "tree {numbers[0]}" } else { "trees {numbers.join(", ")}" }
 }
 
 // The table doesn't show why a walk was doubted, so `may_be_reversed` comes from the history.
-// Nor does it show why a size was, or which entries are settled, which come from the model.
+// Nor does it show why a size was, which entries are settled or which spots are known to be empty.
+// Those come from the model.
 fn expected_reasons(columns: [Column], row: Row) -> List<Text> {
   latest = columns[columns.size - 1]
   visit = row.visits[columns.size - 1]
@@ -195,7 +190,10 @@ fn expected_reasons(columns: [Column], row: Row) -> List<Text> {
 
   var missed = List<Text>(), unlikely = List<Text>(), stumps = List<Text>(), reasons = List<Text>()
   for spot, cell in latest.cells {
-    if cell == "?" and may_have_tree(columns, spot) { missed.push("{spot + 1}") }
+    if cell == "?" and not model_is_known_empty(row, columns.size, spot) {
+      missed.push("{spot + 1}")
+    }
+
     if model_is_confirmed(row, columns.size - 1, spot) { expect not cell.starts_with("!") }
     if possible_stumps.has(spot) {
       expect cell.starts_with("!")
