@@ -1,6 +1,6 @@
 // Checks whole histories against the rules on growth as the owner gave them. The model reads only
 // what a report shows, and shares no code with growth.stet, checks.stet, settling.stet,
-// stumps.stet or carrying.stet.
+// stretches.stet, stumps.stet or carrying.stet.
 import ./book { OldReader, SavedRow }
 import ./history { Row }
 import ./reading { Reading }

@@ -1,6 +1,6 @@
 // The rules on growth as the owner gave them, for claims to use. They look only at what the report
 // shows of the `earlier` walks, and must share no code with growth.stet, checks.stet,
-// settling.stet, stumps.stet or carrying.stet, which they judge.
+// settling.stet, stretches.stet, stumps.stet or carrying.stet, which they judge.
 import ./book { Pair }
 import ./checks { Check }
 import ./history { Doubt, Status, Visit }
