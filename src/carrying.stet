@@ -4,6 +4,7 @@ import ./growth
 import ./history { Row }
 import ./rules
 import ./settling
+import ./stretches
 import ./tally { Mark }
 
 // Returns the marks that are printed for one walk of a row.
@@ -18,6 +19,7 @@ pub fn column(row: Row, at: Size) -> List<Mark> {
 
   may_have_sprout = settling.in_stretches_of_sizes(reading)
   List.filled_by(row.spot_count, spot => {
+    proof stretches.overfull_spots_have_sizes(row.visits[..at], reading, spot)
     is_passed = reading.entry_at(spot) is none and visit.checks[spot] is not :placed(_, _)
     if not is_passed or visit.statuses[spot] == :missed or may_have_sprout[spot] {
       return visit.mark_at(spot)

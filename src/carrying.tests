@@ -28,13 +28,15 @@ test "a ? that was typed, and a row that wasn't walked, keep their ? for that ye
 
 test "so does the stretch of a size that wasn't placed, settled or not" {
   first = "20 g g 60 x 90"
-  expect last_of(6, [first, "25 4 65 95"])
-    == "25 ? ? 65 x 95 / not placed: 4 (entry 2) / 1 size not placed"
+  why = "trees 2, 3 unmeasured; 1 size not placed"
+  expect last_of(6, [first, "25 4 65 95"]) == "25 ? ? 65 x 95 / not placed: 4 (entry 2) / {why}"
   expect last_of(6, [first, "95 65 4 25"])
-    == "25 ? ? 65 x 95 / walked the other way / not placed: 4 (entry 3) / 1 size not placed"
+    == "25 ? ? 65 x 95 / walked the other way / not placed: 4 (entry 3) / {why}"
   expect last_of(6, [first, "25 4 65 95 | 2=4"])
-    == "25 4 ? 65 x 95 / not placed: 4 (entry 2) / checked: tree 2 (was ?)"
-  expect last_of(6, [first, "25 4 65 95", "30 70 100"]) == "30 g g 70 x 100"
+    == "25 4 ? 65 x 95 / not placed: 4 (entry 2) / checked: tree 2 (was ?) / tree 3 unmeasured; 1 size not placed"
+  expect last_of(6, [first, "25 4 65 95", "30 70 100"]) == "30 ? ? 70 x 100 / trees 2, 3 unmeasured"
+  expect last_of(5, ["20 45 g 45 70", "25 50 75 | 2=50 4=50"])
+    == "25 50 ? 50 75 / not placed: 50 (entry 2) / checked: tree 2 (was ?), tree 4 (was ?)"
 }
 
 test "a stump where a size wasn't placed is a missed tree until it gets an entry" {

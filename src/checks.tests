@@ -59,7 +59,7 @@ test "a mature check isn't placed on last year's stump, and the walk's entry sta
 
 test "a checked stump rules out next year's mature tree, walked or checked" {
   expect last_of(2, ["20 45 | 2=x", "25 50 | 2=50"])
-    == "25 ? / not placed: 50 (entry 2) / checked: tree 2 (50 not placed) / 2 sizes not placed"
+    == "25 ? / not placed: 50 (entry 2) / checked: tree 2 (50 not placed) / tree 2 unmeasured; 2 sizes not placed"
 }
 
 test "the limit on growth comes from what the table shows" {
@@ -136,9 +136,10 @@ test "a size is settled once its own stretch has a check and no missed tree" {
 
 test "a known gap needn't be checked, but a stretch needs a check that was placed" {
   expect reasons(5, ["20 45 g 45 70", "25 50 75 | 2=50 4=50"]) == ""
-  expect reasons(3, ["20 x 70", "25 50 75 | 1=25 3=75"]) == "1 size not placed"
-  expect reasons(3, ["20 x 70", "25 50 75 | 2=50"]) == "2 sizes not placed"
-  expect reasons(3, ["20 x 70", "25 50 75 | 2={each("x", "?")}"]) == ""
+  expect reasons(3, ["20 x 70", "25 50 75 | 1=25 3=75"]) == "tree 2 unmeasured; 1 size not placed"
+  expect reasons(3, ["20 x 70", "25 50 75 | 2=50"]) == "tree 2 unmeasured; 2 sizes not placed"
+  expect reasons(3, ["20 x 70", "25 50 75 | 2=?"]) == "tree 2 unmeasured; 1 size not placed"
+  expect reasons(3, ["20 x 70", "25 50 75 | 2=x"]) == ""
 }
 
 test "an entry whose stretch has no spots can't be settled, even if a bound is struck out" {

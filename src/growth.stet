@@ -19,6 +19,8 @@ pub data Sighting { years_ago: YearsAgo, mark: Mark, is_doubted: Bool = false }
 // What the earlier walks say about one spot.
 pub data Past {
   was_stump_last_year: Bool = false,
+  // A tree may have stood here on the last walk, whatever was seen before.
+  was_missed: Bool = false,
 
   // The latest sighting that wasn't doubted, and the latest doubted one since. Either may be the
   // wrong one, so a new size may follow from either. With neither, nothing is known of the spot.
@@ -40,9 +42,10 @@ pub fn Past.is_plausible(self, mark: Mark, limit: Limit) -> Bool {
   @sightings.is_empty() or @sightings.any(sighting => sighting.can_become(mark, limit))
 }
 
-// Whether no tree stood here when the spot was last seen. One doubted sighting isn't enough.
+// Whether the spot is known to be empty. One doubted sighting isn't enough.
 pub fn Past.is_known_gap(self) -> Bool {
-  @sightings.any(sighting => not sighting.is_doubted)
+  not @was_missed
+    and @sightings.any(sighting => not sighting.is_doubted)
     and @sightings.all(sighting => sighting.mark is :stump | :gap)
 }
 

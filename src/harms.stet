@@ -168,6 +168,8 @@ pub proof fn carrying_hides_nothing(row: Row, at: Size, spot: Size) {
       and cell is :stump | :gap
       and visit.statuses[spot] == :settled
   }
+
+  stretches.overfull_spots_have_sizes(row.visits[..at], visit.reading, spot)
 }
 
 // **A missed tree is never printed as a stump or a gap.** If it had a size, doubted or not, and no
@@ -206,6 +208,43 @@ pub proof fn unplaced_sizes_are_remembered(
 
   claim row.visits[at].statuses[spot] == :missed
   claim rules.printed(row.visits, at, spot) == :unmeasured
+
+  empty_stretch_is_overfull(row.visits[..sized], reading, entry, stop)
+  missed_trees_stay_missed(row, sized, at, spot)
+  carrying_hides_nothing(row, at, spot)
+}
+
+proof fn empty_stretch_is_overfull(earlier: [Visit], reading: Reading, entry: Size, stop: Size) {
+  require entry < reading.entries.size and reading.entries[entry] is :girth(_)
+  require stop < reading.spot_count() and rules.could_be_at(reading, entry, stop)
+  require every other in 0..reading.spot_count() {
+    if rules.could_be_at(reading, entry, other) {
+      rules.is_known_empty(earlier, rules.along(reading, other))
+    }
+  }
+
+  claim rules.is_overfull(earlier, reading, rules.along(reading, stop))
+
+  spec first = rules.bound_before(reading, stop)
+  spec last = rules.bound_after(reading, stop)
+  prove every other in first + 1..last { not rules.is_bound(reading, other) }
+
+  // The size is one of the stretch's entries, and none of its spots may have had a tree.
+  spec between = range_list(rules.entry_of(reading, first) + 1, rules.entry_of(reading, last))
+  prove between[entry - rules.entry_of(reading, first) - 1] == entry
+  prove range_list(first + 1, last)
+      .count(other => not rules.is_known_empty(earlier, rules.along(reading, other)))
+    == 0
+}
+
+proof fn missed_trees_stay_missed(row: Row, missed: Size, at: Size, spot: Size) {
+  require missed <= at < row.visits.size, spot < row.spot_count
+  require row.visits[missed].statuses[spot] == :missed
+  require every later in missed..at + 1 { rules.shown(row.visits[later], spot) == :unmeasured }
+
+  claim row.visits[at].statuses[spot] == :missed
+
+  if missed < at { missed_trees_stay_missed(row, missed, at - 1, spot) }
 }
 
 // **No printed stump is a mature tree the next year,** whether it was entered or carried over.

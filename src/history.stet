@@ -7,6 +7,7 @@ import ./growth { Limit, Past, Sighting }
 import ./placing
 import ./reading { Direction, Reading }
 import ./rules
+import ./stretches
 import ./stumps
 import ./tally { Mark }
 
@@ -168,7 +169,16 @@ pub fn Row.add_walk(edit self, year: Year, entries: [Mark], pairs: [Pair] = []) 
   marks = List.filled_by(@spot_count, spot => checks[spot].shown_over(reading.mark_at(spot)))
   limit = growth.limit_of_walk(pasts, marks)
   suspects = @possible_stumps(year, marks)
+  overfull = @overfull_spots(year, pasts, reading)
   statuses = List.filled_by(@spot_count, spot => {
+    if marks[spot] == :unmeasured {
+      return if pasts[spot].is_known_gap() and not overfull[spot] {
+        Status.settled
+      } else {
+        Status.missed
+      }
+    }
+
     if checks[spot].is_confirmed(reading.mark_at(spot)) { return Status.settled }
 
     may_be_misplaced = may_be_reversed and checks[spot] is not :placed(_, _)
@@ -202,12 +212,31 @@ fn status(
   may_be_misplaced: Bool,
   may_be_stump: Bool,
 ) -> Status {
-  if mark == :unmeasured {
-    return if past.is_known_gap() { :settled } else { :missed }
-  }
-
   is_unlikely = may_be_misplaced or not past.is_plausible(mark, limit)
   if is_unlikely or may_be_stump { :doubted(Doubt { is_unlikely, may_be_stump }) } else { :settled }
+}
+
+// Says of each spot whether its stretch has more unplaced sizes than spots that may have had a
+// tree. One of those sizes may then be at any of its stumps and gaps.
+fn Row.overfull_spots(self, year: Year, pasts: [Past], reading: Reading) -> List<Bool> {
+  proved require are_pasts_of(pasts, @visits, year)
+  require pasts.size == reading.spot_count()
+  claim result.size == pasts.size
+  claim every spot, is_overfull in result {
+    is_overfull == rules.is_overfull(@visits, reading, spot)
+  }
+
+  is_empty = placing.along(pasts.map(past => past.is_known_gap()), reading.direction)
+  prove every stop, is_known in is_empty {
+    is_known == rules.is_known_empty(@visits, rules.along(reading, stop))
+  } by {
+    gap_agrees(pasts[rules.along(reading, stop)], @visits, year, rules.along(reading, stop))
+  }
+
+  stretches.spots_where(reading, (first, end, entries) => {
+    is_empty[first..end].count(is_known => not is_known)
+      < entries.count(entry => entry is :girth(_))
+  })
 }
 
 // Says of each spot whether its size in `year` may be on a stump that wasn't placed the year
@@ -236,6 +265,7 @@ fn Row.pasts(self, year: Year) -> List<Past> {
     was_stump_last_year: @visits.last() is some(last)
       and last.year + 1 == year
       and last.mark_at(spot) == :stump,
+    was_missed: @visits.last() is some(last) and last.statuses[spot] == :missed,
     sightings: @sightings(spot, year),
   })
 }

@@ -23,6 +23,7 @@ spec fn is_sighting_of(sighting: Sighting, visit: Visit, year: Int, spot: Int) -
 
 spec fn is_past_of(past: Past, earlier: [Visit], year: Int, spot: Int) -> Bool {
   past.was_stump_last_year == rules.was_stump_last_year(earlier, year, spot)
+    and past.was_missed == rules.was_missed(earlier, spot)
     and are_sightings_of(past.sightings, earlier, year, spot)
 }
 

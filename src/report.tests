@@ -30,7 +30,7 @@ test "each tree has a line, and each year a column" {
     Girths are in cm. x stump, g gap, ? unmeasured, ! doubtful
 
     Worth walking again:
-      row 1: 1 size not placed
+      row 1: tree 2 unmeasured; 1 size not placed
       row 2: unlikely growth at tree 1
 
     """
@@ -186,7 +186,7 @@ test "a stump in a fast row may have a large sprout, but not a mature tree" {
 
     {key}
     Worth walking again:
-      row 2: 1 size not placed
+      row 2: tree 4 unmeasured; 1 size not placed
 
     """
 }

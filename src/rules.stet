@@ -135,9 +135,15 @@ pub spec fn all_shown(visit: Visit) -> [Mark] {
   range_list(0, visit.reading.spot_count()).map(spot => shown(visit, spot))
 }
 
-// A spot is known to be empty if its latest entry and its last undoubted one are both x or g.
+pub spec fn was_missed(earlier: [Visit], spot: Int) -> Bool {
+  earlier.last() is some(last) and is_missed(last, spot)
+}
+
+// A spot is known to be empty if its latest entry and its last undoubted one are both x or g. But
+// once it's a missed tree, it stays one until it gets an entry.
 pub spec fn is_known_empty(earlier: [Visit], spot: Int) -> Bool {
-  latest(earlier, spot) is some(last)
+  not was_missed(earlier, spot)
+    and latest(earlier, spot) is some(last)
     and shown(last, spot) is :stump | :gap
     and trusted(earlier, spot) is some(sure)
     and shown(sure, spot) is :stump | :gap
@@ -145,7 +151,8 @@ pub spec fn is_known_empty(earlier: [Visit], spot: Int) -> Bool {
 
 pub spec fn status_at(earlier: [Visit], visit: Visit, spot: Int) -> Status {
   if shown(visit, spot) == :unmeasured {
-    return if is_known_empty(earlier, spot) { :settled } else { :missed }
+    is_empty = is_known_empty(earlier, spot) and not is_overfull(earlier, visit.reading, spot)
+    return if is_empty { :settled } else { :missed }
   }
 
   if is_confirmed(visit, spot) { return :settled }
@@ -195,6 +202,18 @@ pub spec fn lacks_room(reading: Reading, first: Int, last: Int, marks: [Mark]) -
   stumps = range_list(entry_of(reading, first) + 1, entry_of(reading, last))
     .count(entry => reading.entries.get(entry) == :stump)
   room < stumps
+}
+
+// Whether a spot's stretch has more sizes than spots that weren't known to be empty before.
+pub spec fn is_overfull(earlier: [Visit], reading: Reading, spot: Int) -> Bool {
+  stop = along(reading, spot)
+  first = bound_before(reading, stop)
+  last = bound_after(reading, stop)
+  room =
+    range_list(first + 1, last).count(other => not is_known_empty(earlier, along(reading, other)))
+  sizes = range_list(entry_of(reading, first) + 1, entry_of(reading, last))
+    .count(entry => reading.entries.get(entry) is some(:girth(_)))
+  not is_bound(reading, stop) and room < sizes
 }
 
 pub spec fn is_mature_at(marks: [Mark], spot: Int) -> Bool {

@@ -1,5 +1,6 @@
 // A walk's placed entries, other than a ?, cut its row into stretches. The entries that weren't
 // placed lie in those.
+import ./history { Visit }
 import ./placing { along }
 import ./reading { Reading }
 import ./rules
@@ -61,5 +62,23 @@ proof fn bounds_agree(reading: Reading, first: Int, last: Int) {
 
   claim every stop in first + 1..last {
     rules.bound_before(reading, stop) == first and rules.bound_after(reading, stop) == last
+  }
+}
+
+// A spot is only overfull if it's in the stretch of a size that wasn't placed.
+pub proof fn overfull_spots_have_sizes(earlier: [Visit], reading: Reading, spot: Size) {
+  require spot < reading.spot_count()
+  claim if rules.is_overfull(earlier, reading, spot) { rules.may_have_unplaced_size(reading, spot) }
+
+  spec stop = rules.along(reading, spot)
+  spec first = rules.bound_before(reading, stop)
+  spec last = rules.bound_after(reading, stop)
+  spec between = range_list(rules.entry_of(reading, first) + 1, rules.entry_of(reading, last))
+  if not rules.is_bound(reading, stop)
+      and between.first_where(entry => reading.entries.get(entry) is some(:girth(_)))
+        is some(entry) {
+    prove every other in first + 1..last { not rules.is_bound(reading, other) }
+    prove rules.could_be_at(reading, entry, stop)
+    prove not reading.matches.has(entry)
   }
 }

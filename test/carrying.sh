@@ -109,7 +109,7 @@ tree  2024  2025
 Girths are in cm. x stump, g gap, ? unmeasured, ! doubtful
 
 Worth walking again:
-  row 1: 1 size not placed
+  row 1: trees 2, 3 unmeasured; 1 size not placed
 END
 
 # It's the last undoubted entry that's shown.

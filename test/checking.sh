@@ -283,6 +283,6 @@ Girths are in cm. x stump, g gap, ? unmeasured, ! doubtful
 
 Worth walking again:
   row 1: 1 size not placed
-  row 3: 1 size not placed
+  row 3: tree 2 unmeasured; 1 size not placed
   row 4: possible stump last year at tree 3
 END

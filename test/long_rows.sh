@@ -81,6 +81,7 @@ woodlot cleared add 2025 '55 95'
 woodlot cleared add 2026 '60 4 100'
 woodlot cleared report
 test "$(grep -c '^ *[0-9]*  *\([xg]\)  *\1  *?$' out)" = 4998
-grep -qx '  row 1: 1 size not placed' out
+echo "  row 1: trees $(seq -s ', ' 2 4999) unmeasured; 1 size not placed" > expected
+tail -n 1 out | diff expected -
 woodlot cleared compare
 test "$(grep -c '^ *1  2025 .* [xg]$' out)" = 4998
