@@ -85,6 +85,32 @@ test "what's carried over is no entry, for the remarks or for growth" {
   expect line_of(row_of(4, years), 2) == "x x 20"
 }
 
+test "growth from a gap counts from the last year in which it was carried over" {
+  years: [Str] = ["20 g 40 60", "25 45 65", "30 50 70", "35 55 75"]
+  expect last_of(4, years + ["40 60 60 80"]) == "40 !60 60 80 / unlikely growth at tree 2"
+  expect last_of(4, years + ["40 15 60 80"]) == "40 15 60 80"
+  expect last_of(4, years + ["40 60 80 | 2=16"]).starts_with("40 !16 60 80")
+  expect last_of(4, years + ["40 60 60 80 | 2=60"]) == "40 60 60 80 / checked: tree 2 (was 60)"
+}
+
+test "a year in which it kept its ? is still a year to grow in" {
+  years: [Str] = ["70 g 110", "75 115", each("80 ? 120", "", "80 120 | 2=?")]
+  expect last_of(3, years + ["85 30 125"]) == "85 30 125"
+  expect last_of(3, years + ["85 31 125"]) == "85 !31 125 / unlikely growth at tree 2"
+}
+
+test "a later size may follow from that doubted one, or from the last carried gap" {
+  years: [Str] = ["70 g 110", "75 115", "80 120", "85 40 125"]
+  girth = each(30, 31, 37, 38)
+  expect line_of(row_of(3, years + ["90 {girth} 130"]), 2)
+    == "g g g !40 {if girth is 31 | 37 { "!" } else { "" }}{girth}"
+}
+
+test "a doubted stump doesn't give a carried gap more years to grow in" {
+  years: [Str] = ["30 32 g 34 36", "42 40 x 38 36", "42 44 46 48", "48 50 16 52 54"]
+  expect line_of(row_of(5, years), 3) == "g !x g !16"
+}
+
 test "a stump keeps its ? in just the year before a mature tree, walked, checked or doubted" {
   expect line_of(row_of(3, ["60 x 90", "65 95", "70 30 100"]), 2) == "x ? 30"
   expect line_of(row_of(3, ["60 x 90", "65 95", "70 100 | 2=30"]), 2) == "x ? 30"
