@@ -39,6 +39,24 @@ pub proof fn wild_sizes_are_doubted(row: Row, at: Size, spot: Size) {
   }
 }
 
+// **A large tree never appears unmarked at an empty spot.** If the last walk has an undoubted x or
+// g there, or walked past it as one, a size of over 30 cm a year is doubted unless it was measured
+// twice.
+pub proof fn sudden_trees_are_doubted(row: Row, at: Size, spot: Size) {
+  require 1 <= at < row.visits.size, spot < row.spot_count
+
+  spec before = row.visits[at - 1]
+  spec visit = row.visits[at]
+
+  require rules.printed(row.visits, at - 1, spot) is :stump | :gap
+    or rules.is_walked_past(before, spot)
+  require before.statuses[spot] is not :doubted(_) | :missed
+
+  claim if rules.shown(visit, spot) is :girth(now) and now > 30 * (visit.year - before.year) {
+    visit.statuses[spot] is :doubted(_) or rules.is_confirmed(visit, spot)
+  }
+}
+
 // **A skipped tree is never written off.** An unmeasured spot counts as missed, unless some earlier
 // walk found a stump or a gap there that wasn't doubted.
 pub proof fn skipped_trees_are_missed(row: Row, at: Size, spot: Size) {

@@ -37,15 +37,28 @@ fn model_limit(row: Row, year: Int, marks: [Mark]) -> Int {
 }
 
 // Says of each mark whether it's plausible, if the walk in `year` is read as `marks`.
-pub fn model_plausible(row: Row, year: Int, marks: [Mark]) -> List<Bool> {
+// For the !, but not for the placing, a stump or a gap dates from when it was last walked past.
+pub fn model_plausible(
+  row: Row,
+  year: Int,
+  marks: [Mark],
+  is_for_doubt: Bool = true,
+) -> List<Bool> {
   limit = model_limit(row, year, marks)
   List.filled_by(marks.size, spot => {
     :girth(now) = marks[spot] else return true
-    entries = earlier_entries(row, spot, year)
+    var entries = earlier_entries(row, spot, year)
     latest = entries.first() else return true
     if latest.mark == :stump and latest.years == 1 and now >= 30 { return false }
 
-    follows(now, latest, limit)
+    for at, visit in row.visits {
+      if not is_for_doubt or visit.year >= year or model_passed(row, at, spot) is none { continue }
+      for edit entry in entries {
+        if entry.mark is :stump | :gap { entry.years = min(entry.years, year - visit.year) }
+      }
+    }
+
+    follows(now, entries[0], limit)
       or entries.first_where(entry => not entry.is_doubted) is some(trusted)
         and follows(now, trusted, limit)
   })
@@ -146,8 +159,8 @@ pub fn model_possible_stumps(row: Row, at: Size) -> Set<Int> {
   doubted
 }
 
-// Returns the stump or the gap that a cell has in place of a ?, if it has one.
-pub fn model_carried(row: Row, at: Size, spot: Size) -> Mark? {
+// Returns the known stump or gap that a walk went past at a spot, if it did.
+fn model_passed(row: Row, at: Size, spot: Size) -> Mark? {
   visit = row.visits[at]
   if not model_is_known_empty(row, at, spot) { return none }
   trusted = try earlier_entries(row, spot, visit.year).first_where(entry => not entry.is_doubted)
@@ -160,11 +173,17 @@ pub fn model_carried(row: Row, at: Size, spot: Size) -> Mark? {
   sizes = reading.unplaced().filter(entry => reading.entries[entry] is :girth(_))
   if sizes.any(entry => model_stretch(reading, entry).has(stop)) { return none }
 
+  trusted.mark
+}
+
+// Returns the stump or the gap that a cell has in place of a ?, if it has one.
+pub fn model_carried(row: Row, at: Size, spot: Size) -> Mark? {
+  mark = try model_passed(row, at, spot)
   is_mature_next_year = row.visits.any(next => {
-    next.year == visit.year + 1 and next.mark_at(spot) is :girth(girth) and girth >= 30
+    next.year == row.visits[at].year + 1 and next.mark_at(spot) is :girth(girth) and girth >= 30
   })
 
-  if trusted.mark == :stump and is_mature_next_year { none } else { trusted.mark }
+  if mark == :stump and is_mature_next_year { none } else { mark }
 }
 
 fn expect_doubts_of_model(row: Row, at: Size) {
@@ -233,7 +252,8 @@ test "at any pace, complete walks read as in the old reader, and just the unlike
 
     text = entries.map(mark => "{mark}").join(" ")
     by_position = OldReader.read_row(row.number, row.spot_count, text)
-    if entries.size == row.spot_count and not model_plausible(row, year, by_position).has(false) {
+    if entries.size == row.spot_count
+        and not model_plausible(row, year, by_position, is_for_doubt: false).has(false) {
       expect marks == by_position
     } else {
       expect not visit.may_be_reversed
