@@ -1,11 +1,32 @@
 // A known stump or gap may be left out of a walk, and is then carried over into that year's cell.
 // That's only for printing. It isn't an entry, so no history is worked out from it.
+import ./checks { Check }
 import ./growth
 import ./history { Row }
+import ./reading { Reading }
 import ./rules
 import ./settling
 import ./stretches
 import ./tally { Mark }
+
+// Says of each spot whether the row was walked, and nothing that was typed belongs to the spot or
+// may be its size.
+pub fn walked_past(reading: Reading, checks: [Check]) -> List<Bool> {
+  require checks.size == reading.spot_count()
+  claim result.size == checks.size
+  claim every spot, is_passed in result { is_passed == rules.is_walked_past(reading, checks, spot) }
+
+  if reading.entries.is_empty() or not reading.matches.has(none) {
+    return List.filled(checks.size, false)
+  }
+
+  may_have_sprout = settling.in_stretches_of_sizes(reading)
+  List.filled_by(checks.size, spot => {
+    reading.entry_at(spot) is none
+      and checks[spot] is not :placed(_, _)
+      and not may_have_sprout[spot]
+  })
+}
 
 // Returns the marks that are printed for one walk of a row.
 pub fn column(row: Row, at: Size) -> List<Mark> {
@@ -14,16 +35,9 @@ pub fn column(row: Row, at: Size) -> List<Mark> {
   claim every spot, mark in result { mark == rules.printed(row.visits, at, spot) }
 
   visit = row.visits[at]
-  reading = visit.reading
-  if reading.entries.is_empty() or not reading.matches.has(none) { return visit.marks() }
-
-  may_have_sprout = settling.in_stretches_of_sizes(reading)
   List.filled_by(row.spot_count, spot => {
-    proof stretches.overfull_spots_have_sizes(row.visits[..at], reading, spot)
-    is_passed = reading.entry_at(spot) is none and visit.checks[spot] is not :placed(_, _)
-    if not is_passed or visit.statuses[spot] == :missed or may_have_sprout[spot] {
-      return visit.mark_at(spot)
-    }
+    proof stretches.overfull_spots_have_sizes(row.visits[..at], visit.reading, spot)
+    if visit.statuses[spot] != :carried { return visit.mark_at(spot) }
 
     // No stump may be seen to become a mature tree in a year.
     mark = last_undoubted(row, at, spot)
@@ -40,7 +54,7 @@ fn last_undoubted(row: Row, at: Size, spot: Size) -> Mark {
     if mark != :unmeasured and visit.statuses[spot] is not :doubted(_) { return mark }
   }
 
-  panic("a spot that wasn't missed has an undoubted entry")
+  panic("a spot that's carried over has an undoubted entry")
 }
 
 fn is_mature_next_year(row: Row, at: Size, spot: Size) -> Bool {

@@ -49,7 +49,7 @@ pub proof fn sudden_trees_are_doubted(row: Row, at: Size, spot: Size) {
   spec visit = row.visits[at]
 
   require rules.printed(row.visits, at - 1, spot) is :stump | :gap
-    or rules.is_walked_past(before, spot)
+    or rules.is_walked_past(before.reading, before.checks, spot)
   require before.statuses[spot] is not :doubted(_) | :missed
 
   claim if rules.shown(visit, spot) is :girth(now) and now > 30 * (visit.year - before.year) {
@@ -184,7 +184,7 @@ pub proof fn carrying_hides_nothing(row: Row, at: Size, spot: Size) {
   claim if cell != visit.mark_at(spot) {
     visit.mark_at(spot) == :unmeasured
       and cell is :stump | :gap
-      and visit.statuses[spot] == :settled
+      and visit.statuses[spot] == :carried
   }
 
   stretches.overfull_spots_have_sizes(row.visits[..at], visit.reading, spot)

@@ -2,6 +2,7 @@
 part harms, pasts
 
 import ./book { Pair, SavedRow, SpotCount, Walk, Year }
+import ./carrying
 import ./checks { Check, by_spot }
 import ./growth { Limit, Past, Sighting }
 import ./placing
@@ -14,6 +15,7 @@ import ./tally { Mark }
 // What a walk leaves to check at one spot.
 pub type Status =
   | settled
+  | carried         // A known stump or gap was walked past.
   | missed          // A tree may stand here, and it has no size.
   | doubted(Doubt)  // The mark may be mistyped, or belong to another tree.
 
@@ -170,13 +172,11 @@ pub fn Row.add_walk(edit self, year: Year, entries: [Mark], pairs: [Pair] = []) 
   limit = growth.limit_of_walk(pasts, marks)
   suspects = @possible_stumps(year, marks)
   overfull = @overfull_spots(year, pasts, reading)
+  passed = carrying.walked_past(reading, checks)
   statuses = List.filled_by(@spot_count, spot => {
     if marks[spot] == :unmeasured {
-      return if pasts[spot].is_known_gap() and not overfull[spot] {
-        Status.settled
-      } else {
-        Status.missed
-      }
+      if not pasts[spot].is_known_gap() or overfull[spot] { return Status.missed }
+      return if passed[spot] { Status.carried } else { Status.settled }
     }
 
     if checks[spot].is_confirmed(reading.mark_at(spot)) { return Status.settled }

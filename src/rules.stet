@@ -151,8 +151,11 @@ pub spec fn is_known_empty(earlier: [Visit], spot: Int) -> Bool {
 
 pub spec fn status_at(earlier: [Visit], visit: Visit, spot: Int) -> Status {
   if shown(visit, spot) == :unmeasured {
-    is_empty = is_known_empty(earlier, spot) and not is_overfull(earlier, visit.reading, spot)
-    return if is_empty { :settled } else { :missed }
+    if not is_known_empty(earlier, spot) or is_overfull(earlier, visit.reading, spot) {
+      return :missed
+    }
+
+    return if is_walked_past(visit.reading, visit.checks, spot) { :carried } else { :settled }
   }
 
   if is_confirmed(visit, spot) { return :settled }
@@ -277,11 +280,11 @@ pub spec fn may_have_unplaced_size(reading: Reading, spot: Int) -> Bool {
 }
 
 // Whether a row was walked, and nothing that was typed for it belongs to a spot or may be its size.
-pub spec fn is_walked_past(visit: Visit, spot: Int) -> Bool {
-  not visit.reading.entries.is_empty()
-    and visit.reading.matches.get(along(visit.reading, spot)) is some(none)
-    and not is_checked(visit, spot)
-    and not may_have_unplaced_size(visit.reading, spot)
+pub spec fn is_walked_past(reading: Reading, checks: [Check], spot: Int) -> Bool {
+  not reading.entries.is_empty()
+    and reading.matches.get(along(reading, spot)) is some(none)
+    and checks.get(spot) is not some(:placed(_, _))
+    and not may_have_unplaced_size(reading, spot)
 }
 
 pub spec fn is_mature_in(visits: [Visit], year: Int, spot: Int) -> Bool {
@@ -294,7 +297,7 @@ pub spec fn is_mature_in(visits: [Visit], year: Int, spot: Int) -> Bool {
 // that would put a stump in the year before a mature tree.
 pub spec fn printed(visits: [Visit], at: Int, spot: Int) -> Mark {
   visit = visits.get(at) else return :unmeasured
-  if is_walked_past(visit, spot)
+  if is_walked_past(visit.reading, visit.checks, spot)
       and is_known_empty(visits[..at], spot)
       and trusted(visits[..at], spot) is some(sure)
       and not (shown(sure, spot) == :stump and is_mature_in(visits, visit.year + 1, spot)) {
