@@ -1,12 +1,12 @@
 # Notes
 
 ## Open questions
-- **Should a stump that I passed show `x` if its spot has a mature tree the next year?** After `20 x 60`, `25 65` and `30 30 70`, an `x` in the second year would break rule 3, and the 30 may not move. So that one cell keeps its `?`. To have the `x` there, rule 3 would have to be about entered stumps alone.
+None.
 
 ## Rules that must always hold
 1. A measurement belongs to at most one tree.
 2. Matches never cross: within a row, a walk's measurements go to trees in the order in which they were walked. That's about the walk alone, and not its checks.
-3. A spot that shows a stump never shows a mature tree the next year, checked or not. That goes for a stump that's carried over too.
+3. A spot that shows a stump never shows a mature tree the next year, checked or not. That goes for a stump that's carried over too, which keeps its `?` in the year before a mature size.
 4. A tree that I skipped is shown as unmeasured, unless I checked it. Every size in its history is one that I entered for that row in that year.
 5. A complete walk reads just as it did with the old reader, in fast rows too. A row's walk is complete when it has an entry for every spot and each is plausible where it falls. That too is about the walk alone. Where agreeing with the old reader would break rule 3, rule 3 wins.
 6. A walk that I saved is never lost, and a measurement that fits no tree is still shown to me.
@@ -14,7 +14,7 @@
 8. No command goes to work on a row of over 5000 spots.
 9. A check goes to the tree that I named, or is shown as not placed. It never moves another entry of that year, and what the walk gave that tree is still shown.
 10. An old book reads by the same rules as a new one. If it has no checks, the rules on checks change nothing in it.
-11. Carrying a stump or a gap over only changes a `?` in a cell. No size moves, changes or disappears, and no `!` or reason to walk again comes or goes.
+11. Carrying a stump or a gap over only changes a `?` in a cell. No size of that year moves, changes or disappears, and none of its `!`s or reasons to walk again comes or goes. It can bring a later size a `!`, which never moves or hides a size of that later walk.
 12. A tree whose latest entry is a size is never shown as a stump or a gap because I missed it.
 13. If an unplaced size can only have stood at known stumps or gaps, none of them is carried over until it gets an entry.
 
@@ -28,12 +28,13 @@
 - A row with an entry for every spot, some of them implausible, is still read by position unless another alignment is clearly better. A mature tree on a spot that showed a stump last year is left unplaced.
 - A size with implausible growth is shown with `!`, unless it's confirmed. A later size may follow from it, or from the last one that wasn't doubted.
 - A stump or a gap may have a sprout or a seedling, which grows from 0 cm. It's held to the walk's limit, but doesn't count towards it. A size of 0 is a seedling that's too short to measure, and not a gap.
+- For the `!` alone, growth from a stump or a gap counts from the last year in which it was entered or carried over. That includes a year in which a stump keeps its `?` only because a mature size follows, but no other year with a `?`. To place a walk, and to tell whether it's complete or may have been reversed, it counts from the entry.
 - A complete row that fits clearly better the other way round is read by position, with a `!` on each unchecked entry other than `?`. That's a reason to walk again only while one of those is left, and it then stands in for "unlikely growth", even at a checked tree.
 - A known gap or stump that was passed, with a `?` or with no entry, isn't a reason to walk again. A spot is known to be empty if its latest entry other than `?` and its last undoubted one are both `x` or `g`.
 - If a walk's stretch has more unplaced sizes than spots that weren't known to be empty before that walk, none of its spots is known to be empty, from that year until it gets an entry other than `?`, walked or checked. Meanwhile it's a missed tree in every rule, including where later walks are placed. A check that wasn't placed neither starts nor ends that.
 - If a walk gives such a spot no entry, and it has no placed check, its last undoubted entry is carried over: the cell shows it, with no `!`. It keeps its `?` if the row's tally has no entries, in the stretch of a size that wasn't placed, settled or not, and where rule 3 needs it.
 - A check that wasn't placed doesn't stop a stump or a gap from being carried over, even if it replaced a `?`. Nor does an unplaced `x`, `g` or `?`, or an earlier year's unplaced size that had room at other spots.
-- What's carried over isn't an entry, and every other rule takes that cell as `?`. Only `compare` goes by it, so it lists a carried `x` or `g` even where the old reader has `?`.
+- What's carried over isn't an entry, and every other rule takes that cell as `?`, but for the `!` on growth. `compare` goes by it too, so it lists a carried `x` or `g` even where the old reader has `?`.
 - A row is worth walking again if, in the latest year, a tree that may be standing is unmeasured, an entry is doubted, or a size wasn't placed and isn't settled. A possible stump is given as the last reason, even after "may have been walked the other way". "Unlikely growth" names such a tree only if its size is implausible too.
 - A check takes the place of what the walk gave its tree, and of that tree's earlier check. One of 30 cm or more on last year's stump isn't placed: the tree is then unchecked and shows what the walk gave it, even if an earlier check was placed.
 - A checked size is confirmed if it's within 2 cm of the size that the walk gave that tree, or of the check that it replaced, placed or not. Checks before that one, and cancelled ones, confirm nothing.

@@ -1,5 +1,5 @@
 // A known stump or gap may be left out of a walk, and is then carried over into that year's cell.
-// That's only for printing. It isn't an entry, so no history is worked out from it.
+// It isn't an entry, so no walk is placed by it. But a later size is doubted if it's too sudden.
 import ./checks { Check }
 import ./growth
 import ./history { Row }

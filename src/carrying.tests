@@ -78,11 +78,11 @@ test "it's the last undoubted entry that's carried over, and a doubted one isn't
   expect line_of(row_of(3, ["20 x 60", "25 65 | 2=g", "30 70"]), 2) == "x g g"
 }
 
-test "what's carried over is no entry, for the remarks or for growth" {
+test "what's carried over is no entry for the remarks, though growth counts from it" {
   years: [Str] = ["50 x g 90", "55 95 | 3=4", "60 20 9 100"]
   expect last_of(4, years[..2]) == "55 x 4 95 / checked: tree 3 (was ?)"
-  expect last_of(4, years) == "60 20 9 100"
-  expect line_of(row_of(4, years), 2) == "x x 20"
+  expect last_of(4, years) == "60 !20 9 100 / unlikely growth at tree 2"
+  expect line_of(row_of(4, years), 2) == "x x !20"
 }
 
 test "growth from a gap counts from the last year in which it was carried over" {
@@ -112,11 +112,11 @@ test "a doubted stump doesn't give a carried gap more years to grow in" {
 }
 
 test "a stump keeps its ? in just the year before a mature tree, walked, checked or doubted" {
-  expect line_of(row_of(3, ["60 x 90", "65 95", "70 30 100"]), 2) == "x ? 30"
-  expect line_of(row_of(3, ["60 x 90", "65 95", "70 100 | 2=30"]), 2) == "x ? 30"
+  expect line_of(row_of(3, ["60 x 90", "65 95", "70 30 100"]), 2) == "x ? !30"
+  expect line_of(row_of(3, ["60 x 90", "65 95", "70 100 | 2=30"]), 2) == "x ? !30"
   expect line_of(row_of(3, ["60 x 90", "65 95", "70 100", "75 50 105"]), 2) == "x x ? !50"
-  expect line_of(row_of(3, ["60 x 90", "65 95", "70 29 100"]), 2) == "x x 29"
-  expect line_of(row_of(3, ["60 g 90", "65 95", "70 30 100"]), 2) == "g g 30"
+  expect line_of(row_of(3, ["60 x 90", "65 95", "70 29 100"]), 2) == "x x !29"
+  expect line_of(row_of(3, ["60 g 90", "65 95", "70 30 100"]), 2) == "g g !30"
 
   walks = [
     Walk { year: 2024, tally: "60 x 90" },

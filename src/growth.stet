@@ -25,6 +25,9 @@ pub data Past {
   // The latest sighting that wasn't doubted, and the latest doubted one since. Either may be the
   // wrong one, so a new size may follow from either. With neither, nothing is known of the spot.
   sightings: List<Sighting> = [],
+
+  // When it was last carried over as a stump or a gap, if it's had no undoubted entry since.
+  carried_years_ago: YearsAgo? = none,
 }
 
 pub fn is_mature(mark: Mark) -> Bool { mark is :girth(girth) and girth >= mature_girth }
@@ -40,6 +43,17 @@ pub fn Past.rules_out(self, mark: Mark) -> Bool {
 pub fn Past.is_plausible(self, mark: Mark, limit: Limit) -> Bool {
   if @rules_out(mark) { return false }
   @sightings.is_empty() or @sightings.any(sighting => sighting.can_become(mark, limit))
+}
+
+// Whether a size is too large for a spot that was walked past as empty, and follows from no doubted
+// size either. That only brings a !, and has no part in placing a walk.
+pub fn Past.is_sudden(self, mark: Mark, limit: Limit) -> Bool {
+  years_ago = @carried_years_ago else return false
+  mark is :girth(girth)
+    and girth > limit * years_ago
+    and not @sightings.any(
+      sighting => sighting.mark is :girth(_) and sighting.can_become(mark, limit)
+    )
 }
 
 // Whether the spot is known to be empty. One doubted sighting isn't enough.

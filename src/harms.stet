@@ -37,6 +37,11 @@ pub proof fn wild_sizes_are_doubted(row: Row, at: Size, spot: Size) {
       and (now < then - 2 or now > then + 30 * (visit.year - before.year)) {
     visit.statuses[spot] is :doubted(_) or rules.is_confirmed(visit, spot)
   }
+
+  if rules.shown(before, spot) is :girth(_) and before.statuses[spot] is not :doubted(_) {
+    prove rules.latest(row.visits[..at], spot) == before
+    prove rules.trusted(row.visits[..at], spot) == before
+  }
 }
 
 // **A large tree never appears unmarked at an empty spot.** If the last walk has an undoubted x or
@@ -54,6 +59,21 @@ pub proof fn sudden_trees_are_doubted(row: Row, at: Size, spot: Size) {
 
   claim if rules.shown(visit, spot) is :girth(now) and now > 30 * (visit.year - before.year) {
     visit.statuses[spot] is :doubted(_) or rules.is_confirmed(visit, spot)
+  }
+
+  spec earlier = row.visits[..at]
+  if rules.shown(before, spot) == :unmeasured {
+    prove rules.is_carried(before, spot)
+    prove rules.is_known_empty(row.visits[..at - 1], spot)
+    prove rules.latest(earlier, spot) == rules.latest(row.visits[..at - 1], spot)
+    prove rules.trusted(earlier, spot) == rules.trusted(row.visits[..at - 1], spot)
+    prove rules.carried_years_ago(earlier, visit.year, spot) == visit.year - before.year
+  } else {
+    prove rules.shown(before, spot) is :stump | :gap
+    prove rules.latest(earlier, spot) == before and rules.trusted(earlier, spot) == before
+    prove if rules.shown(visit, spot) is :girth(now) and now > 30 * (visit.year - before.year) {
+      not rules.fits(earlier, visit.year, rules.all_shown(visit), spot)
+    }
   }
 }
 

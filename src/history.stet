@@ -4,7 +4,7 @@ part harms, pasts
 import ./book { Pair, SavedRow, SpotCount, Walk, Year }
 import ./carrying
 import ./checks { Check, by_spot }
-import ./growth { Limit, Past, Sighting }
+import ./growth { Limit, Past, Sighting, YearsAgo }
 import ./placing
 import ./reading { Direction, Reading }
 import ./rules
@@ -20,7 +20,7 @@ pub type Status =
   | doubted(Doubt)  // The mark may be mistyped, or belong to another tree.
 
 pub data Doubt {
-  is_unlikely: Bool,   // The size is implausible, or it's from a walk that may have been reversed.
+  is_unlikely: Bool,   // The size is implausible or sudden, or its walk may have been reversed.
   may_be_stump: Bool,  // An x that wasn't placed last year may belong here.
 } where is_unlikely or may_be_stump
 
@@ -199,6 +199,7 @@ pub fn Row.add_walk(edit self, year: Year, entries: [Mark], pairs: [Pair] = []) 
     visit.statuses[spot] == rules.status_at(@visits, visit, spot)
   } by {
     gap_agrees(pasts[spot], @visits, year, spot)
+    suddenness_agrees(pasts[spot], @visits, year, spot, marks[spot], limit)
   }
 
   @visits.push(visit)
@@ -212,7 +213,8 @@ fn status(
   may_be_misplaced: Bool,
   may_be_stump: Bool,
 ) -> Status {
-  is_unlikely = may_be_misplaced or not past.is_plausible(mark, limit)
+  is_unlikely =
+    may_be_misplaced or not past.is_plausible(mark, limit) or past.is_sudden(mark, limit)
   if is_unlikely or may_be_stump { :doubted(Doubt { is_unlikely, may_be_stump }) } else { :settled }
 }
 
@@ -267,7 +269,20 @@ fn Row.pasts(self, year: Year) -> List<Past> {
       and last.mark_at(spot) == :stump,
     was_missed: @visits.last() is some(last) and last.statuses[spot] == :missed,
     sightings: @sightings(spot, year),
+    carried_years_ago: @carried_years_ago(spot, year),
   })
+}
+
+fn Row.carried_years_ago(self, spot: Size, year: Year) -> YearsAgo? {
+  require spot < @spot_count, @is_before(year)
+  claim result == rules.carried_years_ago(@visits, year, spot)
+
+  for visit in reverse @visits {
+    if visit.statuses[spot] == :carried { return year - visit.year }
+    if visit.statuses[spot] is not :doubted(_) and visit.mark_at(spot) != :unmeasured { break }
+  }
+
+  none
 }
 
 fn Row.sightings(self, spot: Size, year: Year) -> List<Sighting> {

@@ -25,6 +25,7 @@ spec fn is_past_of(past: Past, earlier: [Visit], year: Int, spot: Int) -> Bool {
   past.was_stump_last_year == rules.was_stump_last_year(earlier, year, spot)
     and past.was_missed == rules.was_missed(earlier, spot)
     and are_sightings_of(past.sightings, earlier, year, spot)
+    and past.carried_years_ago == rules.carried_years_ago(earlier, year, spot)
 }
 
 spec fn are_pasts_of(pasts: [Past], earlier: [Visit], year: Int) -> Bool {
@@ -36,6 +37,18 @@ proof fn spot_agrees(past: Past, earlier: [Visit], year: Int, spot: Int, mark: M
   claim past.is_plausible(mark, limit) == rules.is_plausible(earlier, year, spot, mark, limit)
 }
 
+proof fn suddenness_agrees(
+  past: Past,
+  earlier: [Visit],
+  year: Int,
+  spot: Int,
+  mark: Mark,
+  limit: Limit,
+) {
+  require is_past_of(past, earlier, year, spot)
+  claim past.is_sudden(mark, limit) == rules.is_sudden(earlier, year, spot, mark, limit)
+}
+
 proof fn gain_agrees(past: Past, earlier: [Visit], year: Int, spot: Int, mark: Mark) {
   require is_past_of(past, earlier, year, spot)
   claim past.gain_to(mark) == rules.gain(earlier, year, spot, mark)
@@ -43,6 +56,10 @@ proof fn gain_agrees(past: Past, earlier: [Visit], year: Int, spot: Int, mark: M
 
 proof fn walk_agrees(pasts: [Past], earlier: [Visit], year: Int, marks: [Mark]) {
   require are_pasts_of(pasts, earlier, year), marks.size == pasts.size
+  claim if growth.limit_of_walk(pasts, marks) returns limit {
+    limit == rules.limit_for(rules.gains(earlier, year, marks))
+  }
+
   claim if growth.limit_of_walk(pasts, marks) returns limit {
     every spot, past in pasts {
       past.is_plausible(marks[spot], limit) == rules.fits(earlier, year, marks, spot)

@@ -13,7 +13,7 @@ pub spec fn walked(visit: Visit, spot: Int) -> Mark {
 }
 
 // Each checked tree shows its check instead. A stump or a gap that's carried over counts as a ?
-// here, and in every rule but `printed`.
+// here, and in every rule but `printed` and `is_sudden`.
 pub spec fn shown(visit: Visit, spot: Int) -> Mark {
   if visit.checks.get(spot) is some(:placed(mark, _)) { mark } else { walked(visit, spot) }
 }
@@ -52,6 +52,11 @@ pub spec fn is_doubted(visit: Visit, spot: Int) -> Bool {
   0 <= spot < visit.statuses.size and visit.statuses[spot] is :doubted(_)
 }
 
+// This includes a stump that keeps its ? because a mature size follows.
+pub spec fn is_carried(visit: Visit, spot: Int) -> Bool {
+  visit.statuses.get(spot) == some(:carried)
+}
+
 // The latest walk that shows anything but ? at a spot.
 pub spec fn latest(earlier: [Visit], spot: Int) -> Visit? {
   earlier.last_where(visit => shown(visit, spot) != :unmeasured)
@@ -82,6 +87,31 @@ pub spec fn is_plausible(earlier: [Visit], year: Int, spot: Int, mark: Mark, lim
     or follows(trusted(earlier, spot), year, spot, girth, limit)
 }
 
+// How long ago a spot was last carried over, if it's had no undoubted entry since.
+pub spec fn carried_years_ago(earlier: [Visit], year: Int, spot: Int) -> Int? {
+  last = try earlier.last_where(visit => {
+    is_carried(visit, spot) or shown(visit, spot) != :unmeasured and not is_doubted(visit, spot)
+  })
+
+  if is_carried(last, spot) { year - last.year } else { none }
+}
+
+// For the !, a sprout or a seedling has only had the years since its spot was last carried over.
+// But a size may still follow from a doubted one.
+pub spec fn is_sudden(earlier: [Visit], year: Int, spot: Int, mark: Mark, limit: Int) -> Bool {
+  :girth(girth) = mark else return false
+  years = carried_years_ago(earlier, year, spot) else return false
+  girth > limit * years
+    and not follows_size(latest(earlier, spot), year, spot, girth, limit)
+    and not follows_size(trusted(earlier, spot), year, spot, girth, limit)
+}
+
+spec fn follows_size(visit: Visit?, year: Int, spot: Int, girth: Int, limit: Int) -> Bool {
+  visit is some(from)
+    and shown(from, spot) is :girth(_)
+    and follows(visit, year, spot, girth, limit)
+}
+
 // A tree has a yearly gain if it gets a size, and its latest entry is a size too.
 pub spec fn gain(earlier: [Visit], year: Int, spot: Int, mark: Mark) -> Int? {
   from = try latest(earlier, spot)
@@ -104,6 +134,8 @@ pub spec fn most_reach(yearly_gains: [Int], size: Int) -> Bool {
 
 // Twice the middle gain, from 15 to 30.
 pub spec fn limit_for(yearly_gains: [Int]) -> Int {
+  claim 15 <= result <= 30
+
   if yearly_gains.size < 2 { return 15 }
   middle = range_list(8, 16).last_where(size => most_reach(yearly_gains, size)) else return 15
   2 * middle
@@ -160,8 +192,10 @@ pub spec fn status_at(earlier: [Visit], visit: Visit, spot: Int) -> Status {
 
   if is_confirmed(visit, spot) { return :settled }
 
+  limit = limit_for(gains(earlier, visit.year, all_shown(visit)))
   is_unlikely = visit.may_be_reversed and not is_checked(visit, spot)
     or not fits(earlier, visit.year, all_shown(visit), spot)
+    or is_sudden(earlier, visit.year, spot, shown(visit, spot), limit)
   is_suspect = may_be_stump(earlier, visit.year, all_shown(visit), spot)
   if not is_unlikely and not is_suspect { return :settled }
   :doubted(Doubt { is_unlikely, may_be_stump: is_suspect })

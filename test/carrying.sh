@@ -134,7 +134,7 @@ Girths are in cm. x stump, g gap, ? unmeasured, ! doubtful
 No row needs walking again.
 END
 
-# It isn't an entry, for the remarks or for growth.
+# It isn't an entry for the remarks, though growth counts from it.
 cat > plot/tallies.txt <<'END'
 rows 4
 2024: 50 x g 90
@@ -147,14 +147,15 @@ diff - out <<'END'
 Row 1
 tree  2024  2025  2026
    1    50    55    60
-   2     x     x    20
+   2     x     x   !20
    3     g     4     9
    4    90    95   100
 2025: checked: tree 3 (was ?)
 
 Girths are in cm. x stump, g gap, ? unmeasured, ! doubtful
 
-No row needs walking again.
+Worth walking again:
+  row 1: unlikely growth at tree 2
 END
 
 # What the table shows is given as new.
