@@ -155,3 +155,16 @@ test "an x doubts the next year until it's settled" {
     == "possible stump last year at trees 2, 3"
   expect reasons(3, ["90 45 45", "95 x | 2=50 3=50", "100 55 55"]) == ""
 }
+
+test "what's room for an x goes by its own year's checks, and not the next year's" {
+  both = "possible stump last year at trees 3, 4"
+  expect reasons(5, ["20 x 45 45 70", "25 x 75 | 2=g", "30 55 55 80"]) == both
+  expect reasons(5, ["20 g 45 45 70", "25 x 75 | 2=x", "30 55 55 80"]) == ""
+  expect reasons(5, ["20 g 45 45 70", "25 x 75", "30 55 55 80 | 2=x"]) == both
+  expect reasons(5, ["20 x 45 45 70", "25 x 75", "30 55 55 80 | 2=g"]) == ""
+}
+
+test "a gap that's no longer known to be empty is room for an x" {
+  years: [Str] = ["20 g g 45 45 70", "25 4 50 50 75 | 2=g", "30 x 80", "35 g ? 60 60 85"]
+  expect reasons(6, years) == "tree 3 unmeasured"
+}

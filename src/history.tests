@@ -135,3 +135,10 @@ test "a possible stump keeps its size in a walk that's reversed or short" {
   expect last_of(5, ["20 45 45 70 99", "25 x 75 104", "109 80 55 55 30"]) == "30 !55 !55 80 109"
   expect last_of(5, ["20 45 45 70 99", "25 x 75 104", "30 55 55 109"]) == "30 !55 !55 ? 109"
 }
+
+test "a known gap is no room for an unplaced stump, but a known stump is" {
+  walk = each("25 x 75", "75 x 25")
+  expect last_of(5, ["20 g 45 45 70", walk, "30 g 55 55 80"]) == "30 g !55 !55 80"
+  expect last_of(5, ["20 g 45 45 70", walk, "30 55 55 80"]) == "30 ? !55 !55 80"
+  expect last_of(5, ["20 x 45 45 70", walk, "30 55 55 80"]) == "30 ? 55 55 80"
+}

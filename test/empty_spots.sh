@@ -202,3 +202,36 @@ Worth walking again:
   row 2: unlikely growth at tree 2
   row 4: unlikely growth at tree 2
 END
+
+# A known gap is no room for an x that wasn't placed, but a known stump is.
+cat > plot/tallies.txt <<'END'
+rows 5 5
+2024: 20 g 45 45 70/70 45 45 x 20
+2025: 25 x 75/75 x 25
+2026: 30 55 55 80/80 55 55 30
+END
+woodlot plot report
+diff - out <<'END'
+Row 1
+tree  2024  2025  2026
+   1    20    25    30
+   2     g     g     g
+   3    45     ?   !55
+   4    45     ?   !55
+   5    70    75    80
+2025: not placed: x (entry 2)
+
+Row 2
+tree  2024  2025  2026
+   1    20    25    30
+   2     x     x     x
+   3    45     ?    55
+   4    45     ?    55
+   5    70    75    80
+2025: not placed: x (entry 2)
+
+Girths are in cm. x stump, g gap, ? unmeasured, ! doubtful
+
+Worth walking again:
+  row 1: possible stump last year at trees 3, 4
+END
