@@ -91,8 +91,8 @@ pub proof fn skipped_trees_are_missed(row: Row, at: Size, spot: Size) {
 }
 
 // **A stump never grows back unnoticed, though it wasn't placed.** If every spot where it could
-// have stood has a size of 30 cm or more the next year, each of those sizes is doubted or
-// was measured twice, unless checks settled the stump.
+// have stood shows a gap that year, or a size of 30 cm or more the next, each of those sizes is
+// doubted or was measured twice, unless checks settled the stump.
 pub proof fn unplaced_stumps_are_remembered(row: Row, at: Size, entry: Size, stop: Size) {
   require 1 <= at < row.visits.size, stop < row.spot_count
 
@@ -105,12 +105,15 @@ pub proof fn unplaced_stumps_are_remembered(row: Row, at: Size, entry: Size, sto
   require rules.could_be_at(before, entry, stop)
   require every other in 0..row.spot_count {
     if rules.could_be_at(before, entry, other) {
-      rules.shown(visit, rules.along(before, other)) is :girth(girth) and girth >= 30
+      rules.printed(row.visits, at - 1, rules.along(before, other)) == :gap
+        or rules.shown(visit, rules.along(before, other)) is :girth(girth) and girth >= 30
     }
   }
 
   spec spot = rules.along(before, stop)
-  claim rules.is_doubted(visit, spot) or rules.is_confirmed(visit, spot)
+  claim if rules.shown(visit, spot) is :girth(girth) and girth >= 30 {
+    rules.is_doubted(visit, spot) or rules.is_confirmed(visit, spot)
+  }
 
   full_stretch_lacks_room(row.visits[at - 1], rules.all_shown(visit), entry, stop)
 }

@@ -113,6 +113,13 @@ pub fn model_is_known_empty(row: Row, walks: Size, spot: Size) -> Bool {
   true
 }
 
+// Whether a spot was known to be empty before a walk, and its last undoubted entry was a g.
+fn model_is_known_gap(row: Row, at: Size, spot: Size) -> Bool {
+  entries = earlier_entries(row, spot, row.visits[at].year)
+  model_is_known_empty(row, at, spot)
+    and entries.first_where(entry => not entry.is_doubted)?.mark == :gap
+}
+
 // Returns a tree's checks in a year with the latest first, or nothing if it counts as unchecked.
 fn model_checks(row: Row, at: Size, spot: Size) -> List<Mark> {
   visit = row.visits[at]
@@ -151,7 +158,8 @@ pub fn model_possible_stumps(row: Row, at: Size) -> Set<Int> {
   for stops in stretches {
     spots = stops.map(stop => if before.direction == :up { stop } else { marks.size - 1 - stop })
     mature = spots.filter(spot => marks[spot] is :girth(girth) and girth >= 30)
-    if spots.size - mature.size < stretches.count(other => other == stops) {
+    room = spots.count(spot => not mature.has(spot) and not model_is_known_gap(row, at, spot))
+    if room < stretches.count(other => other == stops) {
       doubted.extend(mature.filter(spot => not model_is_confirmed(row, at, spot)))
     }
   }
