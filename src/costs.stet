@@ -44,7 +44,7 @@ const implausible: Cost = 60
 
 // The cost of walking past a spot without making an entry.
 pub fn skip(past: Past) -> Cost {
-  if past.is_known_gap() { 5 } else { 30 }
+  if past.is_known_empty() { 5 } else { 30 }
 }
 
 // The cost of giving an entry to a spot, or none if that's ruled out.

@@ -57,7 +57,7 @@ pub fn Past.is_sudden(self, mark: Mark, limit: Limit) -> Bool {
 }
 
 // Whether the spot is known to be empty. One doubted sighting isn't enough.
-pub fn Past.is_known_gap(self) -> Bool {
+pub fn Past.is_known_empty(self) -> Bool {
   not @was_missed
     and @sightings.any(sighting => not sighting.is_doubted)
     and @sightings.all(sighting => sighting.mark is :stump | :gap)

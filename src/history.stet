@@ -175,7 +175,7 @@ pub fn Row.add_walk(edit self, year: Year, entries: [Mark], pairs: [Pair] = []) 
   passed = carrying.walked_past(reading, checks)
   statuses = List.filled_by(@spot_count, spot => {
     if marks[spot] == :unmeasured {
-      if not pasts[spot].is_known_gap() or overfull[spot] { return Status.missed }
+      if not pasts[spot].is_known_empty() or overfull[spot] { return Status.missed }
       return if passed[spot] { Status.carried } else { Status.settled }
     }
 
@@ -198,7 +198,7 @@ pub fn Row.add_walk(edit self, year: Year, entries: [Mark], pairs: [Pair] = []) 
   prove every spot in 0..@spot_count {
     visit.statuses[spot] == rules.status_at(@visits, visit, spot)
   } by {
-    gap_agrees(pasts[spot], @visits, year, spot)
+    emptiness_agrees(pasts[spot], @visits, year, spot)
     suddenness_agrees(pasts[spot], @visits, year, spot, marks[spot], limit)
   }
 
@@ -228,11 +228,11 @@ fn Row.overfull_spots(self, year: Year, pasts: [Past], reading: Reading) -> List
     is_overfull == rules.is_overfull(@visits, reading, spot)
   }
 
-  is_empty = placing.along(pasts.map(past => past.is_known_gap()), reading.direction)
+  is_empty = placing.along(pasts.map(past => past.is_known_empty()), reading.direction)
   prove every stop, is_known in is_empty {
     is_known == rules.is_known_empty(@visits, rules.along(reading, stop))
   } by {
-    gap_agrees(pasts[rules.along(reading, stop)], @visits, year, rules.along(reading, stop))
+    emptiness_agrees(pasts[rules.along(reading, stop)], @visits, year, rules.along(reading, stop))
   }
 
   stretches.spots_where(reading, (first, end, entries) => {
