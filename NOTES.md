@@ -10,7 +10,7 @@ None.
 4. A tree that I skipped is shown as unmeasured, unless I checked it. Every size in its history is one that I entered for that row in that year.
 5. A complete walk reads just as it did with the old reader, in fast rows too. A row's walk is complete when it has an entry for every spot and each is plausible where it falls. That too is about the walk alone. Where agreeing with the old reader would break rule 3, rule 3 wins.
 6. A walk that I saved is never lost, and a measurement that fits no tree is still shown to me.
-7. If last year's unplaced stumps can't all fit in their stretch this year, no mature size there goes without a `!`, unless it's confirmed or those stumps are settled. That `!` never moves or hides a size of its walk, so rule 5 holds for it too.
+7. If last year's unplaced stumps can't all fit in their stretch this year, no mature size there goes without a `!`, unless it's confirmed or those stumps are settled. A known gap is no room for one. That `!` never moves or hides a size of its walk, so rule 5 holds for it too.
 8. No command goes to work on a row of over 5000 spots.
 9. A check goes to the tree that I named, or is shown as not placed. It never moves another entry of that year, and what the walk gave that tree is still shown.
 10. An old book reads by the same rules as a new one. If it has no checks, the rules on checks change nothing in it.
@@ -36,6 +36,7 @@ None.
 - A check that wasn't placed doesn't stop a stump or a gap from being carried over, even if it replaced a `?`. Nor does an unplaced `x`, `g` or `?`, or an earlier year's unplaced size that had room at other spots.
 - What's carried over isn't an entry, and every other rule takes that cell as `?`, but for the `!` on growth. `compare` goes by it too, so it lists a carried `x` or `g` even where the old reader has `?`.
 - A row is worth walking again if, in the latest year, a tree that may be standing is unmeasured, an entry is doubted, or a size wasn't placed and isn't settled. A possible stump is given as the last reason, even after "may have been walked the other way". "Unlikely growth" names such a tree only if its size is implausible too.
+- A spot isn't room for an unplaced `x` if, after that `x`'s year and its checks, it's known to be empty and its last undoubted entry is `g`. A mature size at such a spot is a possible stump like any other in its stretch.
 - A check takes the place of what the walk gave its tree, and of that tree's earlier check. One of 30 cm or more on last year's stump isn't placed: the tree is then unchecked and shows what the walk gave it, even if an earlier check was placed.
 - A checked size is confirmed if it's within 2 cm of the size that the walk gave that tree, or of the check that it replaced, placed or not. Checks before that one, and cancelled ones, confirm nothing.
 - An unplaced entry is settled if its stretch has a checked tree, and no unmeasured tree that may be standing. A tree that was struck out with `?` is checked, and unmeasured too. A check that isn't placed is never settled.

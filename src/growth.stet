@@ -63,6 +63,12 @@ pub fn Past.is_known_empty(self) -> Bool {
     and @sightings.all(sighting => sighting.mark is :stump | :gap)
 }
 
+// Whether it's known to be empty, and to have no stump either.
+pub fn Past.is_known_gap(self) -> Bool {
+  @is_known_empty()
+    and @sightings.any(sighting => not sighting.is_doubted and sighting.mark == :gap)
+}
+
 // The latest sighting, doubted or not, if it was of a tree with a size.
 pub fn Past.latest_size(self) -> Sighting? {
   latest = try @sightings.min_by(sighting => sighting.years_ago)

@@ -115,10 +115,48 @@ pub proof fn unplaced_stumps_are_remembered(row: Row, at: Size, entry: Size, sto
     rules.is_doubted(visit, spot) or rules.is_confirmed(visit, spot)
   }
 
-  full_stretch_lacks_room(row.visits[at - 1], rules.all_shown(visit), entry, stop)
+  spec gaps = rules.known_gaps(row.visits[..at], row.spot_count)
+  prove every other in 0..row.spot_count {
+    if rules.could_be_at(before, entry, other) {
+      not rules.is_room(gaps, rules.all_shown(visit), rules.along(before, other))
+    }
+  } by {
+    prove rules.walked(row.visits[at - 1], rules.along(before, other)) == :unmeasured
+    printed_gaps_are_known(row, at - 1, rules.along(before, other))
+  }
+
+  full_stretch_lacks_room(row.visits[at - 1], gaps, rules.all_shown(visit), entry, stop)
 }
 
-proof fn full_stretch_lacks_room(visit: Visit, marks: [Mark], entry: Size, stop: Size) {
+// A g that the walk didn't give a spot was carried over or checked, so it isn't doubted.
+proof fn printed_gaps_are_known(row: Row, at: Size, spot: Size) {
+  require at < row.visits.size, spot < row.spot_count
+  require rules.walked(row.visits[at], spot) == :unmeasured
+
+  spec visit = row.visits[at]
+  spec through = row.visits[..at + 1]
+  claim if rules.printed(row.visits, at, spot) == :gap { rules.is_known_gap(through, spot) }
+
+  if rules.printed(row.visits, at, spot) == :gap {
+    if rules.shown(visit, spot) == :unmeasured {
+      carrying_hides_nothing(row, at, spot)
+      prove rules.latest(through, spot) == rules.latest(row.visits[..at], spot)
+      prove rules.trusted(through, spot) == rules.trusted(row.visits[..at], spot)
+    } else {
+      prove rules.shown(visit, spot) == :gap and rules.is_checked(visit, spot)
+      prove visit.statuses[spot] == :settled
+      prove rules.latest(through, spot) == visit and rules.trusted(through, spot) == visit
+    }
+  }
+}
+
+proof fn full_stretch_lacks_room(
+  visit: Visit,
+  gaps: [Bool],
+  marks: [Mark],
+  entry: Size,
+  stop: Size,
+) {
   spec before = visit.reading
 
   require not rules.is_settled(visit, entry)
@@ -126,11 +164,12 @@ proof fn full_stretch_lacks_room(visit: Visit, marks: [Mark], entry: Size, stop:
   require stop < before.spot_count() and rules.could_be_at(before, entry, stop)
   require every other in 0..before.spot_count() {
     if rules.could_be_at(before, entry, other) {
-      rules.is_mature_at(marks, rules.along(before, other))
+      not rules.is_room(gaps, marks, rules.along(before, other))
     }
   }
 
-  claim rules.may_be_stump_of(visit, marks, rules.along(before, stop))
+  spec spot = rules.along(before, stop)
+  claim if rules.is_mature_at(marks, spot) { rules.may_be_stump_of(visit, gaps, marks, spot) }
 
   spec first = rules.bound_before(before, stop)
   spec last = rules.bound_after(before, stop)
@@ -140,7 +179,7 @@ proof fn full_stretch_lacks_room(visit: Visit, marks: [Mark], entry: Size, stop:
   spec between = range_list(rules.entry_of(before, first) + 1, rules.entry_of(before, last))
   prove between[entry - rules.entry_of(before, first) - 1] == entry
   prove range_list(first + 1, last)
-      .count(other => not rules.is_mature_at(marks, rules.along(before, other)))
+      .count(other => rules.is_room(gaps, marks, rules.along(before, other)))
     == 0
 }
 

@@ -170,7 +170,7 @@ pub fn Row.add_walk(edit self, year: Year, entries: [Mark], pairs: [Pair] = []) 
   checks = by_spot(pairs, pasts)
   marks = List.filled_by(@spot_count, spot => checks[spot].shown_over(reading.mark_at(spot)))
   limit = growth.limit_of_walk(pasts, marks)
-  suspects = @possible_stumps(year, marks)
+  suspects = @possible_stumps(year, pasts, marks)
   overfull = @overfull_spots(year, pasts, reading)
   passed = carrying.walked_past(reading, checks)
   statuses = List.filled_by(@spot_count, spot => {
@@ -243,14 +243,23 @@ fn Row.overfull_spots(self, year: Year, pasts: [Past], reading: Reading) -> List
 
 // Says of each spot whether its size in `year` may be on a stump that wasn't placed the year
 // before.
-fn Row.possible_stumps(self, year: Year, marks: [Mark]) -> List<Bool> {
-  require @is_before(year), marks.size == @spot_count
+fn Row.possible_stumps(self, year: Year, pasts: [Past], marks: [Mark]) -> List<Bool> {
+  proved require are_pasts_of(pasts, @visits, year)
+  require @is_before(year), pasts.size == @spot_count, marks.size == @spot_count
   claim result.size == @spot_count
   claim every spot, is_suspect in result {
     is_suspect == rules.may_be_stump(@visits, year, marks, spot)
   }
 
-  if @visits.last() is some(last) and last.year + 1 == year { return stumps.suspects(last, marks) }
+  if @visits.last() is some(last) and last.year + 1 == year {
+    gaps = pasts.map(past => past.is_known_gap())
+    prove every spot, is_gap in gaps { is_gap == rules.is_known_gap(@visits, spot) } by {
+      emptiness_agrees(pasts[spot], @visits, year, spot)
+    }
+
+    prove gaps == rules.known_gaps(@visits, marks.size)
+    return stumps.suspects(last, gaps, marks)
+  }
 
   List.filled(@spot_count, false)
 }

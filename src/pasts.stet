@@ -96,4 +96,5 @@ proof fn completeness_agrees(pasts: [Past], earlier: [Visit], visit: Visit, row_
 proof fn emptiness_agrees(past: Past, earlier: [Visit], year: Int, spot: Int) {
   require is_past_of(past, earlier, year, spot)
   claim past.is_known_empty() == rules.is_known_empty(earlier, spot)
+  claim past.is_known_gap() == rules.is_known_gap(earlier, spot)
 }

@@ -181,6 +181,16 @@ pub spec fn is_known_empty(earlier: [Visit], spot: Int) -> Bool {
     and shown(sure, spot) is :stump | :gap
 }
 
+pub spec fn is_known_gap(earlier: [Visit], spot: Int) -> Bool {
+  is_known_empty(earlier, spot)
+    and trusted(earlier, spot) is some(sure)
+    and shown(sure, spot) == :gap
+}
+
+pub spec fn known_gaps(earlier: [Visit], spot_count: Int) -> [Bool] {
+  range_list(0, spot_count).map(spot => is_known_gap(earlier, spot))
+}
+
 pub spec fn status_at(earlier: [Visit], visit: Visit, spot: Int) -> Status {
   if shown(visit, spot) == :unmeasured {
     if not is_known_empty(earlier, spot) or is_overfull(earlier, visit.reading, spot) {
@@ -232,10 +242,22 @@ pub spec fn entry_of(reading: Reading, bound: Int) -> Int {
   if reading.matches.get(bound) is some(some(entry)) { entry } else { reading.entries.size }
 }
 
-// Whether the stretch between two bounds has fewer spots without a mature size, in the `marks` of
-// the next year, than it had x entries. Those weren't placed, or they'd be bounds themselves.
-pub spec fn lacks_room(reading: Reading, first: Int, last: Int, marks: [Mark]) -> Bool {
-  room = range_list(first + 1, last).count(stop => not is_mature_at(marks, along(reading, stop)))
+// A spot is room for an x unless it was one of the known `gaps` after that x's year, or has a
+// mature size in the `marks` of the next.
+pub spec fn is_room(gaps: [Bool], marks: [Mark], spot: Int) -> Bool {
+  gaps.get(spot) != some(true) and not is_mature_at(marks, spot)
+}
+
+// Whether the stretch between two bounds has less room than it had x entries. Those weren't placed,
+// or they'd be bounds themselves.
+pub spec fn lacks_room(
+  reading: Reading,
+  first: Int,
+  last: Int,
+  gaps: [Bool],
+  marks: [Mark],
+) -> Bool {
+  room = range_list(first + 1, last).count(stop => is_room(gaps, marks, along(reading, stop)))
   stumps = range_list(entry_of(reading, first) + 1, entry_of(reading, last))
     .count(entry => reading.entries.get(entry) == :stump)
   room < stumps
@@ -288,19 +310,20 @@ pub spec fn is_settled(visit: Visit, entry: Int) -> Bool {
     }
 }
 
-pub spec fn may_be_stump_of(before: Visit, marks: [Mark], spot: Int) -> Bool {
+pub spec fn may_be_stump_of(before: Visit, gaps: [Bool], marks: [Mark], spot: Int) -> Bool {
   reading = before.reading
   stop = along(reading, spot)
   is_mature_at(marks, spot)
     and not is_bound(reading, stop)
-    and lacks_room(reading, bound_before(reading, stop), bound_after(reading, stop), marks)
+    and lacks_room(reading, bound_before(reading, stop), bound_after(reading, stop), gaps, marks)
     and not settles(before, bound_before(reading, stop), bound_after(reading, stop))
 }
 
 // Whether a walk shows a mature size at a spot that may have been entered as a stump last year.
 pub spec fn may_be_stump(earlier: [Visit], year: Int, marks: [Mark], spot: Int) -> Bool {
   any before in earlier {
-    before.year == year - 1 and may_be_stump_of(before, marks, spot)
+    before.year == year - 1
+      and may_be_stump_of(before, known_gaps(earlier, marks.size), marks, spot)
   }
 }
 

@@ -10,23 +10,22 @@ import ./stretches
 import ./tally { Mark }
 
 // Says of each spot whether its size in `marks` may be on a stump that the walk `before` didn't
-// place.
-pub fn suspects(before: Visit, marks: [Mark]) -> List<Bool> {
-  require marks.size == before.reading.spot_count()
+// place. `gaps` says which spots were known gaps after that walk and its checks.
+pub fn suspects(before: Visit, gaps: [Bool], marks: [Mark]) -> List<Bool> {
+  require marks.size == before.reading.spot_count(), gaps.size == marks.size
   claim result.size == marks.size
   claim every spot, is_suspect in result {
-    is_suspect == rules.may_be_stump_of(before, marks, spot)
+    is_suspect == rules.may_be_stump_of(before, gaps, marks, spot)
   }
 
-  stops = along(marks, before.reading.direction)
+  // Each x needs a spot of its own, which wasn't a gap and has no mature tree.
+  room_by_spot =
+    List.filled_by(marks.size, spot => not gaps[spot] and not growth.is_mature(marks[spot]))
+  room = along(room_by_spot, before.reading.direction)
   lacks_room = stretches.spots_where(before.reading, (first, end, entries) => {
-    is_crowded(entries, stops[first..end]) and not settling.settles(before, first, end)
+    room[first..end].count(is_room => is_room) < entries.count(entry => entry == :stump)
+      and not settling.settles(before, first, end)
   })
 
   List.filled_by(marks.size, spot => lacks_room[spot] and growth.is_mature(marks[spot]))
-}
-
-// Each x needs a spot of its own that has no mature tree.
-fn is_crowded(entries: [Mark], marks: [Mark]) -> Bool {
-  marks.count(mark => not growth.is_mature(mark)) < entries.count(entry => entry == :stump)
 }
