@@ -3,6 +3,7 @@ import grants
 import io
 import system
 import ./book { Book, SavedRow, SpotCount, Year }
+import ./calendar
 import ./comparison
 import ./history { Row }
 import ./report
@@ -87,6 +88,11 @@ fn run(command: Command, folder: Path) {
   // One saved tally that can't be read would stop every report.
   claim before Book.add_walk(_, _, typed, _) { tally.check(typed) returned _ }
   claim before Book.rewalk_row(_, _, _, typed) { tally.check(typed) returned _ }
+
+  // A year that hasn't come would give every tree time to grow to any size.
+  claim before Book.add_walk(_, saved_year, _, _) {
+    any calendar.present_year() returned present { saved_year <= present }
+  }
 
   // What's printed is the report on the histories of all that the book holds.
   claim if succeeds and command is :report {
