@@ -44,8 +44,9 @@ None.
 - Entries are separated by spaces, commas or line breaks, which marks don't need. `X` and `G` are accepted. A tally with any other character, such as a decimal point, is refused.
 - Pairs always need a separator, even after a mark. They're saved as typed, on one line. A refusal quotes the first bad pair.
 - A tally needs a part for every row, in order. A row that wasn't walked is left empty, as in `31 28//40 38`.
+- `add` refuses a year after the present one, even with `--replace`. That goes by the computer's time zone, or by UTC if it doesn't know the zone that it's set to. A book that already holds such a year still opens, and `rewalk` and `check` still work on that year.
 - Years have four digits, and may be added in any order. Each report works out all the histories afresh.
 - A second walk for a year is refused without `--replace`, which also takes the place of that year's `rewalk`s and checks. `rewalk` takes the whole row, in its usual direction, and cancels that row's checks for the year.
 - The book is the text file BOOK/tallies.txt. Replaced walks and checks stay in it, and a bad check line is refused even if it was cancelled. A wrong year or a wrong number of spots is mended by editing it. Of two lines for one year, the later counts. A save keeps the file's permissions, less the umask.
 - Any command makes the folder BOOK if it's missing, because the sandbox round Python does so as it starts.
-- The exit code is 2 for a wrong command line, which includes an `init` with a row of 0 or over 5000 spots, and 1 for a refused tally or check, a book that can't be read or saved, or output that can't be written, as to a closed pipe.
+- The exit code is 2 for a wrong command line, which includes an `init` with a row of 0 or over 5000 spots, and 1 for a refused year, tally or check, a book that can't be read or saved, or output that can't be written, as to a closed pipe.

@@ -38,6 +38,8 @@ type SpotCounts = List<SpotCount> where it.size > 0
 Options is cli.Cli { book as "BOOK", command as "COMMAND" }
 AddOptions is cli.Cli
 
+data FutureYear { year: Year, present: Int }
+
 spec fn are_histories_of(rows: [Row], saved: [SavedRow]) -> Bool {
   rows.size == saved.size
     and every index, row in rows { row.number == index + 1 and row.is_history_of(saved[index]) }
@@ -112,6 +114,9 @@ fn run(command: Command, folder: Path) {
       Book.create(grants.writable(folder), spot_counts)
     }
     :add(year, text, options) => {
+      present = calendar.present_year()
+      if year > present { fail FutureYear { year, present } }
+
       tally.check(text)
       Book.add_walk(grants.writable(folder), year, text, options.replace)
     }
@@ -141,6 +146,7 @@ fn main() -> u8 {
       book.BookError(e) => e.message
       tally.TallyError(e) => "{e}"
       history.DamagedWalk(e) => "the saved walk of row {e.row_number} in {e.year}: {e.error}"
+      FutureYear(e) => "the year '{e.year}' hasn't come: it's {e.present} on this computer"
       io.Error(e) => "{e}"
     }
 
