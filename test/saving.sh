@@ -16,6 +16,7 @@ expect_refusal 1 "too many digits" lot add 2025 '9223372036854775808/45'
 expect_refusal 1 "too many digits" lot add 2025 '36/9223372036854775808'
 expect_refusal 1 "too many digits" lot rewalk 2024 2 '9223372036854775808'
 expect_refusal 1 "there's no row 3" lot rewalk 2024 3 '40'
+expect_refusal 1 "there's no row -1" lot rewalk 2024 -1 '40'
 expect_refusal 1 "there's no walk for 2025" lot rewalk 2025 1 '40'
 expect_refusal 1 "there's no book in that folder" other add 2024 '1/2'
 expect_refusal 2 "needs four digits" lot add 25 '1/2'
