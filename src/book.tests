@@ -105,3 +105,16 @@ test "a book gives back the latest walk of each row and the checks since, oldest
     }
   }
 }
+
+test "a rewalk or a check of any row that the book doesn't have is refused by that number" (
+  row_number: Int,
+) {
+  book = grants.writable("plot")
+  Book.create(book, [3, 2])
+  Book.add_walk(book, 2024, "/", false)
+  if row_number is 1 | 2 { return }
+
+  refusal = BookError { message: "there's no row {row_number}" }
+  expect Book.check_trees(book, 2024, row_number, "1=30") fails refusal
+  expect Book.rewalk_row(book, 2024, row_number, "30") fails refusal
+}
