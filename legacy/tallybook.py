@@ -129,17 +129,17 @@ class Book:
         self.checks[year] = [[] for _ in rows]
 
     def _set_row(self, year, row_number, rows):
-        self._require_row(year, row_number)
+        self.require_row(year, row_number)
         if len(rows) != 1:
             raise TallyError("the tally of one row can't have a slash")
         self.walks[year][row_number - 1] = rows[0]
         self.checks[year][row_number - 1] = []
 
     def add_check(self, year, row_number, text):
-        self._require_row(year, row_number)
+        self.require_row(year, row_number)
         self.checks[year][row_number - 1] += parse_pairs(text, self.spot_counts[row_number - 1])
 
-    def _require_row(self, year, row_number):
+    def require_row(self, year, row_number):
         if year not in self.walks:
             raise TallyError(f"there's no walk for {year}")
         if not 1 <= row_number <= len(self.spot_counts):
@@ -169,6 +169,8 @@ def add_walk(folder, year, tally, replace=False):
 
 def rewalk_row(folder, year, row_number, tally):
     with _locked(folder) as handle:
+        # The row is tried first, since a line can't hold a negative one.
+        load(folder).require_row(year, row_number)
         _add_tally(folder, handle, f"{year} row {row_number}", tally)
 
 
