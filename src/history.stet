@@ -253,9 +253,7 @@ fn Row.possible_stumps(self, year: Year, pasts: [Past], marks: [Mark]) -> List<B
 
   if @visits.last() is some(last) and last.year + 1 == year {
     gaps = pasts.map(past => past.is_known_gap())
-    prove every spot, is_gap in gaps { is_gap == rules.is_known_gap(@visits, spot) } by {
-      emptiness_agrees(pasts[spot], @visits, year, spot)
-    }
+    prove every spot, is_gap in gaps { is_gap == rules.is_known_gap(@visits, spot) }
 
     prove gaps == rules.known_gaps(@visits, marks.size)
     return stumps.suspects(last, gaps, marks)

@@ -77,8 +77,6 @@ pub proof fn overfull_spots_have_sizes(earlier: [Visit], reading: Reading, spot:
   if not rules.is_bound(reading, stop)
       and between.first_where(entry => reading.entries.get(entry) is some(:girth(_)))
         is some(entry) {
-    prove every other in first + 1..last { not rules.is_bound(reading, other) }
     prove rules.could_be_at(reading, entry, stop)
-    prove not reading.matches.has(entry)
   }
 }
