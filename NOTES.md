@@ -1,7 +1,7 @@
 # Notes
 
 ## Open questions
-None.
+- **Should a `?` that falls on a known gap or stump by position always be taken as that spot's `g` or `x`?** It fits there as well as they do, but it also fits a tree that I passed. So after `18 g 25 32`, the walk `21 ? 35 310` is read as leaving out the gap and passing tree 3, with 35 on tree 4 and 310 not placed. Taking it as the `g` would mend that, but would misread some walks in which it was meant for a tree.
 
 ## Rules that must always hold
 1. A measurement belongs to at most one tree.
@@ -13,7 +13,7 @@ None.
 7. If last year's unplaced stumps can't all fit in their stretch this year, no mature size there goes without a `!`, unless it's confirmed or those stumps are settled. A known gap is no room for one. That `!` never moves or hides a size of its walk, so rule 5 holds for it too.
 8. No command goes to work on a row of over 5000 spots.
 9. A check goes to the tree that I named, or is shown as not placed. It never moves another entry of that year, and what the walk gave that tree is still shown.
-10. An old book reads by the same rules as a new one. If it has no checks, the rules on checks change nothing in it.
+10. A book without checks reads just as it did before there were any, except at and beside known stumps and gaps, where the rules on this page apply to old books too.
 11. Carrying a stump or a gap over only changes a `?` in a cell. No size of that year moves, changes or disappears, and none of its `!`s or reasons to walk again comes or goes. It can bring a later size a `!`, which never moves or hides a size of that later walk.
 12. A tree whose latest entry is a size is never shown as a stump or a gap because I missed it.
 13. If an unplaced size can only have stood at known stumps or gaps, none of them is carried over until it gets an entry.
@@ -28,14 +28,14 @@ None.
 - A row with an entry for every spot, some of them implausible, is still read by position unless another alignment is clearly better. A mature tree on a spot that showed a stump last year is left unplaced.
 - A size with implausible growth is shown with `!`, unless it's confirmed. A later size may follow from it, or from the last one that wasn't doubted.
 - A stump or a gap may have a sprout or a seedling, which grows from 0 cm. It's held to the walk's limit, but doesn't count towards it. A size of 0 is a seedling that's too short to measure, and not a gap.
-- For the `!` alone, growth from a stump or a gap counts from the last year in which it was entered or carried over. That includes a year in which a stump keeps its `?` only because a mature size follows, but no other year with a `?`. To place a walk, and to tell whether it's complete or may have been reversed, it counts from the entry.
+- For the `!` alone, growth from a stump or a gap counts from the last year in which it was entered or carried over. That includes a year in which a stump keeps its `?` only because a mature size follows, but no other year with a `?`. A size that's too large for those years is sudden, unless it follows from a doubted size. To place a walk, and to tell whether it's complete or may have been reversed, it counts from the entry.
 - A complete row that fits clearly better the other way round is read by position, with a `!` on each unchecked entry other than `?`. That's a reason to walk again only while one of those is left, and it then stands in for "unlikely growth", even at a checked tree.
 - A known gap or stump that was passed, with a `?` or with no entry, isn't a reason to walk again. A spot is known to be empty if its latest entry other than `?` and its last undoubted one are both `x` or `g`.
 - If a walk's stretch has more unplaced sizes than spots that weren't known to be empty before that walk, none of its spots is known to be empty, from that year until it gets an entry other than `?`, walked or checked. Meanwhile it's a missed tree in every rule, including where later walks are placed. A check that wasn't placed neither starts nor ends that.
 - If a walk gives such a spot no entry, and it has no placed check, its last undoubted entry is carried over: the cell shows it, with no `!`. It keeps its `?` if the row's tally has no entries, in the stretch of a size that wasn't placed, settled or not, and where rule 3 needs it.
 - A check that wasn't placed doesn't stop a stump or a gap from being carried over, even if it replaced a `?`. Nor does an unplaced `x`, `g` or `?`, or an earlier year's unplaced size that had room at other spots.
 - What's carried over isn't an entry, and every other rule takes that cell as `?`, but for the `!` on growth. `compare` goes by it too, so it lists a carried `x` or `g` even where the old reader has `?`.
-- A row is worth walking again if, in the latest year, a tree that may be standing is unmeasured, an entry is doubted, or a size wasn't placed and isn't settled. A possible stump is given as the last reason, even after "may have been walked the other way". "Unlikely growth" names such a tree only if its size is implausible too.
+- A row is worth walking again if, in the latest year, a tree that may be standing is unmeasured, an entry is doubted, or a size wasn't placed and isn't settled. A possible stump is given as the last reason, even after "may have been walked the other way". "Unlikely growth" names such a tree only if its size is implausible or sudden too.
 - A spot isn't room for an unplaced `x` if, after that `x`'s year and its checks, it's known to be empty and its last undoubted entry is `g`. A mature size at such a spot is a possible stump like any other in its stretch.
 - A check takes the place of what the walk gave its tree, and of that tree's earlier check. One of 30 cm or more on last year's stump isn't placed: the tree is then unchecked and shows what the walk gave it, even if an earlier check was placed.
 - A checked size is confirmed if it's within 2 cm of the size that the walk gave that tree, or of the check that it replaced, placed or not. Checks before that one, and cancelled ones, confirm nothing.

@@ -6,7 +6,7 @@ Build it with `stet release -o out/woodlot`, which needs Python 3.11 or later, a
 ## Using it
 Walk up row 1, down row 2, and so on, and type a slash between rows. A number is a girth in whole centimetres, `x` is a stump, `g` is a gap, and `?` is a tree that you didn't measure. The first walk of a row needs an entry for every planting spot. After that, known gaps and stumps can be left out, and are still shown.
 
-A row may have at most 5000 spots, and `init` refuses more. If a book already has a longer row, the other commands refuse it and leave it as it is, so mend line 1 of its tallies.txt.
+A row may have at most 5000 spots, and `init` refuses more. If a book already has a longer row, the other commands refuse it and leave it as it is, so mend line 1 of its tallies.txt. `add` refuses a year that hasn't come by the computer's calendar.
 
 This starts a book in the folder plot, for rows of 5 and 4 spots. In 2025 the owner passes the gap at tree 4 of row 1, which still shows as `g`, and walks row 2 the wrong way, and in 2026 misses a tree.
 
@@ -76,7 +76,9 @@ After `20 x g 60`, the walk `25 65` shows 25, x, g and 65. A spot is known to be
 - A spot in the stretch of a size that wasn't placed, settled or not, since that may be a seedling or a sprout there.
 - A stump whose spot shows 30 cm or more the very next year, since a stump is never shown becoming a mature tree in a year.
 
-`compare` gives what's carried over as new. But it isn't an entry, so **every other rule on this page takes that cell as `?`,** and a check there is remarked on with `was ?`.
+`compare` gives what's carried over as new. But it isn't an entry, so **every other rule on this page takes that cell as `?`,** except that a sudden size there later gets a `!`. A check there is remarked on with `was ?`.
+
+**A size that wasn't placed can make a missed tree of a stump or a gap.** If a walk's stretch has more unplaced sizes than spots that weren't known to be empty before it, none of its spots is known to be empty any longer. From that year until it gets an entry other than `?`, walked or checked, each is named as unmeasured, isn't carried over, and keeps its stretch from being settled. So `25 4 65` after `20 g g 60` names trees 2 and 3, and both need a check. A check that wasn't placed has no such effect.
 
 ## Checking single trees
 Each pair of a check is a tree's number in the report, `=`, and one entry, with no space inside. Pairs come in any order, separated by spaces, commas or line breaks. `3=?` strikes out tree 3's entry. If a pair is malformed, is outside the row or names a tree twice, the message quotes it and nothing is saved.
@@ -96,21 +98,31 @@ Each walk of each row has its own limit, which applies to sprouts and seedlings 
 - The middle gain is the median of these, or the lower of the two middle ones.
 - **The limit is twice the middle gain, but at least 15 and at most 30 cm a year.** With fewer than two gains, it's 15.
 
+A sprout or a seedling grows from nothing. For the `!`, it has only had the years since its stump or gap was last entered or carried over, which includes a year in which a passed stump shows `?` only because a mature size follows. A size that's too large for those years is **sudden**, unless it follows from a doubted size, and gets a `!` unless it's confirmed. So after `20 g 40 60`, `25 45 65`, `30 50 70` and `35 55 75`, the walk `40 60 60 80` gives tree 2 `!60`. That doesn't alter where the walk is placed, or whether it's complete.
+
 A reversed walk that's plausible as it stands counts as complete, which is likelier under a high limit. It's read by position, and reported if it fits clearly better the other way.
 
 ## A stump that wasn't placed
 After `20 45 45 70`, the `x` in `25 x 75` could be tree 2 or tree 3, so it's listed as not placed. If the next year's walk is `30 55 55 80`, both trees show `!55`, and the row is listed with `possible stump last year at trees 2, 3`. The rule is:
 - Take the walk in the direction that the report gives it. An `x` that wasn't placed lies in a **stretch**: the spots strictly between those of the nearest placed entries before and after it. A placed `?` doesn't bound a stretch. Where there's no such entry, the stretch runs to that end of the row. It may have no spots, and then nothing is doubted.
-- In the very next calendar year, count the stretch's spots that don't show a size of 30 cm or more. **If they're fewer than its unplaced `x` entries, every size of 30 or more in the stretch gets a `!`,** unless it's confirmed or the `x` entries are settled.
+- In the very next calendar year, count the stretch's spots that don't show a size of 30 cm or more. Leave out any known gap: a spot that's known to be empty after the `x`'s year and its checks, and whose last undoubted entry is `g`. A known stump still counts. **If they're fewer than its unplaced `x` entries, every size of 30 or more in the stretch gets a `!`,** unless it's confirmed or the `x` entries are settled.
 - Those sizes stay at their trees, and later years treat them as any other doubted size.
 
 The report can't know which tree was the stump, so **this can doubt a standing tree too.** An unplaced `g` rules nothing out.
 
 ## Limits
-- **A `?` typed at a known gap or stump just passes the spot.** So `25 ? 65` after `20 g 60` isn't a reason to walk again, even if you meant a seedling that you didn't measure.
+- **A `?` typed at a known gap or stump just passes the spot.** So `25 ? 65` after `20 g 60` isn't a reason to walk again, even if you meant a seedling that you didn't measure. Each such year is also a year for a seedling to grow in, before it gets a `!`.
 - **A second reversed walk in a row may follow from the doubted one, and then isn't reported.** After `30 32 34 36`, `42 40 38 36` is reported as perhaps reversed, but `48 46 44 42` the next year isn't.
 - **Skips and reversals are lined up only in rows that gain up to 24 cm a year.** In a faster row they're likelier to put a size on a wrong tree.
 - **A size whose stretch has no spots can't be settled,** as with the 140 in `25 50 75 140` after `20 45 70`. Only a `rewalk` or `add --replace` clears it.
+- **A faultless walk can be turned round, with a remark but no `!`.** It's rare, and takes a tree just over the limit, as in `49 43 30 39 37` after `33 26 22 36 33`, or a gap left out among trees that are alike.
+- **In an uneven row, leaving out a stump or a gap can move sizes,** as `27 36 57 43` does after `x 25 36 43 30`. Beside a mistyped size, so can a `?` that fits the next tree too, as in `21 ? 35 310` after `18 g 25 32`. Typing the `x` or `g` is safest.
+- **The tree that's named may not be the one that you missed.** That one can have its neighbour's size or `x`, and keeps it when you check the named tree. After `20 40 44 70` and `25 49 75`, checking `2=49` leaves 49 on tree 3 too, and clears the row.
+- **A `?` that could be either of two empty spots goes to the first,** and the other is carried over.
+- **A felled row that you don't walk is never listed,** though its stumps may have sprouted.
+- **Running the same check twice confirms it,** even if it's a slip.
+- **A decimal comma makes two entries,** so `25,5` can put a seedling of 5 in a gap.
+- **If tallies.txt is a link, a save replaces the link,** and the file that it led to gets no more walks.
 
 ## What's proved
 These hold for any book, whenever the command gives an answer. That it never crashes isn't proved. A walk is **complete** if it has a plausible entry for every spot. Any other is **imperfect**, even one that only leaves out known gaps and stumps, and **it isn't proved that an imperfect walk's entries reach the right trees.**
@@ -120,21 +132,23 @@ These hold for any book, whenever the command gives an answer. That it never cra
 - A walk's entry belongs to at most one tree, and its matches never cross within a row. Each entry is given to a tree or else counts as not placed.
 - A year's checks have no part in placing its walk. A tree shows the latest check that names it, unless that's 30 cm or more on last year's stump. Any other tree shows what the walk gave it.
 - A spot that shows a stump in one year never shows a tree of 30 cm or more in the next, checked or not.
-- If last year's unplaced stumps can't all fit in their stretch and aren't settled, every size of 30 cm or more there gets a `!` or is confirmed. Any spot without such a size counts as room for a stump, even an old gap.
+- If last year's unplaced stumps can't all fit in their stretch and aren't settled, every size of 30 cm or more there gets a `!` or is confirmed. Any spot without such a size counts as room for a stump, unless it's a known gap.
 - A tree's size is always one of the entries or checks for that row and year. A tree that was given neither is unmeasured.
 - A complete walk is read by position, in fast rows too, and whether or not it has possible stumps.
-- Implausible sizes and possible stumps get a `!`, unless they're confirmed. So does every unchecked size, `x` and `g` of a complete walk that may have been reversed. Nothing else gets one.
-- An unmeasured spot counts as a missed tree, unless its latest entry other than `?` and its last undoubted one are both `x` or `g`.
+- Implausible sizes, sudden ones and possible stumps get a `!`, unless they're confirmed. So does every unchecked size, `x` and `g` of a complete walk that may have been reversed. Nothing else gets one.
+- An unmeasured spot counts as a missed tree, unless it's still known to be empty after that walk.
 
-"Plausible", "confirmed", "settled", "stretch" and "possible stump" mean what they do in the sections above, and src/rules.stet defines them for the proofs. src/harms.stet also proves these, in plain numbers:
+"Plausible", "sudden", "known to be empty", "confirmed", "settled", "stretch" and "possible stump" mean what they do in the sections above, and src/rules.stet defines them for the proofs. src/harms.stet also proves these, in plain numbers:
 - If every spot had a size on the last walk, and each has gained 0 to 15 cm a year, a walk of them all in the usual direction puts each size on its own tree.
 - If a tree had an undoubted size on the last walk, a new one that's over 2 cm less, or over 30 cm a year more, gets a `!` or is confirmed.
-- If every spot where an unplaced, unsettled `x` could have stood has a size of 30 cm or more the next year, each of those gets a `!` or is confirmed.
+- If the last walk shows an undoubted `x` or `g` at a spot, entered or carried over, a size there of over 30 cm a year gets a `!` or is confirmed. So it does after a passed stump that keeps its `?` for that size.
+- If every spot where an unplaced, unsettled `x` could have stood shows `g` that year or a size of 30 cm or more the next, each of those sizes gets a `!` or is confirmed.
+- If an unplaced size can only have stood at known stumps or gaps, each of them is a missed tree, and shows `?`, until it gets an entry.
 - A check that repeats the walk's size always clears its `!`, and nothing is confirmed or settled without a check.
 
 **The report**
 - `report` covers every row that was loaded. Each row's table has a cell for every tree and walk, which holds what the history has there, or the stump or gap that's carried over by the rules above.
-- Carrying over only turns a `?` into an `x` or a `g`, with no `!`. It never does so at a missed tree, such as one whose latest entry is a size, doubted or not. A size that wasn't placed is no tree's entry, so its spot can show `x` or `g` again the next year.
+- Carrying over only turns a `?` into an `x` or a `g`, with no `!`. It never does so at a missed tree, such as one whose latest entry is a size, doubted or not. If an unplaced size had room at another spot of its stretch, the stumps and gaps there can be carried over again the next year.
 - No `x` in a table, even one that's carried over, has a size of 30 cm or more in the next year.
 - Every entry that was given to no tree is listed as not placed, under its row and year, and no other is. Every walk that's read against the usual direction has a remark that says so.
 - Every tree with a check is listed in its year's last remark, in order of their numbers, with what the walk gave it or else with the check that wasn't placed.
@@ -142,6 +156,7 @@ These hold for any book, whenever the command gives an answer. That it never cra
 
 **Saving**
 - An `add` or a `rewalk` that succeeds has handed its tally to the Python module as it was typed, and Python reported no error. A tally that can't be read is never handed over, and `add` asks to replace a walk only with `--replace`.
+- `add` never hands over a year after the one that it read from the calendar.
 - A `check` that succeeds has handed it the year, the row and the pairs as they were typed, and Python reported no error.
 - An `init` that succeeds has handed it the numbers of spots as they were typed.
 - `report` and `compare` never ask it to save.
@@ -154,8 +169,9 @@ The proofs take on trust what Python loads, and the entries that the parser find
 - **That the old reader reads by position,** and so agrees on complete walks, and what `compare` lists.
 - **Which reasons are given for walking a row again, and which trees they name.**
 - **Printing the cells as a table,** which a library does. The printed reports of drawn books are read back, and each typed entry and each tree's latest check is found in them.
-- **That a book without checks reads as it did before there were any,** but for the stumps and gaps that are carried over.
-- **Whether a complete walk may have been reversed,** and where the entries of an imperfect walk go and which way it went. The proofs would still hold if none of those entries were placed, or if a skipped tree were given its neighbour's size, `x` or `g`. So it's only tested that a possible stump keeps its size in an imperfect walk too.
+- **That a book without checks reads as it did before there were any,** but for the rules on known stumps and gaps.
+- **Reading the present year** from the computer's clock and time zone, and that `add` accepts that year.
+- **Whether a complete walk may have been reversed,** and where the entries of an imperfect walk go and which way it went. The proofs would still hold if none of those entries were placed, or if a skipped tree were given its neighbour's size, `x` or `g`. So it's only tested that a possible stump or a sudden size keeps its place in an imperfect walk too. It's proved that the search finds no entry a better fit for a spot than `?`, but only tested that a `?` at a known gap or stump then stays there.
 
 **Which tree was skipped is a judgement, and can be wrong.** The search is tested against trying every alignment of short rows, and on drawn rows whose trees all gain the same, where a skip must never put a size on a wrong tree. It's scored on simulated rows of 20, in which 5% of trees are skipped and 20% of walks are reversed:
 

@@ -1,4 +1,5 @@
 # Reviews
+Each describes the program at the commit that it names. README.md has the limits that still stand.
 
 ## 2027-01-09, second review, at f9666dd
 **One bug found.** Walks are of row 1, in successive years.

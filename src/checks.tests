@@ -168,3 +168,11 @@ test "a gap that's no longer known to be empty is room for an x" {
   years: [Str] = ["20 g g 45 45 70", "25 4 50 50 75 | 2=g", "30 x 80", "35 g ? 60 60 85"]
   expect reasons(6, years) == "tree 3 unmeasured"
 }
+
+test "the misleading walks that README.md gives as limits are read as it says" {
+  expect last_of(5, ["33 26 22 36 33", "49 43 30 39 37"]) == "37 39 30 43 49 / walked the other way"
+  expect last_of(5, ["x 25 36 43 30", "27 36 57 43"]).starts_with("!27 36 ? 57 43")
+  expect last_of(4, ["18 g 25 32", "21 ? 35 310"]).starts_with("21 g ? 35")
+  expect last_of(4, ["20 40 44 70", "25 49 75 | 2=49"]) == "25 49 49 75 / checked: tree 2 (was ?)"
+  expect last_of(3, ["20 g 60", "25,5 65"]) == "25 5 65"
+}

@@ -19,6 +19,7 @@ pub data Sighting { years_ago: YearsAgo, mark: Mark, is_doubted: Bool = false }
 // What the earlier walks say about one spot.
 pub data Past {
   was_stump_last_year: Bool = false,
+
   // A tree may have stood here on the last walk, whatever was seen before.
   was_missed: Bool = false,
 
