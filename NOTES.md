@@ -1,8 +1,5 @@
 # Notes
 
-## Open questions
-- **Should a `?` that falls on a known gap or stump by position always be taken as that spot's `g` or `x`?** It fits there as well as they do, but it also fits a tree that I passed. So after `18 g 25 32`, the walk `21 ? 35 310` is read as leaving out the gap and passing tree 3, with 35 on tree 4 and 310 not placed. Taking it as the `g` would mend that, but would misread some walks in which it was meant for a tree.
-
 ## Rules that must always hold
 1. A measurement belongs to at most one tree.
 2. Matches never cross: within a row, a walk's measurements go to trees in the order in which they were walked. That's about the walk alone, and not its checks.
@@ -13,10 +10,9 @@
 7. If last year's unplaced stumps can't all fit in their stretch this year, no mature size there goes without a `!`, unless it's confirmed or those stumps are settled. A known gap is no room for one. That `!` never moves or hides a size of its walk, so rule 5 holds for it too.
 8. No command goes to work on a row of over 5000 spots.
 9. A check goes to the tree that I named, or is shown as not placed. It never moves another entry of that year, and what the walk gave that tree is still shown.
-10. A book without checks reads just as it did before there were any, except at and beside known stumps and gaps, where the rules on this page apply to old books too.
-11. Carrying a stump or a gap over only changes a `?` in a cell. No size of that year moves, changes or disappears, and none of its `!`s or reasons to walk again comes or goes. It can bring a later size a `!`, which never moves or hides a size of that later walk.
-12. A tree whose latest entry is a size is never shown as a stump or a gap because I missed it.
-13. If an unplaced size can only have stood at known stumps or gaps, none of them is carried over until it gets an entry.
+10. Carrying a stump or a gap over only changes a `?` in a cell. No size of that year moves, changes or disappears, and none of its `!`s or reasons to walk again comes or goes. It can bring a later size a `!`, which never moves or hides a size of that later walk.
+11. A stump or a gap is never carried over to a tree that I missed, if its latest entry is a size. But an imperfect walk can give a missed tree its neighbour's `x`, which README.md has as a limit.
+12. If an unplaced size can only have stood at known stumps or gaps, none of them is carried over until it gets an entry.
 
 ## Other rules
 - Trees are numbered from the end where row 1 begins. A row's first walk is taken to be in its usual direction, since there's nothing to check it against.
