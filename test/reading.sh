@@ -36,6 +36,45 @@ row  year  tree  old  new
   1  2026     3    ?   70
 END
 
+# A new book has nothing to report.
+mkdir plot
+echo 'rows 3 2' > plot/tallies.txt
+woodlot plot report
+echo 'No walks are saved yet.' | diff - out
+
+# A short first walk isn't placed, a row may be left unwalked, and a size of 0 isn't a gap.
+cat > plot/tallies.txt <<'END'
+rows 3 3 3
+2024: 20 45/70 45 20/20 g 60
+2025: 25 50 75//25 0 65
+END
+woodlot plot report
+diff - out <<'END'
+Row 1
+tree  2024  2025
+   1     ?    25
+   2     ?    50
+   3     ?    75
+2024: not placed: 20 (entry 1), 45 (entry 2)
+
+Row 2
+tree  2024  2025
+   1    20     ?
+   2    45     ?
+   3    70     ?
+
+Row 3
+tree  2024  2025
+   1    20    25
+   2     g     0
+   3    60    65
+
+Girths are in cm. x stump, g gap, ? unmeasured, ! doubtful
+
+Worth walking again:
+  row 2: not walked
+END
+
 expect_refusal 1 "there's no book in that folder" other report
 echo '2026: 30 x 70/5o g' >> lot/tallies.txt
 expect_refusal 1 "the saved walk of row 2 in 2026: 'o' isn't a size" lot report

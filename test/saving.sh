@@ -12,6 +12,7 @@ expect_refusal 1 "there's a book in that folder already" lot init 5
 expect_refusal 1 "there's a walk for 2024 already" lot add 2024 '1/2'
 expect_refusal 1 "expected 2 rows in the tally, but found 1" lot add 2025 '36 33 x'
 expect_refusal 1 "isn't a size, x, g or ?" lot add 2025 '36.5/45'
+expect_refusal 1 "'.'" lot add 2025 '25.5 45 65/45'
 expect_refusal 1 "too many digits" lot add 2025 '9223372036854775808/45'
 expect_refusal 1 "too many digits" lot add 2025 '36/9223372036854775808'
 expect_refusal 1 "too many digits" lot rewalk 2024 2 '9223372036854775808'
@@ -32,6 +33,35 @@ rows 3 2
 2024: 31 28 x/40
 2024 row 2: 40 g
 2024: 31 29 x/40 g
+END
+
+# A replacement takes the place of its year's checks too, and a tally may have commas and capitals.
+mkdir plot
+printf 'rows 3 3\n2025: 25 99 65/75 50 25\n2025 row 1 check: 2=44\n' > plot/tallies.txt
+expect_refusal 1 already plot add 2025 '25 45 65/75 50 25'
+woodlot plot add 2025 --replace '25X65/75,50,25'
+test ! -s out
+woodlot plot add 2024 '20 40 60/70 45 20'
+test ! -s out
+woodlot plot rewalk 2025 2 '76 G 26'
+test ! -s out
+woodlot plot report
+diff - out <<'END'
+Row 1
+tree  2024  2025
+   1    20    25
+   2    40     x
+   3    60    65
+
+Row 2
+tree  2024  2025
+   1    20    26
+   2    45     g
+   3    70    76
+
+Girths are in cm. x stump, g gap, ? unmeasured, ! doubtful
+
+No row needs walking again.
 END
 
 # Of walks that are saved at the same time, none is lost, and each year is accepted just once.
