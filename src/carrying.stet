@@ -47,7 +47,7 @@ pub fn column(row: Row, at: Size) -> List<Mark> {
 
 fn last_undoubted(row: Row, at: Size, spot: Size) -> Mark {
   require at < row.visits.size, spot < row.spot_count
-  claim rules.trusted(row.visits[..at], spot) is some(sure) and result == rules.shown(sure, spot)
+  claim rules.trusted(row.visits[..at], spot) is some(sure) and result == rules.recorded(sure, spot)
 
   for visit in reverse row.visits[..at] {
     mark = visit.mark_at(spot)

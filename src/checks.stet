@@ -38,8 +38,8 @@ fn Check.entered(self) -> Mark? {
   }
 }
 
-// Returns what the table shows for a tree that the walk gave `walked`.
-pub fn Check.shown_over(self, walked: Mark) -> Mark {
+// Returns what's recorded for a tree that the walk gave `walked`.
+pub fn Check.laid_over(self, walked: Mark) -> Mark {
   if self is :placed(mark, _) { mark } else { walked }
 }
 

@@ -12,7 +12,7 @@ pub proof fn steady_trees_keep_their_sizes(row: Row, at: Size) {
 
   require typed.size == row.spot_count
   require every spot in 0..row.spot_count {
-    rules.shown(before, spot) is :girth(then)
+    rules.recorded(before, spot) is :girth(then)
       and typed[spot] is :girth(now)
       and then <= now <= then + 15 * (visit.year - before.year)
   }
@@ -31,14 +31,14 @@ pub proof fn wild_sizes_are_doubted(row: Row, at: Size, spot: Size) {
 
   spec before = row.visits[at - 1]
   spec visit = row.visits[at]
-  claim if rules.shown(before, spot) is :girth(then)
+  claim if rules.recorded(before, spot) is :girth(then)
       and before.statuses[spot] is not :doubted(_)
-      and rules.shown(visit, spot) is :girth(now)
+      and rules.recorded(visit, spot) is :girth(now)
       and (now < then - 2 or now > then + 30 * (visit.year - before.year)) {
     visit.statuses[spot] is :doubted(_) or rules.is_confirmed(visit, spot)
   }
 
-  if rules.shown(before, spot) is :girth(_) and before.statuses[spot] is not :doubted(_) {
+  if rules.recorded(before, spot) is :girth(_) and before.statuses[spot] is not :doubted(_) {
     prove rules.latest(row.visits[..at], spot) == before
     prove rules.trusted(row.visits[..at], spot) == before
   }
@@ -57,22 +57,22 @@ pub proof fn sudden_trees_are_doubted(row: Row, at: Size, spot: Size) {
     or rules.is_walked_past(before.reading, before.checks, spot)
   require before.statuses[spot] is not :doubted(_) | :missed
 
-  claim if rules.shown(visit, spot) is :girth(now) and now > 30 * (visit.year - before.year) {
+  claim if rules.recorded(visit, spot) is :girth(now) and now > 30 * (visit.year - before.year) {
     visit.statuses[spot] is :doubted(_) or rules.is_confirmed(visit, spot)
   }
 
   spec earlier = row.visits[..at]
-  if rules.shown(before, spot) == :unmeasured {
+  if rules.recorded(before, spot) == :unmeasured {
     prove rules.is_carried(before, spot)
     prove rules.is_known_empty(row.visits[..at - 1], spot)
     prove rules.latest(earlier, spot) == rules.latest(row.visits[..at - 1], spot)
     prove rules.trusted(earlier, spot) == rules.trusted(row.visits[..at - 1], spot)
     prove rules.carried_years_ago(earlier, visit.year, spot) == visit.year - before.year
   } else {
-    prove rules.shown(before, spot) is :stump | :gap
+    prove rules.recorded(before, spot) is :stump | :gap
     prove rules.latest(earlier, spot) == before and rules.trusted(earlier, spot) == before
-    prove if rules.shown(visit, spot) is :girth(now) and now > 30 * (visit.year - before.year) {
-      not rules.fits(earlier, visit.year, rules.all_shown(visit), spot)
+    prove if rules.recorded(visit, spot) is :girth(now) and now > 30 * (visit.year - before.year) {
+      not rules.fits(earlier, visit.year, rules.all_recorded(visit), spot)
     }
   }
 }
@@ -83,9 +83,9 @@ pub proof fn skipped_trees_are_missed(row: Row, at: Size, spot: Size) {
   require at < row.visits.size, spot < row.spot_count
 
   spec visit = row.visits[at]
-  claim if rules.shown(visit, spot) == :unmeasured and visit.statuses[spot] != :missed {
+  claim if rules.recorded(visit, spot) == :unmeasured and visit.statuses[spot] != :missed {
     any before in row.visits[..at] {
-      rules.shown(before, spot) is :stump | :gap and before.statuses[spot] is not :doubted(_)
+      rules.recorded(before, spot) is :stump | :gap and before.statuses[spot] is not :doubted(_)
     }
   }
 }
@@ -106,26 +106,26 @@ pub proof fn unplaced_stumps_are_remembered(row: Row, at: Size, entry: Size, sto
   require every other in 0..row.spot_count {
     if rules.could_be_at(before, entry, other) {
       rules.printed(row.visits, at - 1, rules.along(before, other)) == :gap
-        or rules.shown(visit, rules.along(before, other)) is :girth(girth) and girth >= 30
+        or rules.recorded(visit, rules.along(before, other)) is :girth(girth) and girth >= 30
     }
   }
 
   spec spot = rules.along(before, stop)
-  claim if rules.shown(visit, spot) is :girth(girth) and girth >= 30 {
+  claim if rules.recorded(visit, spot) is :girth(girth) and girth >= 30 {
     rules.is_doubted(visit, spot) or rules.is_confirmed(visit, spot)
   }
 
   spec gaps = rules.known_gaps(row.visits[..at], row.spot_count)
   prove every other in 0..row.spot_count {
     if rules.could_be_at(before, entry, other) {
-      not rules.is_room(gaps, rules.all_shown(visit), rules.along(before, other))
+      not rules.is_room(gaps, rules.all_recorded(visit), rules.along(before, other))
     }
   } by {
     prove rules.walked(row.visits[at - 1], rules.along(before, other)) == :unmeasured
     printed_gaps_are_known(row, at - 1, rules.along(before, other))
   }
 
-  full_stretch_lacks_room(row.visits[at - 1], gaps, rules.all_shown(visit), entry, stop)
+  full_stretch_lacks_room(row.visits[at - 1], gaps, rules.all_recorded(visit), entry, stop)
 }
 
 // A g that the walk didn't give a spot was carried over or checked, so it isn't doubted.
@@ -138,13 +138,13 @@ proof fn printed_gaps_are_known(row: Row, at: Size, spot: Size) {
   claim if rules.printed(row.visits, at, spot) == :gap { rules.is_known_gap(through, spot) }
 
   if rules.printed(row.visits, at, spot) == :gap {
-    if rules.shown(visit, spot) == :unmeasured {
+    if rules.recorded(visit, spot) == :unmeasured {
       carrying_hides_nothing(row, at, spot)
       prove rules.latest(through, spot) == rules.latest(row.visits[..at], spot)
       prove rules.trusted(through, spot) == rules.trusted(row.visits[..at], spot)
     } else {
-      prove rules.shown(visit, spot) == :gap and rules.is_checked(visit, spot)
-      prove visit.statuses[spot] == :settled
+      prove rules.recorded(visit, spot) == :gap and rules.is_checked(visit, spot)
+      prove visit.statuses[spot] == :clear
       prove rules.latest(through, spot) == visit and rules.trusted(through, spot) == visit
     }
   }
@@ -227,7 +227,7 @@ pub proof fn repeated_sizes_are_cleared(row: Row, at: Size, spot: Size) {
 
   require walked is :girth(_) and rules.entered_for(visit.pairs, spot).last() == walked
 
-  claim visit.mark_at(spot) == walked and visit.statuses[spot] == :settled
+  claim visit.mark_at(spot) == walked and visit.statuses[spot] == :clear
 }
 
 // **Nothing is settled unless the owner went back.**
@@ -257,7 +257,9 @@ pub proof fn carrying_hides_nothing(row: Row, at: Size, spot: Size) {
 pub proof fn missed_trees_stay_unmeasured(row: Row, sized: Size, at: Size, spot: Size) {
   require sized < at < row.visits.size, spot < row.spot_count
   require row.visits[sized].mark_at(spot) is :girth(_)
-  require every later in sized + 1..at + 1 { rules.shown(row.visits[later], spot) == :unmeasured }
+  require every later in sized + 1..at + 1 {
+    rules.recorded(row.visits[later], spot) == :unmeasured
+  }
 
   claim rules.printed(row.visits, at, spot) == :unmeasured
 }
@@ -284,7 +286,7 @@ pub proof fn unplaced_sizes_are_remembered(
     }
   }
 
-  require every later in sized..at + 1 { rules.shown(row.visits[later], spot) == :unmeasured }
+  require every later in sized..at + 1 { rules.recorded(row.visits[later], spot) == :unmeasured }
 
   claim row.visits[at].statuses[spot] == :missed
   claim rules.printed(row.visits, at, spot) == :unmeasured
@@ -320,7 +322,7 @@ proof fn empty_stretch_is_overfull(earlier: [Visit], reading: Reading, entry: Si
 proof fn missed_trees_stay_missed(row: Row, missed: Size, at: Size, spot: Size) {
   require missed <= at < row.visits.size, spot < row.spot_count
   require row.visits[missed].statuses[spot] == :missed
-  require every later in missed..at + 1 { rules.shown(row.visits[later], spot) == :unmeasured }
+  require every later in missed..at + 1 { rules.recorded(row.visits[later], spot) == :unmeasured }
 
   claim row.visits[at].statuses[spot] == :missed
 

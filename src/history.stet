@@ -14,7 +14,7 @@ import ./tally { Mark }
 
 // What a walk leaves to check at one spot.
 pub type Status =
-  | settled
+  | clear           // There's nothing to check.
   | carried         // A known stump or gap was walked past.
   | missed          // A tree may stand here, and it has no size.
   | doubted(Doubt)  // The mark may be mistyped, or belong to another tree.
@@ -37,9 +37,9 @@ pub data Visit {
 // Returns a spot's entry, checked or walked. carrying.stet may print a stump or a gap for a ?.
 pub fn Visit.mark_at(self, spot: Size) -> Mark {
   require spot < @reading.spot_count()
-  claim result == rules.shown(self, spot)
+  claim result == rules.recorded(self, spot)
 
-  @checks[spot].shown_over(@reading.mark_at(spot))
+  @checks[spot].laid_over(@reading.mark_at(spot))
 }
 
 pub fn Visit.marks(self) -> List<Mark> { List.filled_by(@checks.size, spot => @mark_at(spot)) }
@@ -72,7 +72,8 @@ pub type Row {
     every after in @visits {
       if after.year == before.year + 1 {
         every spot in 0..@spot_count {
-          if rules.shown(before, spot) == :stump and rules.shown(after, spot) is :girth(girth) {
+          if rules.recorded(before, spot) == :stump
+              and rules.recorded(after, spot) is :girth(girth) {
             girth < 30
           }
         }
@@ -84,7 +85,7 @@ pub type Row {
   // doubted,** unless they're confirmed or the stumps are settled.
   claim every at, visit in @visits {
     every spot in 0..@spot_count {
-      if rules.may_be_stump(@visits[..at], visit.year, rules.all_shown(visit), spot) {
+      if rules.may_be_stump(@visits[..at], visit.year, rules.all_recorded(visit), spot) {
         rules.is_doubted(visit, spot) or rules.is_confirmed(visit, spot)
       }
     }
@@ -168,7 +169,7 @@ pub fn Row.add_walk(edit self, year: Year, entries: [Mark], pairs: [Pair] = []) 
   reading = placing.read(pasts, entries, Direction.usual_for(@number))
   may_be_reversed = placing.may_be_reversed(pasts, entries, Direction.usual_for(@number))
   checks = by_spot(pairs, pasts)
-  marks = List.filled_by(@spot_count, spot => checks[spot].shown_over(reading.mark_at(spot)))
+  marks = List.filled_by(@spot_count, spot => checks[spot].laid_over(reading.mark_at(spot)))
   limit = growth.limit_of_walk(pasts, marks)
   suspects = @possible_stumps(year, pasts, marks)
   overfull = @overfull_spots(year, pasts, reading)
@@ -176,10 +177,10 @@ pub fn Row.add_walk(edit self, year: Year, entries: [Mark], pairs: [Pair] = []) 
   statuses = List.filled_by(@spot_count, spot => {
     if marks[spot] == :unmeasured {
       if not pasts[spot].is_known_empty() or overfull[spot] { return Status.missed }
-      return if passed[spot] { Status.carried } else { Status.settled }
+      return if passed[spot] { Status.carried } else { Status.clear }
     }
 
-    if checks[spot].is_confirmed(reading.mark_at(spot)) { return Status.settled }
+    if checks[spot].is_confirmed(reading.mark_at(spot)) { return Status.clear }
 
     may_be_misplaced = may_be_reversed and checks[spot] is not :placed(_, _)
     status(pasts[spot], marks[spot], limit, may_be_misplaced, suspects[spot])
@@ -189,7 +190,7 @@ pub fn Row.add_walk(edit self, year: Year, entries: [Mark], pairs: [Pair] = []) 
 
   // Row's claims are in the terms of rules.stet, and the code above works from the pasts.
   proof completeness_agrees(pasts, @visits, visit, @number)
-  prove rules.all_shown(visit) == marks
+  prove rules.all_recorded(visit) == marks
   prove if rules.is_complete(@visits, visit, @number) {
     rules.all_walked(visit) == rules.by_position(entries, @number)
   }
@@ -215,7 +216,7 @@ fn status(
 ) -> Status {
   is_unlikely =
     may_be_misplaced or not past.is_plausible(mark, limit) or past.is_sudden(mark, limit)
-  if is_unlikely or may_be_stump { :doubted(Doubt { is_unlikely, may_be_stump }) } else { :settled }
+  if is_unlikely or may_be_stump { :doubted(Doubt { is_unlikely, may_be_stump }) } else { :clear }
 }
 
 // Says of each spot whether its stretch has more unplaced sizes than spots that may have had a
@@ -299,11 +300,11 @@ fn Row.sightings(self, spot: Size, year: Year) -> List<Sighting> {
   var sightings = List<Sighting>()
   for at, visit in reverse @visits {
     invariant every later in at..@visits.size {
-      rules.shown(@visits[later], spot) == :unmeasured or rules.is_doubted(@visits[later], spot)
+      rules.recorded(@visits[later], spot) == :unmeasured or rules.is_doubted(@visits[later], spot)
     }
 
     invariant if sightings.is_empty() {
-      every later in at..@visits.size { rules.shown(@visits[later], spot) == :unmeasured }
+      every later in at..@visits.size { rules.recorded(@visits[later], spot) == :unmeasured }
     } else {
       sightings.size == 1
         and rules.latest(@visits, spot) is some(latest)

@@ -122,7 +122,7 @@ test "an unplaced stump is forgotten after a year with no walk" {
   row.add_walk(2024, tally.parse_row("20 45 45 70"))
   row.add_walk(2025, tally.parse_row("25 x 75"))
   row.add_walk(2027, tally.parse_row("35 60 60 85"))
-  expect row.visits[2].statuses.all(status => status == :settled)
+  expect row.visits[2].statuses.all(status => status == :clear)
 }
 
 test "a size may follow from a possible stump's, or from the last undoubted one" {

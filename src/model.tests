@@ -315,6 +315,6 @@ test "a faultless walk of trees that all gain the same is neither moved nor doub
     marks = girths.map(girth => Mark.girth(Int(girth) + gain * age))
     row.add_walk(2020 + age, marks)
     expect row.visits[age].reading.marks() == marks
-    expect row.visits[age].statuses.all(status => status == :settled)
+    expect row.visits[age].statuses.all(status => status == :clear)
   }
 }

@@ -17,7 +17,7 @@ spec fn are_sightings_of(sightings: [Sighting], earlier: [Visit], year: Int, spo
 
 spec fn is_sighting_of(sighting: Sighting, visit: Visit, year: Int, spot: Int) -> Bool {
   sighting.years_ago == year - visit.year
-    and sighting.mark == rules.shown(visit, spot)
+    and sighting.mark == rules.recorded(visit, spot)
     and sighting.is_doubted == rules.is_doubted(visit, spot)
 }
 

@@ -12,9 +12,9 @@ pub spec fn walked(visit: Visit, spot: Int) -> Mark {
   if 0 <= spot < visit.reading.spot_count() { visit.reading.mark_at(spot) } else { :unmeasured }
 }
 
-// Each checked tree shows its check instead. A stump or a gap that's carried over counts as a ?
-// here, and in every rule but `printed` and `is_sudden`.
-pub spec fn shown(visit: Visit, spot: Int) -> Mark {
+// What's recorded for a spot: its placed check, or else what the walk gave it. That's a ? where a
+// stump or a gap is carried over, so it isn't always what the table shows, which is `printed`.
+pub spec fn recorded(visit: Visit, spot: Int) -> Mark {
   if visit.checks.get(spot) is some(:placed(mark, _)) { mark } else { walked(visit, spot) }
 }
 
@@ -57,24 +57,24 @@ pub spec fn is_carried(visit: Visit, spot: Int) -> Bool {
   visit.statuses.get(spot) == some(:carried)
 }
 
-// The latest walk that shows anything but ? at a spot.
+// The latest walk that recorded anything but ? at a spot.
 pub spec fn latest(earlier: [Visit], spot: Int) -> Visit? {
-  earlier.last_where(visit => shown(visit, spot) != :unmeasured)
+  earlier.last_where(visit => recorded(visit, spot) != :unmeasured)
 }
 
-// The latest that shows it without a ! too.
+// The latest that recorded it without a ! too.
 pub spec fn trusted(earlier: [Visit], spot: Int) -> Visit? {
-  earlier.last_where(visit => shown(visit, spot) != :unmeasured and not is_doubted(visit, spot))
+  earlier.last_where(visit => recorded(visit, spot) != :unmeasured and not is_doubted(visit, spot))
 }
 
 pub spec fn was_stump_last_year(earlier: [Visit], year: Int, spot: Int) -> Bool {
-  any visit in earlier { visit.year == year - 1 and shown(visit, spot) == :stump }
+  any visit in earlier { visit.year == year - 1 and recorded(visit, spot) == :stump }
 }
 
 // The tape may read 2 cm short, and a sprout or a seedling grows from nothing.
 pub spec fn follows(visit: Visit?, year: Int, spot: Int, girth: Int, limit: Int) -> Bool {
   from = visit else return false
-  before = if shown(from, spot) is :girth(size) { size } else { 0 }
+  before = if recorded(from, spot) is :girth(size) { size } else { 0 }
   before - 2 <= girth <= before + limit * (year - from.year)
 }
 
@@ -90,7 +90,7 @@ pub spec fn is_plausible(earlier: [Visit], year: Int, spot: Int, mark: Mark, lim
 // How long ago a spot was last carried over, if it's had no undoubted entry since.
 pub spec fn carried_years_ago(earlier: [Visit], year: Int, spot: Int) -> Int? {
   last = try earlier.last_where(visit => {
-    is_carried(visit, spot) or shown(visit, spot) != :unmeasured and not is_doubted(visit, spot)
+    is_carried(visit, spot) or recorded(visit, spot) != :unmeasured and not is_doubted(visit, spot)
   })
 
   if is_carried(last, spot) { year - last.year } else { none }
@@ -108,14 +108,14 @@ pub spec fn is_sudden(earlier: [Visit], year: Int, spot: Int, mark: Mark, limit:
 
 spec fn follows_size(visit: Visit?, year: Int, spot: Int, girth: Int, limit: Int) -> Bool {
   visit is some(from)
-    and shown(from, spot) is :girth(_)
+    and recorded(from, spot) is :girth(_)
     and follows(visit, year, spot, girth, limit)
 }
 
 // A tree has a yearly gain if it gets a size, and its latest entry is a size too.
 pub spec fn gain(earlier: [Visit], year: Int, spot: Int, mark: Mark) -> Int? {
   from = try latest(earlier, spot)
-  if mark is :girth(now) and shown(from, spot) is :girth(before) and from.year < year {
+  if mark is :girth(now) and recorded(from, spot) is :girth(before) and from.year < year {
     (now - before).floor_div(year - from.year)
   } else {
     none
@@ -163,8 +163,8 @@ pub spec fn all_walked(visit: Visit) -> [Mark] {
   range_list(0, visit.reading.spot_count()).map(spot => walked(visit, spot))
 }
 
-pub spec fn all_shown(visit: Visit) -> [Mark] {
-  range_list(0, visit.reading.spot_count()).map(spot => shown(visit, spot))
+pub spec fn all_recorded(visit: Visit) -> [Mark] {
+  range_list(0, visit.reading.spot_count()).map(spot => recorded(visit, spot))
 }
 
 pub spec fn was_missed(earlier: [Visit], spot: Int) -> Bool {
@@ -176,15 +176,15 @@ pub spec fn was_missed(earlier: [Visit], spot: Int) -> Bool {
 pub spec fn is_known_empty(earlier: [Visit], spot: Int) -> Bool {
   not was_missed(earlier, spot)
     and latest(earlier, spot) is some(last)
-    and shown(last, spot) is :stump | :gap
+    and recorded(last, spot) is :stump | :gap
     and trusted(earlier, spot) is some(sure)
-    and shown(sure, spot) is :stump | :gap
+    and recorded(sure, spot) is :stump | :gap
 }
 
 pub spec fn is_known_gap(earlier: [Visit], spot: Int) -> Bool {
   is_known_empty(earlier, spot)
     and trusted(earlier, spot) is some(sure)
-    and shown(sure, spot) == :gap
+    and recorded(sure, spot) == :gap
 }
 
 pub spec fn known_gaps(earlier: [Visit], spot_count: Int) -> [Bool] {
@@ -192,22 +192,22 @@ pub spec fn known_gaps(earlier: [Visit], spot_count: Int) -> [Bool] {
 }
 
 pub spec fn status_at(earlier: [Visit], visit: Visit, spot: Int) -> Status {
-  if shown(visit, spot) == :unmeasured {
+  if recorded(visit, spot) == :unmeasured {
     if not is_known_empty(earlier, spot) or is_overfull(earlier, visit.reading, spot) {
       return :missed
     }
 
-    return if is_walked_past(visit.reading, visit.checks, spot) { :carried } else { :settled }
+    return if is_walked_past(visit.reading, visit.checks, spot) { :carried } else { :clear }
   }
 
-  if is_confirmed(visit, spot) { return :settled }
+  if is_confirmed(visit, spot) { return :clear }
 
-  limit = limit_for(gains(earlier, visit.year, all_shown(visit)))
+  limit = limit_for(gains(earlier, visit.year, all_recorded(visit)))
   is_unlikely = visit.may_be_reversed and not is_checked(visit, spot)
-    or not fits(earlier, visit.year, all_shown(visit), spot)
-    or is_sudden(earlier, visit.year, spot, shown(visit, spot), limit)
-  is_suspect = may_be_stump(earlier, visit.year, all_shown(visit), spot)
-  if not is_unlikely and not is_suspect { return :settled }
+    or not fits(earlier, visit.year, all_recorded(visit), spot)
+    or is_sudden(earlier, visit.year, spot, recorded(visit, spot), limit)
+  is_suspect = may_be_stump(earlier, visit.year, all_recorded(visit), spot)
+  if not is_unlikely and not is_suspect { return :clear }
   :doubted(Doubt { is_unlikely, may_be_stump: is_suspect })
 }
 
@@ -346,7 +346,7 @@ pub spec fn is_walked_past(reading: Reading, checks: [Check], spot: Int) -> Bool
 
 pub spec fn is_mature_in(visits: [Visit], year: Int, spot: Int) -> Bool {
   any visit in visits {
-    visit.year == year and shown(visit, spot) is :girth(girth) and girth >= 30
+    visit.year == year and recorded(visit, spot) is :girth(girth) and girth >= 30
   }
 }
 
@@ -357,9 +357,9 @@ pub spec fn printed(visits: [Visit], at: Int, spot: Int) -> Mark {
   if is_walked_past(visit.reading, visit.checks, spot)
       and is_known_empty(visits[..at], spot)
       and trusted(visits[..at], spot) is some(sure)
-      and not (shown(sure, spot) == :stump and is_mature_in(visits, visit.year + 1, spot)) {
-    shown(sure, spot)
+      and not (recorded(sure, spot) == :stump and is_mature_in(visits, visit.year + 1, spot)) {
+    recorded(sure, spot)
   } else {
-    shown(visit, spot)
+    recorded(visit, spot)
   }
 }
