@@ -105,12 +105,12 @@ pub proof fn unplaced_stumps_are_remembered(row: Row, at: Size, entry: Size, sto
   require rules.could_be_at(before, entry, stop)
   require every other in 0..row.spot_count {
     if rules.could_be_at(before, entry, other) {
-      rules.printed(row.visits, at - 1, rules.along(before, other)) == :gap
-        or rules.recorded(visit, rules.along(before, other)) is :girth(girth) and girth >= 30
+      rules.printed(row.visits, at - 1, rules.spot_of(before, other)) == :gap
+        or rules.recorded(visit, rules.spot_of(before, other)) is :girth(girth) and girth >= 30
     }
   }
 
-  spec spot = rules.along(before, stop)
+  spec spot = rules.spot_of(before, stop)
   claim if rules.recorded(visit, spot) is :girth(girth) and girth >= 30 {
     rules.is_doubted(visit, spot) or rules.is_confirmed(visit, spot)
   }
@@ -118,11 +118,11 @@ pub proof fn unplaced_stumps_are_remembered(row: Row, at: Size, entry: Size, sto
   spec gaps = rules.known_gaps(row.visits[..at], row.spot_count)
   prove every other in 0..row.spot_count {
     if rules.could_be_at(before, entry, other) {
-      not rules.is_room(gaps, rules.all_recorded(visit), rules.along(before, other))
+      not rules.is_room(gaps, rules.all_recorded(visit), rules.spot_of(before, other))
     }
   } by {
-    prove rules.walked(row.visits[at - 1], rules.along(before, other)) == :unmeasured
-    printed_gaps_are_known(row, at - 1, rules.along(before, other))
+    prove rules.walked(row.visits[at - 1], rules.spot_of(before, other)) == :unmeasured
+    printed_gaps_are_known(row, at - 1, rules.spot_of(before, other))
   }
 
   full_stretch_lacks_room(row.visits[at - 1], gaps, rules.all_recorded(visit), entry, stop)
@@ -164,11 +164,11 @@ proof fn full_stretch_lacks_room(
   require stop < before.spot_count() and rules.could_be_at(before, entry, stop)
   require every other in 0..before.spot_count() {
     if rules.could_be_at(before, entry, other) {
-      not rules.is_room(gaps, marks, rules.along(before, other))
+      not rules.is_room(gaps, marks, rules.spot_of(before, other))
     }
   }
 
-  spec spot = rules.along(before, stop)
+  spec spot = rules.spot_of(before, stop)
   claim if rules.is_mature_at(marks, spot) { rules.may_be_stump_of(visit, gaps, marks, spot) }
 
   spec first = rules.bound_before(before, stop)
@@ -179,7 +179,7 @@ proof fn full_stretch_lacks_room(
   spec between = range_list(rules.entry_of(before, first) + 1, rules.entry_of(before, last))
   prove between[entry - rules.entry_of(before, first) - 1] == entry
   prove range_list(first + 1, last)
-      .count(other => rules.is_room(gaps, marks, rules.along(before, other)))
+      .count(other => rules.is_room(gaps, marks, rules.spot_of(before, other)))
     == 0
 }
 
@@ -276,13 +276,13 @@ pub proof fn unplaced_sizes_are_remembered(
   require sized <= at < row.visits.size, stop < row.spot_count
 
   spec reading = row.visits[sized].reading
-  spec spot = rules.along(reading, stop)
+  spec spot = rules.spot_of(reading, stop)
 
   require entry < reading.entries.size and reading.entries[entry] is :girth(_)
   require rules.could_be_at(reading, entry, stop)
   require every other in 0..row.spot_count {
     if rules.could_be_at(reading, entry, other) {
-      rules.is_known_empty(row.visits[..sized], rules.along(reading, other))
+      rules.is_known_empty(row.visits[..sized], rules.spot_of(reading, other))
     }
   }
 
@@ -301,11 +301,11 @@ proof fn empty_stretch_is_overfull(earlier: [Visit], reading: Reading, entry: Si
   require stop < reading.spot_count() and rules.could_be_at(reading, entry, stop)
   require every other in 0..reading.spot_count() {
     if rules.could_be_at(reading, entry, other) {
-      rules.is_known_empty(earlier, rules.along(reading, other))
+      rules.is_known_empty(earlier, rules.spot_of(reading, other))
     }
   }
 
-  claim rules.is_overfull(earlier, reading, rules.along(reading, stop))
+  claim rules.is_overfull(earlier, reading, rules.spot_of(reading, stop))
 
   spec first = rules.bound_before(reading, stop)
   spec last = rules.bound_after(reading, stop)
@@ -315,7 +315,7 @@ proof fn empty_stretch_is_overfull(earlier: [Visit], reading: Reading, entry: Si
   spec between = range_list(rules.entry_of(reading, first) + 1, rules.entry_of(reading, last))
   prove between[entry - rules.entry_of(reading, first) - 1] == entry
   prove range_list(first + 1, last)
-      .count(other => not rules.is_known_empty(earlier, rules.along(reading, other)))
+      .count(other => not rules.is_known_empty(earlier, rules.spot_of(reading, other)))
     == 0
 }
 

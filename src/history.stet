@@ -6,7 +6,7 @@ import ./carrying
 import ./checks { Check, by_spot }
 import ./growth { Limit, Past, Sighting, YearsAgo }
 import ./placing
-import ./reading { Direction, Reading }
+import ./reading { Direction, Reading, in_walking_order }
 import ./rules
 import ./stretches
 import ./stumps
@@ -229,11 +229,16 @@ fn Row.overfull_spots(self, year: Year, pasts: [Past], reading: Reading) -> List
     is_overfull == rules.is_overfull(@visits, reading, spot)
   }
 
-  is_empty = placing.along(pasts.map(past => past.is_known_empty()), reading.direction)
+  is_empty = in_walking_order(pasts.map(past => past.is_known_empty()), reading.direction)
   prove every stop, is_known in is_empty {
-    is_known == rules.is_known_empty(@visits, rules.along(reading, stop))
+    is_known == rules.is_known_empty(@visits, rules.spot_of(reading, stop))
   } by {
-    emptiness_agrees(pasts[rules.along(reading, stop)], @visits, year, rules.along(reading, stop))
+    emptiness_agrees(
+      pasts[rules.spot_of(reading, stop)],
+      @visits,
+      year,
+      rules.spot_of(reading, stop),
+    )
   }
 
   stretches.spots_where(reading, (first, end, entries) => {

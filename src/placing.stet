@@ -2,7 +2,7 @@
 import ./alignment
 import ./costs { Pace }
 import ./growth { Past }
-import ./reading { Direction, Matches, Reading }
+import ./reading { Direction, Matches, Reading, in_row_order, in_walking_order }
 import ./tally { Mark }
 
 // The old reader's rule: the nth entry belongs to the nth spot along the walk.
@@ -19,7 +19,7 @@ pub spec fn is_complete(pasts: [Past], entries: [Mark], usual: Direction) -> Boo
   entries.size == pasts.size and every spot in 0..pasts.size {
     pasts[spot].is_plausible(
       entries[entry_by_position(spot, pasts.size, usual)],
-      growth.limit_of_walk(pasts, along(entries, usual)),
+      growth.limit_of_walk(pasts, in_row_order(entries, usual)),
     )
   }
 }
@@ -33,7 +33,7 @@ pub fn read(pasts: [Past], entries: [Mark], usual: Direction) -> Reading {
     }
   }
 
-  stops = along(pasts, usual)
+  stops = in_walking_order(pasts, usual)
   if fits_by_position(pasts, entries, usual) {
     return Reading(entries, usual, by_position(stops, entries))
   }
@@ -53,7 +53,7 @@ pub fn read(pasts: [Past], entries: [Mark], usual: Direction) -> Reading {
   chosen =
     contenders.filter(guess => guess.direction == usual).min_by(guess => guess.cost) else best
 
-  var matches = alignment.cheapest(along(pasts, chosen.direction), entries, chosen.pace)
+  var matches = alignment.cheapest(in_walking_order(pasts, chosen.direction), entries, chosen.pace)
   proposal = Reading(entries, chosen.direction, matches)
   for guess in contenders {
     for stop in disputed_stops(proposal, pasts, guess, limit) { matches[stop] = none }
@@ -69,7 +69,7 @@ pub fn may_be_reversed(pasts: [Past], entries: [Mark], usual: Direction) -> Bool
 
   if not fits_by_position(pasts, entries, usual) { return false }
 
-  stops = along(pasts, usual)
+  stops = in_walking_order(pasts, usual)
   cost_reversed = costs.reversal + cost_by_position(stops.reversed(), entries)
   cost_reversed + costs.margin <= cost_by_position(stops, entries)
 }
@@ -82,7 +82,7 @@ data Guess { direction: Direction, pace: Pace, direction_cost: Int, cost: Int }
 fn likely_guesses(pasts: [Past], entries: [Mark], usual: Direction) -> List<Guess> {
   var guesses = List<Guess>(), limit = Int.max_value()
   for direction in [usual, usual.opposite()] {
-    stops = along(pasts, direction)
+    stops = in_walking_order(pasts, direction)
     direction_cost = if direction == usual { 0 } else { costs.reversal }
     for pace in costs.paces(stops, entries, costs.highest_aligned_gain) {
       lowest = alignment.lowest_cost(stops, entries, pace, limit - direction_cost) else continue
@@ -99,10 +99,10 @@ fn likely_guesses(pasts: [Past], entries: [Mark], usual: Direction) -> List<Gues
 // They're left unmeasured, since a size on the wrong tree would mislead every later year.
 fn disputed_stops(proposal: Reading, pasts: [Past], rival: Guess, limit: Int) -> List<Size> {
   stops = alignment.disputed_stops(
-    along(pasts, rival.direction),
+    in_walking_order(pasts, rival.direction),
     proposal.entries,
     rival.pace,
-    along(proposal.marks(), rival.direction),
+    in_walking_order(proposal.marks(), rival.direction),
     limit - rival.direction_cost,
   )
 
@@ -110,16 +110,10 @@ fn disputed_stops(proposal: Reading, pasts: [Past], rival: Guess, limit: Int) ->
   stops.map(stop => pasts.size - 1 - stop)
 }
 
-// Puts the spots in the order that a walk reaches them, or a full walk's entries in the spots'
-// order.
-pub fn along<T: Copy>(spots: [T], direction: Direction) -> List<T> {
-  if direction == :up { copy spots } else { spots.reversed() }
-}
-
 fn fits_by_position(pasts: [Past], entries: [Mark], usual: Direction) -> Bool {
   if entries.size != pasts.size { return false }
 
-  marks = along(entries, usual)
+  marks = in_row_order(entries, usual)
   limit = growth.limit_of_walk(pasts, marks)
   for spot, past in pasts {
     if not past.is_plausible(marks[spot], limit) { return false }

@@ -131,7 +131,7 @@ test "a short walk is turned round just when no reading the usual way comes clos
 ) {
   pasts = pasts_of(before.map(extra => "{30 + extra}").join(" "))
   entries = now.map(extra => Mark.girth(38 + extra))
-  as_usual = lowest_cost_along(along(pasts, usual), entries)
-  turned = costs.reversal + lowest_cost_along(along(pasts, usual.opposite()), entries)
+  as_usual = lowest_cost_along(in_walking_order(pasts, usual), entries)
+  turned = costs.reversal + lowest_cost_along(in_walking_order(pasts, usual.opposite()), entries)
   expect (read(pasts, entries, usual).direction != usual) == (turned + costs.margin <= as_usual)
 }

@@ -15,6 +15,16 @@ pub fn Direction.opposite(self) -> Direction {
   if self == :up { :down } else { :up }
 }
 
+// Turns a list with an item for each spot into one with an item for each stop.
+pub fn in_walking_order<T: Copy>(by_spot: [T], direction: Direction) -> List<T> {
+  if direction == :up { copy by_spot } else { by_spot.reversed() }
+}
+
+// Turns it back. A row that's reversed twice is as it was.
+pub fn in_row_order<T: Copy>(by_stop: [T], direction: Direction) -> List<T> {
+  in_walking_order(by_stop, direction)
+}
+
 // For each stop, the index of the entry that belongs to it, if any does.
 pub type Matches = List<Size?>
 

@@ -211,10 +211,13 @@ pub spec fn status_at(earlier: [Visit], visit: Visit, spot: Int) -> Status {
   :doubted(Doubt { is_unlikely, may_be_stump: is_suspect })
 }
 
-// The rule on stumps that weren't placed counts stops, in the direction that the report gives their
-// walk. This turns a stop into its spot, or a spot into its stop.
-pub spec fn along(reading: Reading, at: Int) -> Int {
-  if reading.direction == :up { at } else { reading.spot_count() - 1 - at }
+// Spots count from the bottom of the row, and stops from wherever the report says the walk began.
+pub spec fn spot_of(reading: Reading, stop: Int) -> Int {
+  if reading.direction == :up { stop } else { reading.spot_count() - 1 - stop }
+}
+
+pub spec fn stop_of(reading: Reading, spot: Int) -> Int {
+  if reading.direction == :up { spot } else { reading.spot_count() - 1 - spot }
 }
 
 // A placed entry bounds a stretch, unless it's a ?.
@@ -257,7 +260,7 @@ pub spec fn lacks_room(
   gaps: [Bool],
   marks: [Mark],
 ) -> Bool {
-  room = range_list(first + 1, last).count(stop => is_room(gaps, marks, along(reading, stop)))
+  room = range_list(first + 1, last).count(stop => is_room(gaps, marks, spot_of(reading, stop)))
   stumps = range_list(entry_of(reading, first) + 1, entry_of(reading, last))
     .count(entry => reading.entries.get(entry) == :stump)
   room < stumps
@@ -265,11 +268,11 @@ pub spec fn lacks_room(
 
 // Whether a spot's stretch has more sizes than spots that weren't known to be empty before.
 pub spec fn is_overfull(earlier: [Visit], reading: Reading, spot: Int) -> Bool {
-  stop = along(reading, spot)
+  stop = stop_of(reading, spot)
   first = bound_before(reading, stop)
   last = bound_after(reading, stop)
   room =
-    range_list(first + 1, last).count(other => not is_known_empty(earlier, along(reading, other)))
+    range_list(first + 1, last).count(other => not is_known_empty(earlier, spot_of(reading, other)))
   sizes = range_list(entry_of(reading, first) + 1, entry_of(reading, last))
     .count(entry => reading.entries.get(entry) is some(:girth(_)))
   not is_bound(reading, stop) and room < sizes
@@ -284,8 +287,8 @@ pub spec fn is_missed(visit: Visit, spot: Int) -> Bool { visit.statuses.get(spot
 // Whether the stretch between two bounds has a checked tree, and no unmeasured tree that may be
 // standing.
 pub spec fn settles(visit: Visit, first: Int, last: Int) -> Bool {
-  (any stop in first + 1..last { is_checked(visit, along(visit.reading, stop)) })
-    and every stop in first + 1..last { not is_missed(visit, along(visit.reading, stop)) }
+  (any stop in first + 1..last { is_checked(visit, spot_of(visit.reading, stop)) })
+    and every stop in first + 1..last { not is_missed(visit, spot_of(visit.reading, stop)) }
 }
 
 // Whether an entry that wasn't placed could have been made at a stop: the two are on the same side
@@ -303,16 +306,16 @@ pub spec fn could_be_at(reading: Reading, entry: Int, stop: Int) -> Bool {
 pub spec fn is_settled(visit: Visit, entry: Int) -> Bool {
   reading = visit.reading
   (any stop in 0..reading.spot_count() {
-    could_be_at(reading, entry, stop) and is_checked(visit, along(reading, stop))
+    could_be_at(reading, entry, stop) and is_checked(visit, spot_of(reading, stop))
   })
     and every stop in 0..reading.spot_count() {
-      if could_be_at(reading, entry, stop) { not is_missed(visit, along(reading, stop)) }
+      if could_be_at(reading, entry, stop) { not is_missed(visit, spot_of(reading, stop)) }
     }
 }
 
 pub spec fn may_be_stump_of(before: Visit, gaps: [Bool], marks: [Mark], spot: Int) -> Bool {
   reading = before.reading
-  stop = along(reading, spot)
+  stop = stop_of(reading, spot)
   is_mature_at(marks, spot)
     and not is_bound(reading, stop)
     and lacks_room(reading, bound_before(reading, stop), bound_after(reading, stop), gaps, marks)
@@ -332,14 +335,14 @@ pub spec fn may_have_unplaced_size(reading: Reading, spot: Int) -> Bool {
   any entry, mark in reading.entries {
     mark is :girth(_)
       and not reading.matches.has(entry)
-      and could_be_at(reading, entry, along(reading, spot))
+      and could_be_at(reading, entry, stop_of(reading, spot))
   }
 }
 
 // Whether a row was walked, and nothing that was typed for it belongs to a spot or may be its size.
 pub spec fn is_walked_past(reading: Reading, checks: [Check], spot: Int) -> Bool {
   not reading.entries.is_empty()
-    and reading.matches.get(along(reading, spot)) is some(none)
+    and reading.matches.get(stop_of(reading, spot)) is some(none)
     and checks.get(spot) is not some(:placed(_, _))
     and not may_have_unplaced_size(reading, spot)
 }

@@ -39,7 +39,7 @@ pub fn in_stretches_of_sizes(reading: Reading) -> List<Bool> {
       is_inside == any done in 0..entry {
         reading.entries[done] is :girth(_)
           and not reading.matches.has(done)
-          and rules.could_be_at(reading, done, rules.along(reading, spot))
+          and rules.could_be_at(reading, done, rules.stop_of(reading, spot))
       }
     }
 
@@ -49,7 +49,7 @@ pub fn in_stretches_of_sizes(reading: Reading) -> List<Bool> {
     spec before = found
     for stop in first..end {
       invariant found.size == before.size and every spot, is_inside in found {
-        is_inside == (before[spot] or first <= rules.along(reading, spot) < stop)
+        is_inside == (before[spot] or first <= rules.stop_of(reading, spot) < stop)
       }
 
       found[reading.spot_of(stop)] = true

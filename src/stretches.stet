@@ -1,8 +1,7 @@
 // A walk's placed entries, other than a ?, cut its row into stretches. The entries that weren't
 // placed lie in those.
 import ./history { Visit }
-import ./placing { along }
-import ./reading { Reading }
+import ./reading { Reading, in_row_order }
 import ./rules
 import ./tally { Mark }
 
@@ -11,7 +10,7 @@ import ./tally { Mark }
 pub fn spots_where(reading: Reading, test: pure fn(Size, Size, [Mark]) -> Bool) -> List<Bool> {
   claim result.size == reading.spot_count()
   claim every spot, is_inside in result {
-    is_inside == passes(reading, rules.along(reading, spot), test)
+    is_inside == passes(reading, rules.stop_of(reading, spot), test)
   }
 
   entries = reading.entries
@@ -37,7 +36,7 @@ pub fn spots_where(reading: Reading, test: pure fn(Size, Size, [Mark]) -> Bool) 
   end = reading.spot_count()
   proof bounds_agree(reading, found.size - 1, end)
   found.grow_to(end, test(found.size, end, entries[first_entry..]))
-  along(found, reading.direction)
+  in_row_order(found, reading.direction)
 }
 
 spec fn passes(reading: Reading, stop: Int, test: pure fn(Size, Size, [Mark]) -> Bool) -> Bool {
@@ -70,7 +69,7 @@ pub proof fn overfull_spots_have_sizes(earlier: [Visit], reading: Reading, spot:
   require spot < reading.spot_count()
   claim if rules.is_overfull(earlier, reading, spot) { rules.may_have_unplaced_size(reading, spot) }
 
-  spec stop = rules.along(reading, spot)
+  spec stop = rules.stop_of(reading, spot)
   spec first = rules.bound_before(reading, stop)
   spec last = rules.bound_after(reading, stop)
   spec between = range_list(rules.entry_of(reading, first) + 1, rules.entry_of(reading, last))

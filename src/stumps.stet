@@ -3,7 +3,7 @@
 // next year they can't all be mature trees, unless checks have settled it.
 import ./growth
 import ./history { Visit }
-import ./placing { along }
+import ./reading { in_walking_order }
 import ./rules
 import ./settling
 import ./stretches
@@ -21,7 +21,7 @@ pub fn suspects(before: Visit, gaps: [Bool], marks: [Mark]) -> List<Bool> {
   // Each x needs a spot of its own, which wasn't a gap and has no mature tree.
   room_by_spot =
     List.filled_by(marks.size, spot => not gaps[spot] and not growth.is_mature(marks[spot]))
-  room = along(room_by_spot, before.reading.direction)
+  room = in_walking_order(room_by_spot, before.reading.direction)
   lacks_room = stretches.spots_where(before.reading, (first, end, entries) => {
     room[first..end].count(is_room => is_room) < entries.count(entry => entry == :stump)
       and not settling.settles(before, first, end)
