@@ -1,7 +1,7 @@
 // Lines up a walk's entries with the spots that it passed, for one direction and one pace. It works
 // as an edit distance does: each step pairs a stop with an entry, skips a stop or drops an entry.
 import ./costs { Pace }
-import ./growth { Past }
+import ./pasts { Past }
 import ./reading { Matches, are_in_order }
 import ./tally { Mark }
 

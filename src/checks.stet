@@ -1,6 +1,7 @@
 // What the owner found on going back to single trees, after a walk.
 import ./book { Pair }
-import ./growth { Past }
+import ./growth
+import ./pasts { Past }
 import ./rules
 import ./tally { Girth, Mark }
 

@@ -1,5 +1,6 @@
 // How unlikely each part of an alignment is. Costs add up, and 7 more means about half as likely.
-import ./growth { Limit, Past, Sighting }
+import ./growth { Limit, Sighting }
+import ./pasts { Past }
 import ./tally { Mark }
 
 pub type Cost = Int where 0 <= it <= 100

@@ -1,10 +1,14 @@
 // A row's walks, each read in the light of those before it.
-part harms, pasts
+part harms
 
 import ./book { Pair, SavedRow, SpotCount, Walk, Year }
 import ./carrying
 import ./checks { Check, by_spot }
-import ./growth { Limit, Past, Sighting, YearsAgo }
+import ./growth { Limit }
+import ./pasts {
+  Past, are_pasts_of, completeness_agrees, emptiness_agrees, pasts_for, suddenness_agrees,
+  walk_agrees,
+}
 import ./placing
 import ./reading { Direction, Reading, in_walking_order }
 import ./rules
@@ -163,9 +167,10 @@ pub fn Row.add_walk(edit self, year: Year, entries: [Mark], pairs: [Pair] = []) 
 
   // **A check never moves an entry.** The walk is placed by the earlier years alone.
   claim @visits.last() is some(visit)
-    and visit.reading == placing.read((old self).pasts(year), entries, Direction.usual_for(@number))
+    and visit.reading
+      == placing.read(pasts_for(old self, year), entries, Direction.usual_for(@number))
 
-  pasts = @pasts(year)
+  pasts = pasts_for(self, year)
   reading = placing.read(pasts, entries, Direction.usual_for(@number))
   may_be_reversed = placing.may_be_reversed(pasts, entries, Direction.usual_for(@number))
   checks = by_spot(pairs, pasts)
@@ -269,63 +274,3 @@ fn Row.possible_stumps(self, year: Year, pasts: [Past], marks: [Mark]) -> List<B
 }
 
 pub fn Row.is_before(self, year: Year) -> Bool { @visits.all(visit => visit.year < year) }
-
-// Returns what a walk in `year` can expect at each spot.
-fn Row.pasts(self, year: Year) -> List<Past> {
-  require @is_before(year)
-  claim result.size == @spot_count
-  claim are_pasts_of(result, @visits, year)
-
-  List.filled_by(@spot_count, spot => Past {
-    was_stump_last_year: @visits.last() is some(last)
-      and last.year + 1 == year
-      and last.mark_at(spot) == :stump,
-    was_missed: @visits.last() is some(last) and last.statuses[spot] == :missed,
-    sightings: @sightings(spot, year),
-    carried_years_ago: @carried_years_ago(spot, year),
-  })
-}
-
-fn Row.carried_years_ago(self, spot: Size, year: Year) -> YearsAgo? {
-  require spot < @spot_count, @is_before(year)
-  claim result == rules.carried_years_ago(@visits, year, spot)
-
-  for visit in reverse @visits {
-    if visit.statuses[spot] == :carried { return year - visit.year }
-    if visit.statuses[spot] is not :doubted(_) and visit.mark_at(spot) != :unmeasured { break }
-  }
-
-  none
-}
-
-fn Row.sightings(self, spot: Size, year: Year) -> List<Sighting> {
-  require spot < @spot_count, @is_before(year)
-  claim are_sightings_of(result, @visits, year, spot)
-
-  var sightings = List<Sighting>()
-  for at, visit in reverse @visits {
-    invariant every later in at..@visits.size {
-      rules.recorded(@visits[later], spot) == :unmeasured or rules.is_doubted(@visits[later], spot)
-    }
-
-    invariant if sightings.is_empty() {
-      every later in at..@visits.size { rules.recorded(@visits[later], spot) == :unmeasured }
-    } else {
-      sightings.size == 1
-        and rules.latest(@visits, spot) is some(latest)
-        and is_sighting_of(sightings[0], latest, year, spot)
-        and rules.is_doubted(latest, spot)
-        and every before in 0..at { @visits[before].year < latest.year }
-    }
-
-    mark = visit.mark_at(spot)
-    if mark == :unmeasured { continue }
-
-    is_doubted = visit.statuses[spot] is :doubted(_)
-    sighting = Sighting { years_ago: year - visit.year, mark, is_doubted }
-    if not is_doubted { return sightings + [sighting] }
-    if sightings.is_empty() { sightings.push(sighting) }
-  }
-
-  sightings
-}

@@ -1,100 +1,136 @@
-// Proves that growth.stet, which works from each spot's Past, gives the answers that rules.stet
-// gives from the earlier walks themselves.
-part of history
+// What a row's earlier walks say about each spot. A new walk is placed and judged by these pasts.
+part lemmas/pasts
 
-// What the rules need of a spot's earlier walks: its latest entry, and its last undoubted one.
-spec fn are_sightings_of(sightings: [Sighting], earlier: [Visit], year: Int, spot: Int) -> Bool {
-  latest = rules.latest(earlier, spot) else return sightings.is_empty()
-  if rules.is_doubted(latest, spot) and rules.trusted(earlier, spot) is some(trusted) {
-    sightings.size == 2
-      and is_sighting_of(sightings[0], latest, year, spot)
-      and is_sighting_of(sightings[1], trusted, year, spot)
-      and latest.year > trusted.year
-  } else {
-    sightings.size == 1 and is_sighting_of(sightings[0], latest, year, spot)
-  }
+import ./growth { Limit, Sighting, YearsAgo, is_mature }
+import ./history { Row, Visit }
+import ./placing
+import ./reading { Direction }
+import ./rules
+import ./tally { Mark }
+import ./book { Year }
+
+// What the earlier walks say about one spot.
+pub data Past {
+  was_stump_last_year: Bool = false,
+
+  // A tree may have stood here on the last walk, whatever was seen before.
+  was_missed: Bool = false,
+
+  // The latest sighting that wasn't doubted, and the latest doubted one since. Either may be the
+  // wrong one, so a new size may follow from either. With neither, nothing is known of the spot.
+  sightings: List<Sighting> = [],
+
+  // When it was last carried over as a stump or a gap, if it's had no undoubted entry since.
+  carried_years_ago: YearsAgo? = none,
 }
 
-spec fn is_sighting_of(sighting: Sighting, visit: Visit, year: Int, spot: Int) -> Bool {
-  sighting.years_ago == year - visit.year
-    and sighting.mark == rules.recorded(visit, spot)
-    and sighting.is_doubted == rules.is_doubted(visit, spot)
+// Returns what a walk in `year` can expect at each spot of a row.
+pub fn pasts_for(row: Row, year: Year) -> List<Past> {
+  require row.is_before(year)
+  claim result.size == row.spot_count
+  claim are_pasts_of(result, row.visits, year)
+
+  List.filled_by(row.spot_count, spot => Past {
+    was_stump_last_year: row.visits.last() is some(last)
+      and last.year + 1 == year
+      and last.mark_at(spot) == :stump,
+    was_missed: row.visits.last() is some(last) and last.statuses[spot] == :missed,
+    sightings: sightings_of(row, spot, year),
+    carried_years_ago: carried_years_ago(row, spot, year),
+  })
 }
 
-spec fn is_past_of(past: Past, earlier: [Visit], year: Int, spot: Int) -> Bool {
-  past.was_stump_last_year == rules.was_stump_last_year(earlier, year, spot)
-    and past.was_missed == rules.was_missed(earlier, spot)
-    and are_sightings_of(past.sightings, earlier, year, spot)
-    and past.carried_years_ago == rules.carried_years_ago(earlier, year, spot)
-}
+fn carried_years_ago(row: Row, spot: Size, year: Year) -> YearsAgo? {
+  require spot < row.spot_count, row.is_before(year)
+  claim result == rules.carried_years_ago(row.visits, year, spot)
 
-spec fn are_pasts_of(pasts: [Past], earlier: [Visit], year: Int) -> Bool {
-  every spot, past in pasts { is_past_of(past, earlier, year, spot) }
-}
-
-proof fn spot_agrees(past: Past, earlier: [Visit], year: Int, spot: Int, mark: Mark, limit: Limit) {
-  require is_past_of(past, earlier, year, spot)
-  claim past.is_plausible(mark, limit) == rules.is_plausible(earlier, year, spot, mark, limit)
-}
-
-proof fn suddenness_agrees(
-  past: Past,
-  earlier: [Visit],
-  year: Int,
-  spot: Int,
-  mark: Mark,
-  limit: Limit,
-) {
-  require is_past_of(past, earlier, year, spot)
-  claim past.is_sudden(mark, limit) == rules.is_sudden(earlier, year, spot, mark, limit)
-}
-
-proof fn gain_agrees(past: Past, earlier: [Visit], year: Int, spot: Int, mark: Mark) {
-  require is_past_of(past, earlier, year, spot)
-  claim past.gain_to(mark) == rules.gain(earlier, year, spot, mark)
-}
-
-proof fn walk_agrees(pasts: [Past], earlier: [Visit], year: Int, marks: [Mark]) {
-  require are_pasts_of(pasts, earlier, year), marks.size == pasts.size
-  claim if growth.limit_of_walk(pasts, marks) returns limit {
-    limit == rules.limit_for(rules.gains(earlier, year, marks))
+  for visit in reverse row.visits {
+    if visit.statuses[spot] == :carried { return year - visit.year }
+    if visit.statuses[spot] is not :doubted(_) and visit.mark_at(spot) != :unmeasured { break }
   }
 
-  claim if growth.limit_of_walk(pasts, marks) returns limit {
-    every spot, past in pasts {
-      past.is_plausible(marks[spot], limit) == rules.fits(earlier, year, marks, spot)
+  none
+}
+
+fn sightings_of(row: Row, spot: Size, year: Year) -> List<Sighting> {
+  require spot < row.spot_count, row.is_before(year)
+  claim are_sightings_of(result, row.visits, year, spot)
+
+  var sightings = List<Sighting>()
+  for at, visit in reverse row.visits {
+    invariant every later in at..row.visits.size {
+      rules.recorded(row.visits[later], spot) == :unmeasured
+        or rules.is_doubted(row.visits[later], spot)
     }
-  }
 
-  prove every spot, past in pasts {
-    past.gain_to(marks[spot]) == rules.gain(earlier, year, spot, marks[spot])
-  } by {
-    gain_agrees(past, earlier, year, spot, marks[spot])
-  }
-
-  if growth.limit_of_walk(pasts, marks) returns limit {
-    prove limit == rules.limit_for(rules.gains(earlier, year, marks))
-    prove every spot, past in pasts {
-      past.is_plausible(marks[spot], limit)
-        == rules.is_plausible(earlier, year, spot, marks[spot], limit)
-    } by {
-      spot_agrees(past, earlier, year, spot, marks[spot], limit)
+    invariant if sightings.is_empty() {
+      every later in at..row.visits.size { rules.recorded(row.visits[later], spot) == :unmeasured }
+    } else {
+      sightings.size == 1
+        and rules.latest(row.visits, spot) is some(latest)
+        and is_sighting_of(sightings[0], latest, year, spot)
+        and rules.is_doubted(latest, spot)
+        and every before in 0..at { row.visits[before].year < latest.year }
     }
+
+    mark = visit.mark_at(spot)
+    if mark == :unmeasured { continue }
+
+    is_doubted = visit.statuses[spot] is :doubted(_)
+    sighting = Sighting { years_ago: year - visit.year, mark, is_doubted }
+    if not is_doubted { return sightings + [sighting] }
+    if sightings.is_empty() { sightings.push(sighting) }
   }
+
+  sightings
 }
 
-proof fn completeness_agrees(pasts: [Past], earlier: [Visit], visit: Visit, row_number: Int) {
-  require are_pasts_of(pasts, earlier, visit.year), visit.reading.spot_count() == pasts.size
-  claim placing.is_complete(pasts, visit.reading.entries, Direction.usual_for(row_number))
-    == rules.is_complete(earlier, visit, row_number)
+// A stump may sprout, but it can't be a mature tree in a year. No alignment may say that it is.
+pub fn Past.rules_out(self, mark: Mark) -> Bool {
+  claim result == (@was_stump_last_year and mark is :girth(girth) and girth >= 30)
 
-  if visit.reading.entries.size == pasts.size {
-    walk_agrees(pasts, earlier, visit.year, rules.by_position(visit.reading.entries, row_number))
-  }
+  @was_stump_last_year and is_mature(mark)
 }
 
-proof fn emptiness_agrees(past: Past, earlier: [Visit], year: Int, spot: Int) {
-  require is_past_of(past, earlier, year, spot)
-  claim past.is_known_empty() == rules.is_known_empty(earlier, spot)
-  claim past.is_known_gap() == rules.is_known_gap(earlier, spot)
+// A mark that isn't plausible may still be right, or be a typing mistake for the right tree.
+pub fn Past.is_plausible(self, mark: Mark, limit: Limit) -> Bool {
+  if @rules_out(mark) { return false }
+  @sightings.is_empty() or @sightings.any(sighting => sighting.can_become(mark, limit))
+}
+
+// Whether a size is too large for a spot that was walked past as empty, and follows from no doubted
+// size either. That only brings a !, and has no part in placing a walk.
+pub fn Past.is_sudden(self, mark: Mark, limit: Limit) -> Bool {
+  years_ago = @carried_years_ago else return false
+  mark is :girth(girth)
+    and girth > limit * years_ago
+    and not @sightings.any(
+      sighting => sighting.mark is :girth(_) and sighting.can_become(mark, limit)
+    )
+}
+
+// Whether the spot is known to be empty. One doubted sighting isn't enough.
+pub fn Past.is_known_empty(self) -> Bool {
+  not @was_missed
+    and @sightings.any(sighting => not sighting.is_doubted)
+    and @sightings.all(sighting => sighting.mark is :stump | :gap)
+}
+
+// Whether it's known to be empty, and to have no stump either.
+pub fn Past.is_known_gap(self) -> Bool {
+  @is_known_empty()
+    and @sightings.any(sighting => not sighting.is_doubted and sighting.mark == :gap)
+}
+
+// The latest sighting, doubted or not, if it was of a tree with a size.
+pub fn Past.latest_size(self) -> Sighting? {
+  latest = try @sightings.min_by(sighting => sighting.years_ago)
+  if latest.mark is :girth(_) { latest } else { none }
+}
+
+// The yearly gain that a mark gives the tree, if its latest sighting had a size too.
+pub fn Past.gain_to(self, mark: Mark) -> Int? {
+  :girth(girth) = mark else return none
+  earlier = try @latest_size()
+  earlier.growth_to(girth).floor_div(earlier.years_ago)
 }

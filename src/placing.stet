@@ -1,7 +1,8 @@
 // Decides how one walk of one row is read. `pasts` has an item for each spot, from the bottom up.
 import ./alignment
 import ./costs { Pace }
-import ./growth { Past }
+import ./growth
+import ./pasts { Past }
 import ./reading { Direction, Matches, Reading, in_row_order, in_walking_order }
 import ./tally { Mark }
 

@@ -1,6 +1,6 @@
 // The rules on a row's history as the owner gave them, by topic, for claims to use. They look only
-// at the record of the `earlier` walks, and must share no code with growth.stet, checks.stet,
-// settling.stet, stretches.stet, stumps.stet or carrying.stet, which they judge.
+// at the record of the `earlier` walks, and must share no code with growth.stet, pasts.stet,
+// checks.stet, settling.stet, stretches.stet, stumps.stet or carrying.stet, which they judge.
 import ./book { Pair }
 import ./checks { Check }
 import ./history { Doubt, Status, Visit }
