@@ -5,7 +5,6 @@ import ./growth
 import ./history { Row }
 import ./reading { Reading }
 import ./rules
-import ./settling
 import ./stretches
 import ./tally { Mark }
 
@@ -20,7 +19,7 @@ pub fn walked_past(reading: Reading, checks: [Check]) -> List<Bool> {
     return List.filled(checks.size, false)
   }
 
-  may_have_sprout = settling.in_stretches_of_sizes(reading)
+  may_have_sprout = stretches.spots_with_unplaced_sizes(reading)
   List.filled_by(checks.size, spot => {
     reading.entry_at(spot) is none
       and checks[spot] is not :placed(_, _)
@@ -36,6 +35,8 @@ pub fn column(row: Row, at: Size) -> List<Mark> {
 
   visit = row.visits[at]
   List.filled_by(row.spot_count, spot => {
+    // The rule carries over each known empty spot that was walked past, but an overfull one has the
+    // status `missed`. They agree because no overfull spot counts as walked past.
     proof stretches.overfull_spots_have_sizes(row.visits[..at], visit.reading, spot)
     if visit.statuses[spot] != :carried { return visit.mark_at(spot) }
 

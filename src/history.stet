@@ -6,14 +6,12 @@ import ./carrying
 import ./checks { Check, by_spot }
 import ./growth { Limit }
 import ./pasts {
-  Past, are_pasts_of, completeness_agrees, emptiness_agrees, pasts_for, suddenness_agrees,
-  walk_agrees,
+  Past, completeness_agrees, emptiness_agrees, pasts_for, suddenness_agrees, walk_agrees,
 }
 import ./placing
-import ./reading { Direction, Reading, in_walking_order }
+import ./reading { Direction, Reading }
 import ./rules
 import ./stretches
-import ./stumps
 import ./tally { Mark }
 
 // What a walk leaves to check at one spot.
@@ -176,8 +174,8 @@ pub fn Row.add_walk(edit self, year: Year, entries: [Mark], pairs: [Pair] = []) 
   checks = by_spot(pairs, pasts)
   marks = List.filled_by(@spot_count, spot => checks[spot].laid_over(reading.mark_at(spot)))
   limit = growth.limit_of_walk(pasts, marks)
-  suspects = @possible_stumps(year, pasts, marks)
-  overfull = @overfull_spots(year, pasts, reading)
+  suspects = stretches.possible_stumps(self, year, pasts, marks)
+  overfull = stretches.overfull_spots(self, year, pasts, reading)
   passed = carrying.walked_past(reading, checks)
   statuses = List.filled_by(@spot_count, spot => {
     if marks[spot] == :unmeasured {
@@ -222,55 +220,6 @@ fn status(
   is_unlikely =
     may_be_misplaced or not past.is_plausible(mark, limit) or past.is_sudden(mark, limit)
   if is_unlikely or may_be_stump { :doubted(Doubt { is_unlikely, may_be_stump }) } else { :clear }
-}
-
-// Says of each spot whether its stretch has more unplaced sizes than spots that may have had a
-// tree. One of those sizes may then be at any of its stumps and gaps.
-fn Row.overfull_spots(self, year: Year, pasts: [Past], reading: Reading) -> List<Bool> {
-  proved require are_pasts_of(pasts, @visits, year)
-  require pasts.size == reading.spot_count()
-  claim result.size == pasts.size
-  claim every spot, is_overfull in result {
-    is_overfull == rules.is_overfull(@visits, reading, spot)
-  }
-
-  is_empty = in_walking_order(pasts.map(past => past.is_known_empty()), reading.direction)
-  prove every stop, is_known in is_empty {
-    is_known == rules.is_known_empty(@visits, rules.spot_of(reading, stop))
-  } by {
-    emptiness_agrees(
-      pasts[rules.spot_of(reading, stop)],
-      @visits,
-      year,
-      rules.spot_of(reading, stop),
-    )
-  }
-
-  stretches.spots_where(reading, (first, end, entries) => {
-    is_empty[first..end].count(is_known => not is_known)
-      < entries.count(entry => entry is :girth(_))
-  })
-}
-
-// Says of each spot whether its size in `year` may be on a stump that wasn't placed the year
-// before.
-fn Row.possible_stumps(self, year: Year, pasts: [Past], marks: [Mark]) -> List<Bool> {
-  proved require are_pasts_of(pasts, @visits, year)
-  require @is_before(year), pasts.size == @spot_count, marks.size == @spot_count
-  claim result.size == @spot_count
-  claim every spot, is_suspect in result {
-    is_suspect == rules.may_be_stump(@visits, year, marks, spot)
-  }
-
-  if @visits.last() is some(last) and last.year + 1 == year {
-    gaps = pasts.map(past => past.is_known_gap())
-    prove every spot, is_gap in gaps { is_gap == rules.is_known_gap(@visits, spot) }
-
-    prove gaps == rules.known_gaps(@visits, marks.size)
-    return stumps.suspects(last, gaps, marks)
-  }
-
-  List.filled(@spot_count, false)
 }
 
 pub fn Row.is_before(self, year: Year) -> Bool { @visits.all(visit => visit.year < year) }

@@ -1,13 +1,13 @@
 // What a row's earlier walks say about each spot. A new walk is placed and judged by these pasts.
 part lemmas/pasts
 
+import ./book { Year }
 import ./growth { Limit, Sighting, YearsAgo, is_mature }
 import ./history { Row, Visit }
 import ./placing
 import ./reading { Direction }
 import ./rules
 import ./tally { Mark }
-import ./book { Year }
 
 // What the earlier walks say about one spot.
 pub data Past {

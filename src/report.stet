@@ -6,7 +6,7 @@ import ./carrying
 import ./history { Row, Status, Visit }
 import ./reading { Direction }
 import ./rules
-import ./settling
+import ./stretches
 import ./tally { Mark }
 
 const key = "Girths are in cm. x stump, g gap, ? unmeasured, ! doubtful\n"
@@ -140,7 +140,7 @@ fn reasons_to_walk_again(visit: Visit) -> List<Text> {
     reasons.push("unlikely growth at {trees}")
   }
 
-  unplaced = unsettled_sizes(visit) + visit.checks.count(check => check is :not_placed(_))
+  unplaced = stretches.unsettled_sizes(visit) + visit.checks.count(check => check is :not_placed(_))
   if unplaced > 0 {
     reasons.push("{unplaced.with_noun("size", "sizes")} not placed")
   }
@@ -150,14 +150,6 @@ fn reasons_to_walk_again(visit: Visit) -> List<Text> {
   }
 
   reasons
-}
-
-fn unsettled_sizes(visit: Visit) -> Size {
-  claim (result > 0) == has_unsettled_size(visit)
-
-  visit.reading.unplaced().count(entry => {
-    visit.reading.entries[entry] is :girth(_) and not settling.is_settled(visit, entry)
-  })
 }
 
 fn doubts_unchecked_entry(visit: Visit) -> Bool {

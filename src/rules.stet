@@ -1,6 +1,6 @@
 // The rules on a row's history as the owner gave them, by topic, for claims to use. They look only
-// at the record of the `earlier` walks, and must share no code with growth.stet, pasts.stet,
-// checks.stet, settling.stet, stretches.stet, stumps.stet or carrying.stet, which they judge.
+// at the record of the `earlier` walks, and must share no code with what they judge: growth.stet,
+// pasts.stet, checks.stet, stretches.stet and carrying.stet.
 import ./book { Pair }
 import ./checks { Check }
 import ./history { Doubt, Status, Visit }
@@ -268,6 +268,17 @@ pub spec fn is_settled(visit: Visit, entry: Int) -> Bool {
     and every stop in 0..reading.spot_count() {
       if could_be_at(reading, entry, stop) { not is_missed(visit, spot_of(reading, stop)) }
     }
+}
+
+pub spec fn is_unsettled_size(visit: Visit, entry: Int) -> Bool {
+  visit.reading.entries.get(entry) is some(:girth(_))
+    and not visit.reading.matches.has(entry)
+    and not is_settled(visit, entry)
+}
+
+// How many of a walk's entries before `end` are such sizes.
+pub spec fn unsettled_sizes(visit: Visit, end: Int) -> Int {
+  range_list(0, end).count(entry => is_unsettled_size(visit, entry))
 }
 
 // ---- Sizes that weren't placed ----
