@@ -1,31 +1,10 @@
-// A known stump or gap may be left out of a walk, and is then carried over into that year's cell.
-// It isn't an entry, so no walk is placed by it. But a later size is doubted if it's too sudden.
-import ./checks { Check }
+// Fills in the cells that statuses.stet says are carried over, for printing. What's carried over
+// isn't an entry, so no walk is placed by it.
 import ./growth
 import ./history { Row }
-import ./reading { Reading }
 import ./rules
 import ./stretches
 import ./tally { Mark }
-
-// Says of each spot whether the row was walked, and nothing that was typed belongs to the spot or
-// may be its size.
-pub fn walked_past(reading: Reading, checks: [Check]) -> List<Bool> {
-  require checks.size == reading.spot_count()
-  claim result.size == checks.size
-  claim every spot, is_passed in result { is_passed == rules.is_walked_past(reading, checks, spot) }
-
-  if reading.entries.is_empty() or not reading.matches.has(none) {
-    return List.filled(checks.size, false)
-  }
-
-  may_have_sprout = stretches.spots_with_unplaced_sizes(reading)
-  List.filled_by(checks.size, spot => {
-    reading.entry_at(spot) is none
-      and checks[spot] is not :placed(_, _)
-      and not may_have_sprout[spot]
-  })
-}
 
 // Returns the marks that are printed for one walk of a row.
 pub fn column(row: Row, at: Size) -> List<Mark> {

@@ -2,29 +2,14 @@
 part harms
 
 import ./book { Pair, SavedRow, SpotCount, Walk, Year }
-import ./carrying
 import ./checks { Check, by_spot }
-import ./growth { Limit }
-import ./pasts {
-  Past, completeness_agrees, emptiness_agrees, pasts_for, suddenness_agrees, walk_agrees,
-}
+import ./pasts { completeness_agrees, pasts_for }
 import ./placing
 import ./reading { Direction, Reading }
 import ./rules
+import ./statuses { Status, statuses_for }
 import ./stretches
 import ./tally { Mark }
-
-// What a walk leaves to check at one spot.
-pub type Status =
-  | clear           // There's nothing to check.
-  | carried         // A known stump or gap was walked past.
-  | missed          // A tree may stand here, and it has no size.
-  | doubted(Doubt)  // The mark may be mistyped, or belong to another tree.
-
-pub data Doubt {
-  is_unlikely: Bool,   // The size is implausible or sudden, or its walk may have been reversed.
-  may_be_stump: Bool,  // An x that wasn't placed last year may belong here.
-} where is_unlikely or may_be_stump
 
 // One year's walk of one row, and the checks that followed it.
 pub data Visit {
@@ -169,57 +154,21 @@ pub fn Row.add_walk(edit self, year: Year, entries: [Mark], pairs: [Pair] = []) 
       == placing.read(pasts_for(old self, year), entries, Direction.usual_for(@number))
 
   pasts = pasts_for(self, year)
-  reading = placing.read(pasts, entries, Direction.usual_for(@number))
-  may_be_reversed = placing.may_be_reversed(pasts, entries, Direction.usual_for(@number))
+  usual = Direction.usual_for(@number)
+  reading = placing.read(pasts, entries, usual)
+  may_be_reversed = placing.may_be_reversed(pasts, entries, usual)
   checks = by_spot(pairs, pasts)
-  marks = List.filled_by(@spot_count, spot => checks[spot].laid_over(reading.mark_at(spot)))
-  limit = growth.limit_of_walk(pasts, marks)
-  suspects = stretches.possible_stumps(self, year, pasts, marks)
-  overfull = stretches.overfull_spots(self, year, pasts, reading)
-  passed = carrying.walked_past(reading, checks)
-  statuses = List.filled_by(@spot_count, spot => {
-    if marks[spot] == :unmeasured {
-      if not pasts[spot].is_known_empty() or overfull[spot] { return Status.missed }
-      return if passed[spot] { Status.carried } else { Status.clear }
-    }
-
-    if checks[spot].is_confirmed(reading.mark_at(spot)) { return Status.clear }
-
-    may_be_misplaced = may_be_reversed and checks[spot] is not :placed(_, _)
-    status(pasts[spot], marks[spot], limit, may_be_misplaced, suspects[spot])
-  })
-
+  statuses = statuses_for(self, year, pasts, reading, checks, may_be_reversed)
   visit = Visit { year, reading, pairs, checks, statuses, may_be_reversed }
 
   // Row's claims are in the terms of rules.stet, and the code above works from the pasts.
   proof completeness_agrees(pasts, @visits, visit, @number)
-  prove rules.all_recorded(visit) == marks
   prove if rules.is_complete(@visits, visit, @number) {
     rules.all_walked(visit) == rules.by_position(entries, @number)
   }
 
-  proof walk_agrees(pasts, @visits, year, marks)
-  prove every spot in 0..@spot_count {
-    visit.statuses[spot] == rules.status_at(@visits, visit, spot)
-  } by {
-    emptiness_agrees(pasts[spot], @visits, year, spot)
-    suddenness_agrees(pasts[spot], @visits, year, spot, marks[spot], limit)
-  }
-
   @visits.push(visit)
   prove every at in 0..@visits.size { @visits[..at] == (old @visits)[..at] }
-}
-
-fn status(
-  past: Past,
-  mark: Mark,
-  limit: Limit,
-  may_be_misplaced: Bool,
-  may_be_stump: Bool,
-) -> Status {
-  is_unlikely =
-    may_be_misplaced or not past.is_plausible(mark, limit) or past.is_sudden(mark, limit)
-  if is_unlikely or may_be_stump { :doubted(Doubt { is_unlikely, may_be_stump }) } else { :clear }
 }
 
 pub fn Row.is_before(self, year: Year) -> Bool { @visits.all(visit => visit.year < year) }

@@ -1,6 +1,6 @@
 // Checks whole histories against the rules as the owner gave them. The model reads only what a
-// report shows, and shares no code with growth.stet, pasts.stet, checks.stet, stretches.stet or
-// carrying.stet.
+// report shows, and shares no code with growth.stet, pasts.stet, checks.stet, stretches.stet,
+// statuses.stet or carrying.stet.
 import ./book { OldReader, SavedRow }
 import ./history { Row }
 import ./reading { Reading }

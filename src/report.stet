@@ -3,9 +3,10 @@ part wording
 
 import unicode
 import ./carrying
-import ./history { Row, Status, Visit }
+import ./history { Row, Visit }
 import ./reading { Direction }
 import ./rules
+import ./statuses { Status }
 import ./stretches
 import ./tally { Mark }
 

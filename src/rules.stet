@@ -1,10 +1,11 @@
 // The rules on a row's history as the owner gave them, by topic, for claims to use. They look only
 // at the record of the `earlier` walks, and must share no code with what they judge: growth.stet,
-// pasts.stet, checks.stet, stretches.stet and carrying.stet.
+// pasts.stet, checks.stet, stretches.stet, statuses.stet and carrying.stet.
 import ./book { Pair }
 import ./checks { Check }
-import ./history { Doubt, Status, Visit }
+import ./history { Visit }
 import ./reading { Reading }
+import ./statuses { Doubt, Status }
 import ./tally { Mark }
 
 // ---- What a walk and its checks give each spot ----
