@@ -26,7 +26,7 @@ import re
 from dataclasses import dataclass, field
 
 FILE_NAME = "tallies.txt"
-STUMP, GAP, SKIPPED = "x", "g", "?"
+STUMP, GAP, UNMEASURED = "x", "g", "?"
 MAX_SPOTS = 5000  # In one row. src/book.stet has this limit too.
 MAX_GIRTH = 2**63 - 1  # The most that fits the command's types, as in a tally.
 
@@ -45,12 +45,12 @@ class TallyError(Exception):
 
 
 def parse_row(text):
-    """Returns a row's entries as they were typed. Each is an int, STUMP, GAP or SKIPPED."""
+    """Returns a row's entries as they were typed. Each is an int, STUMP, GAP or UNMEASURED."""
     entries = []
     for word in ENTRY.findall(text):
         if word.isascii() and word.isdigit():
             entries.append(int(word.lstrip("0") or "0"))  # int() limits digits, even zeros.
-        elif word.lower() in (STUMP, GAP, SKIPPED):
+        elif word.lower() in (STUMP, GAP, UNMEASURED):
             entries.append(word.lower())
         else:
             raise TallyError(f"{word!r} isn't a size, x, g or ?")
@@ -90,7 +90,7 @@ def read_row(row_number, spot_count, text):
 
     The nth entry goes to the nth spot along the walk. So one skipped tree shifts all that follow it.
     """
-    entries = [None if entry == SKIPPED else entry for entry in parse_row(text)]
+    entries = [None if entry == UNMEASURED else entry for entry in parse_row(text)]
     spots = (entries + [None] * spot_count)[:spot_count]
     return spots if row_number % 2 == 1 else spots[::-1]
 

@@ -8,7 +8,7 @@ from stet import BookError, Mark, Pair, SavedRow, Walk
 MARKS = {
     tallybook.STUMP: Mark.stump,
     tallybook.GAP: Mark.gap,
-    tallybook.SKIPPED: Mark.unmeasured,
+    tallybook.UNMEASURED: Mark.unmeasured,
     None: Mark.unmeasured,
 }
 

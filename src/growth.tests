@@ -56,7 +56,10 @@ test "anything is plausible at a spot that was never seen" (mark: Mark, limit: L
   expect Past {}.is_plausible(mark, limit)
 }
 
-test "any spot may turn out to be a stump or a gap, or be skipped" (past: Past, limit: Limit) {
+test "any spot may turn out to be a stump or a gap, or be passed with a ?" (
+  past: Past,
+  limit: Limit,
+) {
   expect [Mark.stump, :gap, :unmeasured].all(mark => past.is_plausible(mark, limit))
 }
 
