@@ -104,7 +104,7 @@ class Book:
     def apply(self, line):
         """Takes in a line that records a walk of the woodlot or of one row, or a check."""
         if check := CHECK_LINE.fullmatch(line):
-            self.add_check(int(check[1]), int(check[2]), check[3])
+            self._add_check(int(check[1]), int(check[2]), check[3])
             return
 
         match = WALK_LINE.fullmatch(line)
@@ -135,7 +135,7 @@ class Book:
         self.walks[year][row_number - 1] = rows[0]
         self.checks[year][row_number - 1] = []
 
-    def add_check(self, year, row_number, text):
+    def _add_check(self, year, row_number, text):
         self.require_row(year, row_number)
         self.checks[year][row_number - 1] += parse_pairs(text, self.spot_counts[row_number - 1])
 
@@ -161,39 +161,44 @@ def load(folder):
 
 
 def add_walk(folder, year, tally, replace=False):
-    with _locked(folder) as handle:
-        if not replace and year in load(folder).walks:
+    with _adding_line(folder, str(year), tally) as book:
+        if not replace and year in book.walks:
             raise TallyError(f"there's a walk for {year} already")
-        _add_tally(folder, handle, str(year), tally)
+        _require_readable(tally)
 
 
 def rewalk_row(folder, year, row_number, tally):
-    with _locked(folder) as handle:
-        # The row is tried first, since a line can't hold a negative one.
-        load(folder).require_row(year, row_number)
-        _add_tally(folder, handle, f"{year} row {row_number}", tally)
+    with _adding_line(folder, f"{year} row {row_number}", tally) as book:
+        book.require_row(year, row_number)
+        _require_readable(tally)
 
 
 def check_trees(folder, year, row_number, pairs):
-    with _locked(folder) as handle:
-        # The pairs are tried as typed, since the line would make a space of any kind of blank.
-        load(folder).add_check(year, row_number, pairs)
-        _add_line(folder, handle, f"{year} row {row_number} check", pairs)
+    with _adding_line(folder, f"{year} row {row_number} check", pairs) as book:
+        book.require_row(year, row_number)
+        parse_pairs(pairs, book.spot_counts[row_number - 1])
 
 
-def _add_tally(folder, folder_handle, heading, tally):
+def _require_readable(tally):
     for row in tally.split("/"):
         parse_row(row)
-    _add_line(folder, folder_handle, heading, tally)
 
 
-def _add_line(folder, folder_handle, heading, typed):
-    """Saves the book with one more line, if it can be loaded with that line."""
-    line = f"{heading}: {' '.join(typed.split())}"
+@contextlib.contextmanager
+def _adding_line(folder, heading, typed):
+    """Lends the book to a block, and then saves it with one more line if it can be loaded so.
 
-    text = _read(folder)
-    _parse_book(text).apply(line)
-    _write(folder, folder_handle, f"{text.rstrip()}\n{line}\n")
+    The block refuses the line by raising. It should try what was typed as it is, since a line can't
+    hold a negative row, and makes a space of any kind of blank.
+    """
+    with _locked(folder) as handle:
+        text = _read(folder)
+        book = _parse_book(text)
+        yield book
+
+        line = f"{heading}: {' '.join(typed.split())}"
+        book.apply(line)
+        _write(folder, handle, f"{text.rstrip()}\n{line}\n")
 
 
 def _parse_book(text):
