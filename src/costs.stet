@@ -43,20 +43,42 @@ pub const stray_entry: Cost = 70
 // This is below a skipped tree and a stray entry together, so a mistyped size stays with its tree.
 const implausible: Cost = 60
 
+// A known stump or gap may be left out, so passing one costs next to nothing.
+const passed_empty_spot: Cost = 5
+
+// This is above that by more than the margin, so a short walk is taken to have left out its empty
+// spots and not its trees.
+const skipped_tree: Cost = 30
+
+// Any entry at a spot of which nothing is known. It's the same for each, since there's nothing to
+// choose by, and below a skipped tree, so the spot still takes one.
+const first_entry: Cost = 20
+
+// Each centimetre by which a tree misses the pace costs this much, divided by one more than the
+// years between. Trees drift apart over the years, so it then counts for less.
+const centimetre_off_pace: Cost = 10
+
+// The most that missing the pace can cost. It's below `implausible`, so a plausible size always
+// fits better than one that isn't.
+const far_off_pace: Cost = 45
+
 // The cost of walking past a spot without making an entry.
 pub fn skip(past: Past) -> Cost {
-  if past.is_known_empty() { 5 } else { 30 }
+  if past.is_known_empty() { passed_empty_spot } else { skipped_tree }
 }
 
 // The cost of giving an entry to a spot, or none if that's ruled out.
 pub fn pair(past: Past, mark: Mark, pace: Pace) -> Cost? {
   claim (result is none) == past.rules_out(mark)
+
+  // Every entry costs the same where nothing is known, and a ? is free anywhere else. The number is
+  // written out, so that this checks `first_entry` too.
   claim if result is some(cost) {
     if past.sightings.is_empty() { cost == 20 } else { mark != :unmeasured or cost == 0 }
   }
 
   if past.rules_out(mark) { return none }
-  if past.sightings.is_empty() { return 20 }
+  if past.sightings.is_empty() { return first_entry }
 
   var cheapest = implausible
   for sighting in past.sightings {
@@ -82,9 +104,7 @@ fn change(earlier: Sighting, mark: Mark, pace: Pace) -> Cost {
     years = earlier.years_ago
     excess = earlier.growth_to(girth) - pace.gain * years
     off_pace = (excess - excess.clamp(-(years / 2), (years - 1) / 2)).abs()
-
-    // Trees drift apart over the years, so each centimetre off the pace then counts for less.
-    return min(10 * off_pace / (years + 1), 45)
+    return min(centimetre_off_pace * off_pace / (years + 1), far_off_pace)
   }
 
   change_of_kind(earlier.mark, mark)
