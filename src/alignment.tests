@@ -1,4 +1,4 @@
-import ./growth { Sighting }
+import ./helpers { seen }
 
 // These are close enough together to be mistaken for each other.
 table Sample | mark: Mark {
@@ -12,11 +12,6 @@ table Sample | mark: Mark {
 }
 
 type Samples = List<Sample> where it.size <= 5
-
-fn past_of(mark: Mark) -> Past {
-  if mark == :unmeasured { return Past {} }
-  Past { was_stump_last_year: mark == :stump, sightings: [Sighting { years_ago: 1, mark }] }
-}
 
 // Lists every way to give entries to stops without crossing.
 fn all_alignments(stop_count: Size, entry_count: Size) -> List<Matches> {
@@ -54,7 +49,7 @@ test "the search agrees with trying every alignment" (
   pace: Pace,
   slack: u8,
 ) {
-  stops = before.map(sample => past_of(sample.mark))
+  stops = before.map(sample => seen(sample.mark))
   entries = now.map(sample => sample.mark)
   all = all_alignments(stops.size, entries.size)
   lowest = all.filter_map(matches => total_cost(matches, stops, entries, pace)).min()

@@ -1,11 +1,5 @@
-import ./checks { last_of, row_of }
-import ./book { SavedRow, SpotCount, Walk }
-import ./report
-
-// Returns one tree's line of the report, without its number.
-fn line_of(row: Row, tree: Size) -> Text {
-  report.text([row]).lines()[1 + tree].words().list()[1..].join(" ")
-}
+import ./book { SavedRow, Walk }
+import ./helpers { last_of, line_of, row_of }
 
 test "a stump or a gap that was walked past is shown as what it is, year after year" {
   walk = each("25 65", "65 25")

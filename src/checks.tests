@@ -1,31 +1,4 @@
-import ./book { SavedRow, SpotCount, Walk }
-import ./history { Row }
-import ./report
-
-fn pair_of(word: Str) -> Pair {
-  (number, some(entry)) = word.cut('=') else panic("'{word}' should be a pair")
-  Pair { tree: number.to_int() else panic("no tree in '{word}'"), mark: tally.parse_row(entry)[0] }
-}
-
-// Reads row 1 from consecutive years, from 2024. A | comes between a year's tally and its pairs.
-pub fn row_of(spot_count: SpotCount, years: [Str]) -> Row {
-  walks = List.filled_by(years.size, index => {
-    (typed, pairs) = years[index].cut('|')
-    Walk { year: 2024 + index, tally: typed, pairs: (pairs else "").words().map(pair_of) }
-  })
-
-  Row.read(1, SavedRow { spot_count, walks })
-}
-
-// Returns what the report says of the last year: its column, its remarks and any reasons to walk
-// again.
-pub fn last_of(spot_count: SpotCount, years: [Str]) -> Text {
-  lines = report.text([row_of(spot_count, years)]).lines()
-  column = lines[2..2 + spot_count].filter_map(line => line.words().last()).join(" ")
-  remarks = lines.filter_map(line => line.strip_prefix("{2023 + years.size}: "))
-  reasons = lines.filter_map(line => line.strip_prefix("  row 1: "))
-  ([column] + (remarks + reasons).map(line => "{line}")).join(" / ")
-}
+import ./helpers { last_of, reasons }
 
 test "a checked tree shows its latest check, and the last remark has what the walk gave it" {
   expect last_of(3, ["20 45 70", "75 25 | 3=x 2=60 2=50"])
@@ -119,11 +92,6 @@ test "a walk may have been reversed only while one of its doubted entries is unc
 test "until then, that reason stands for a checked tree's unlikely growth too" {
   expect last_of(4, ["30 32 34 36", "42 40 38 36 | 1=36 2=99"])
     == "36 !99 !38 !36 / checked: tree 1 (was 42), tree 2 (was 40) / may have been walked the other way"
-}
-
-fn reasons(spot_count: SpotCount, years: [Str]) -> Text {
-  lines = report.text([row_of(spot_count, years)]).lines()
-  lines.filter_map(line => line.strip_prefix("  row 1: ")).join("")
 }
 
 test "a size is settled once its own stretch has a check and no missed tree" {

@@ -1,4 +1,4 @@
-fn seen(mark: Mark) -> Past { Past { sightings: [Sighting { years_ago: 1, mark }] } }
+import ./helpers { seen }
 
 fn cost_of(past: Past, mark: Mark, pace: Pace) -> Cost {
   pair(past, mark, pace) else panic("only a stump rules anything out")

@@ -1,9 +1,4 @@
-fn seen(mark: Mark, years_ago: YearsAgo = 1) -> Past {
-  Past {
-    was_stump_last_year: mark == :stump and years_ago == 1,
-    sightings: [Sighting { years_ago, mark }],
-  }
-}
+import ./helpers { seen }
 
 // Returns the smallest and the largest plausible girths.
 fn plausible_range(past: Past, limit: Limit = 15) -> (Int?, Int?) {

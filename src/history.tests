@@ -1,68 +1,56 @@
 import ./book { OldReader }
+import ./helpers { column_of, last_of }
 import ./woodlots { Woodlot }
 
-// Reads walks of row 1 from consecutive years, and describes the last. A doubted mark has a !.
-fn last_of(spot_count: SpotCount, tallies: [Str]) -> Text {
-  var row = Row(1, spot_count)
-  for index, text in tallies { row.add_walk(2020 + index, tally.parse_row(text)) }
-
-  visit = row.visits.last() else panic("there's at least one tally")
-  List
-    .filled_by(spot_count, spot => {
-      "{if visit.statuses[spot] is :doubted(_) { "!" } else { "" }}{visit.reading.mark_at(spot)}"
-    })
-    .join(" ")
-}
-
 test "a first walk is read by position if it has an entry for every spot" {
-  expect last_of(4, ["31 x g ?"]) == "31 x g ?"
-  expect last_of(4, ["31 x g"]) == "? ? ? ?"
+  expect column_of(4, ["31 x g ?"]) == "31 x g ?"
+  expect column_of(4, ["31 x g"]) == "? ? ? ?"
 }
 
 test "a mistyped size is kept and doubted, and doesn't spoil the next year" {
-  expect last_of(3, ["20 43 60", "25 84 65"]) == "25 !84 65"
-  expect last_of(3, ["20 43 60", "25 84 65", "30 53 70"]) == "30 53 70"
+  expect column_of(3, ["20 43 60", "25 84 65"]) == "25 !84 65"
+  expect column_of(3, ["20 43 60", "25 84 65", "30 53 70"]) == "30 53 70"
 }
 
 test "a mistake in the first walk is outvoted by the next two" {
-  expect last_of(3, ["20 84 60", "25 53 65"]) == "25 !53 65"
-  expect last_of(3, ["20 84 60", "25 53 65", "30 58 70"]) == "30 58 70"
+  expect column_of(3, ["20 84 60", "25 53 65"]) == "25 !53 65"
+  expect column_of(3, ["20 84 60", "25 53 65", "30 58 70"]) == "30 58 70"
 }
 
 test "a stump may sprout, but isn't a mature tree the next year" {
-  expect last_of(3, ["20 x 60", "25 9 65"]) == "25 9 65"
-  expect last_of(3, ["20 x 60", "25 45 65"]) == "25 ? 65"
+  expect column_of(3, ["20 x 60", "25 9 65"]) == "25 9 65"
+  expect column_of(3, ["20 x 60", "25 45 65"]) == "25 ? 65"
 }
 
 test "a stump that was entered by mistake doesn't hide the tree for good" {
-  expect last_of(3, ["20 x 60", "25 45 65", "30 50 70"]) == "30 !50 70"
-  expect last_of(3, ["20 x 60", "25 45 65", "30 50 70", "35 55 75"]) == "35 55 75"
+  expect column_of(3, ["20 x 60", "25 45 65", "30 50 70"]) == "30 !50 70"
+  expect column_of(3, ["20 x 60", "25 45 65", "30 50 70", "35 55 75"]) == "35 55 75"
 }
 
 test "growth is judged over all the years since a tree was measured" {
-  expect last_of(2, ["20 40", "25 ?", "30 70"]) == "30 70"
-  expect last_of(2, ["20 40", "25 ?", "30 71"]) == "30 !71"
+  expect column_of(2, ["20 40", "25 ?", "30 70"]) == "30 70"
+  expect column_of(2, ["20 40", "25 ?", "30 71"]) == "30 !71"
 }
 
 test "growth is doubted above twice the lower middle gain, and always above 30 cm a year" {
-  expect last_of(6, ["20 60 35 80 50 100", "28 69 44 90 68 119"]) == "28 69 44 90 68 !119"
-  expect last_of(5, ["20 70 40 100 55", "38 88 58 130 86"]) == "38 88 58 130 !86"
+  expect column_of(6, ["20 60 35 80 50 100", "28 69 44 90 68 119"]) == "28 69 44 90 68 !119"
+  expect column_of(5, ["20 70 40 100 55", "38 88 58 130 86"]) == "38 88 58 130 !86"
 }
 
 test "a complete walk that fits better reversed is doubted, and doesn't spoil the next year" {
-  expect last_of(4, ["30 32 34 36", "42 40 38 36"]) == "!42 !40 !38 !36"
-  expect last_of(4, ["30 32 34 36", "42 40 38 36", "39 41 43 45"]) == "39 41 43 45"
+  expect column_of(4, ["30 32 34 36", "42 40 38 36"]) == "!42 !40 !38 !36"
+  expect column_of(4, ["30 32 34 36", "42 40 38 36", "39 41 43 45"]) == "39 41 43 45"
 }
 
 test "it isn't doubted if it fits only a little better reversed" {
-  expect last_of(3, ["30 32 34", "40 38 36"]) == "40 38 36"
-  expect last_of(3, ["30 32 35", "41 38 36"]) == "!41 !38 !36"
+  expect column_of(3, ["30 32 34", "40 38 36"]) == "40 38 36"
+  expect column_of(3, ["30 32 35", "41 38 36"]) == "!41 !38 !36"
 }
 
 test "a ? at a known gap or stump moves no size, and doubts none" {
-  expect last_of(3, ["20 40 g", "25 58 ?"]) == "25 !58 ?"
-  expect last_of(4, ["18 g 25 28", "21 ? 32 310"]) == "21 ? 32 !310"
-  expect last_of(5, ["22 20 27 x x", "28 27 42 ? ?"]) == "28 27 42 ? ?"
+  expect column_of(3, ["20 40 g", "25 58 ?"]) == "25 !58 ?"
+  expect column_of(4, ["18 g 25 28", "21 ? 32 310"]) == "21 ? 32 !310"
+  expect column_of(5, ["22 20 27 x x", "28 27 42 ? ?"]) == "28 27 42 ? ?"
 }
 
 test "the same tallies give an even row the mirror image of an odd row's history" (lot: Woodlot) {
@@ -127,18 +115,19 @@ test "an unplaced stump is forgotten after a year with no walk" {
 
 test "a size may follow from a possible stump's, or from the last undoubted one" {
   tallies: [Str] = ["20 45 45 70", "25 x 75", "30 55 55 80", "35 60 50 85"]
-  expect last_of(4, tallies[..3]) == "30 !55 !55 80"
-  expect last_of(4, tallies) == "35 60 50 85"
+  expect column_of(4, tallies[..3]) == "30 !55 !55 80"
+  expect column_of(4, tallies) == "35 60 50 85"
 }
 
 test "a possible stump keeps its size in a walk that's reversed or short" {
-  expect last_of(5, ["20 45 45 70 99", "25 x 75 104", "109 80 55 55 30"]) == "30 !55 !55 80 109"
-  expect last_of(5, ["20 45 45 70 99", "25 x 75 104", "30 55 55 109"]) == "30 !55 !55 ? 109"
+  expect column_of(5, ["20 45 45 70 99", "25 x 75 104", "109 80 55 55 30"]) == "30 !55 !55 80 109"
+  expect column_of(5, ["20 45 45 70 99", "25 x 75 104", "30 55 55 109"]) == "30 !55 !55 ? 109"
 }
 
 test "a known gap is no room for an unplaced stump, but a known stump is" {
   walk = each("25 x 75", "75 x 25")
-  expect last_of(5, ["20 g 45 45 70", walk, "30 g 55 55 80"]) == "30 g !55 !55 80"
-  expect last_of(5, ["20 g 45 45 70", walk, "30 55 55 80"]) == "30 ? !55 !55 80"
-  expect last_of(5, ["20 x 45 45 70", walk, "30 55 55 80"]) == "30 ? 55 55 80"
+  doubted = "30 g !55 !55 80 / possible stump last year at trees 3, 4"
+  expect last_of(5, ["20 g 45 45 70", walk, "30 g 55 55 80"]) == doubted
+  expect last_of(5, ["20 g 45 45 70", walk, "30 55 55 80"]) == doubted
+  expect last_of(5, ["20 x 45 45 70", walk, "30 55 55 80"]) == "30 x 55 55 80"
 }

@@ -1,15 +1,9 @@
-import ./growth { Sighting }
-
-fn pasts_of(last_year: Str) -> List<Past> {
-  tally.parse_row(last_year).map(mark => Past {
-    was_stump_last_year: mark == :stump,
-    sightings: if mark == :unmeasured { [] } else { [Sighting { years_ago: 1, mark }] },
-  })
-}
+import ./helpers { seen }
 
 // Places a walk of a row that's usually walked up, and returns its marks from the bottom.
 fn placed(last_year: Str, walk: Str) -> Text {
-  read(pasts_of(last_year), tally.parse_row(walk), :up).marks().map(mark => "{mark}").join(" ")
+  pasts = tally.parse_row(last_year).map(mark => seen(mark))
+  read(pasts, tally.parse_row(walk), :up).marks().map(mark => "{mark}").join(" ")
 }
 
 test "a skipped tree is unmeasured, and the others keep their places" {
@@ -58,7 +52,7 @@ test "sizes that fit a slow row one way and a fast row another go to neither" {
 }
 
 test "a row that's usually walked down is aligned from the top" {
-  pasts = pasts_of("20 45 31 60 38")
+  pasts = tally.parse_row("20 45 31 60 38").map(mark => seen(mark))
   text = each("43 65 50 25", "25 50 65 43")
   expect read(pasts, tally.parse_row(text), :down).marks() == tally.parse_row("25 50 ? 65 43")
 }
@@ -129,7 +123,7 @@ test "a short walk is turned round just when no reading the usual way comes clos
   now: [Close; 4],
   usual: Direction,
 ) {
-  pasts = pasts_of(before.map(extra => "{30 + extra}").join(" "))
+  pasts = before.map(extra => seen(:girth(30 + extra)))
   entries = now.map(extra => Mark.girth(38 + extra))
   as_usual = lowest_cost_along(in_walking_order(pasts, usual), entries)
   turned = costs.reversal + lowest_cost_along(in_walking_order(pasts, usual.opposite()), entries)

@@ -1,20 +1,15 @@
 import ./book { SavedRow, Walk }
+import ./helpers { reasons, row_of }
 
-// The walks are in consecutive years from 2024.
-fn row_of(number: Int, spot_count: book.SpotCount, tallies: [Str]) -> Row {
-  walks = List.filled_by(tallies.size, index => Walk { year: 2024 + index, tally: tallies[index] })
-  Row.read(number, SavedRow { spot_count, walks })
-}
-
-expect text([row_of(1, 3, [])]) == "No walks are saved yet.\n"
+expect text([row_of(3, [])]) == "No walks are saved yet.\n"
 
 test "one walk is enough for a report" {
-  expect text([row_of(1, 1, ["20"])])
+  expect text([row_of(1, ["20"])])
     == "Row 1\ntree  2024\n   1    20\n\n{key}\nNo row needs walking again.\n"
 }
 
 test "each tree has a line, and each year a column" {
-  expect text([row_of(1, 3, ["20 x 60", "25 45 65"]), row_of(2, 2, ["g 43", "g 84"])]) == """
+  expect text([row_of(3, ["20 x 60", "25 45 65"]), row_of(2, ["g 43", "g 84"], number: 2)]) == """
     Row 1
     tree  2024  2025
        1    20    25
@@ -37,16 +32,16 @@ test "each tree has a line, and each year a column" {
 }
 
 test "a reversed row is remarked on" {
-  expect text([row_of(1, 3, ["20 40 60", "65 45 25"])]).contains("2025: walked the other way\n")
+  expect text([row_of(3, ["20 40 60", "65 45 25"])]).contains("2025: walked the other way\n")
 }
 
 test "a row isn't said to have been reversed while its direction is in doubt" {
-  expect not text([row_of(1, 4, ["30 32 34 36", "41 39 38"])]).contains("the other way")
-  expect not text([row_of(1, 4, ["30 60 34 g", "39 65 35"])]).contains("the other way")
+  expect not text([row_of(4, ["30 32 34 36", "41 39 38"])]).contains("the other way")
+  expect not text([row_of(4, ["30 60 34 g", "39 65 35"])]).contains("the other way")
 }
 
 test "every entry that fits no tree is listed, in an early or a reversed walk too" {
-  row = row_of(1, 5, ["20 45 x", "20 45 31 60 38", "43 65 65 36 50 50 25"])
+  row = row_of(5, ["20 45 x", "20 45 31 60 38", "43 65 65 36 50 50 25"])
   expect text([row]) == """
     Row 1
     tree  2024  2025  2026
@@ -64,11 +59,6 @@ test "every entry that fits no tree is listed, in an early or a reversed walk to
       row 1: 2 sizes not placed
 
     """
-}
-
-fn reasons(spot_count: book.SpotCount, tallies: [Str]) -> Text {
-  latest = row_of(1, spot_count, tallies).visits.last() else panic("there's at least one tally")
-  reasons_to_walk_again(latest).join("; ")
 }
 
 test "a row is worth walking again if a tree has no size that can be trusted" {
@@ -102,7 +92,7 @@ test "nor does it when that stump is all that was ever entered for the spot" {
 }
 
 test "a faultless walk of fast-growing trees is shown as it was typed" {
-  row = row_of(1, 6, ["14 19 22 26 17 24", "31 36 38 43 34 41", "47 53 55 60 50 58"])
+  row = row_of(6, ["14 19 22 26 17 24", "31 36 38 43 34 41", "47 53 55 60 50 58"])
   expect text([row]) == """
     Row 1
     tree  2024  2025  2026
@@ -120,7 +110,7 @@ test "a faultless walk of fast-growing trees is shown as it was typed" {
 }
 
 test "a skipped tree is found in a fast row" {
-  expect text([row_of(1, 5, ["20 45 31 60 38", "38 63 78 56"])]) == """
+  expect text([row_of(5, ["20 45 31 60 38", "38 63 78 56"])]) == """
     Row 1
     tree  2024  2025
        1    20    38
@@ -137,8 +127,8 @@ test "a skipped tree is found in a fast row" {
 }
 
 test "each row has its own limit, and a fast one that was reversed is turned round" {
-  slow = row_of(1, 4, ["20 45 31 60", "25 50 48 65"])
-  fast = row_of(2, 5, ["20 45 31 60 38", "56 78 49 63 38"])
+  slow = row_of(4, ["20 45 31 60", "25 50 48 65"])
+  fast = row_of(5, ["20 45 31 60 38", "56 78 49 63 38"], number: 2)
   expect text([slow, fast]) == """
     Row 1
     tree  2024  2025
@@ -164,8 +154,8 @@ test "each row has its own limit, and a fast one that was reversed is turned rou
 }
 
 test "a stump in a fast row may have a large sprout, but not a mature tree" {
-  sprouted = row_of(1, 5, ["20 x 31 60 38", "38 29 49 78 56"])
-  mature = row_of(2, 5, ["20 x 31 60 38", "38 30 49 78 56"])
+  sprouted = row_of(5, ["20 x 31 60 38", "38 29 49 78 56"])
+  mature = row_of(5, ["20 x 31 60 38", "38 30 49 78 56"], number: 2)
   expect text([sprouted, mature]) == """
     Row 1
     tree  2024  2025
@@ -211,7 +201,7 @@ test "a gain is spread over the years between two walks" {
 }
 
 test "mature trees are doubted if one of them was last year's stump" {
-  expect text([row_of(1, 4, ["20 45 45 70", "25 x 75", "30 55 55 80"])]) == """
+  expect text([row_of(4, ["20 45 45 70", "25 x 75", "30 55 55 80"])]) == """
     Row 1
     tree  2024  2025  2026
        1    20    25    30
@@ -229,10 +219,10 @@ test "mature trees are doubted if one of them was last year's stump" {
 
 test "a sprout or a stump leaves room for last year's stump, and an unplaced g needs none" {
   rows = [
-    row_of(1, 4, ["60 20 20 90", "65 x 95", "70 29 30 100"]),
-    row_of(2, 4, ["90 20 20 60", "95 x 65", "100 30 30 70"]),
-    row_of(3, 4, ["60 20 20 90", "65 x 95", "70 x 30 100"]),
-    row_of(4, 4, ["90 20 20 60", "95 g 65", "100 30 30 70"]),
+    row_of(4, ["60 20 20 90", "65 x 95", "70 29 30 100"]),
+    row_of(4, ["90 20 20 60", "95 x 65", "100 30 30 70"], number: 2),
+    row_of(4, ["60 20 20 90", "65 x 95", "70 x 30 100"], number: 3),
+    row_of(4, ["90 20 20 60", "95 g 65", "100 30 30 70"], number: 4),
   ]
 
   expect text(rows) == """
@@ -276,7 +266,7 @@ test "a sprout or a stump leaves room for last year's stump, and an unplaced g n
 }
 
 test "each unplaced stump needs a spot of its own" {
-  row = row_of(1, 5, ["20 45 45 45 70", "25 x x 75", "30 55 x 55 80"])
+  row = row_of(5, ["20 45 45 45 70", "25 x x 75", "30 55 x 55 80"])
   expect text([row]) == """
     Row 1
     tree  2024  2025  2026
@@ -295,7 +285,7 @@ test "each unplaced stump needs a spot of its own" {
 }
 
 test "a stretch follows a reversed walk, and a possible stump may have unlikely growth too" {
-  row = row_of(1, 6, ["90 45 45 70 20 33", "38 25 75 x 95", "100 55 155 80 30 43"])
+  row = row_of(6, ["90 45 45 70 20 33", "38 25 75 x 95", "100 55 155 80 30 43"])
   expect text([row]) == """
     Row 1
     tree  2024  2025  2026
@@ -317,8 +307,8 @@ test "a stretch follows a reversed walk, and a possible stump may have unlikely 
 
 test "an unplaced stump counts only in the very next year" {
   rows = [
-    row_of(1, 4, ["20 45 45 70", "25 x 75", "30 55 55 80", "35 60 60 85"]),
-    row_of(2, 4, ["70 45 45 20", "75 x 25", "", "85 60 60 35"]),
+    row_of(4, ["20 45 45 70", "25 x 75", "30 55 55 80", "35 60 60 85"]),
+    row_of(4, ["70 45 45 20", "75 x 25", "", "85 60 60 35"], number: 2),
   ]
 
   expect text(rows) == """
