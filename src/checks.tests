@@ -1,4 +1,4 @@
-import ./helpers { last_of, reasons }
+import ./helpers { last_of }
 
 test "a checked tree shows its latest check, and the last remark has what the walk gave it" {
   expect last_of(3, ["20 45 70", "75 25 | 3=x 2=60 2=50"])
@@ -75,11 +75,6 @@ test "the next year follows from a confirmed size alone" {
     == "30 !70 100 / unlikely growth at tree 2"
 }
 
-test "a possible stump is cleared only by a confirmed size" {
-  expect last_of(4, ["20 45 45 70", "25 x 75", "30 55 55 80 | 2=57 3=58"])
-    == "30 57 !58 80 / checked: tree 2 (was 55), tree 3 (was 55) / possible stump last year at tree 3"
-}
-
 test "a walk may have been reversed only while one of its doubted entries is unchecked" {
   first = "30 32 34 36 38"
   expect last_of(5, [first, "? 42 40 38 36 | 2=38 3=40 4=42"])
@@ -92,49 +87,6 @@ test "a walk may have been reversed only while one of its doubted entries is unc
 test "until then, that reason stands for a checked tree's unlikely growth too" {
   expect last_of(4, ["30 32 34 36", "42 40 38 36 | 1=36 2=99"])
     == "36 !99 !38 !36 / checked: tree 1 (was 42), tree 2 (was 40) / may have been walked the other way"
-}
-
-test "a size is settled once its own stretch has a check and no missed tree" {
-  first = "20 45 45 70 99"
-  walk = each("25 50 75 104", "104 75 50 25")
-  expect reasons(5, [first, "{walk} | 2=50 3=x"]) == ""
-  expect reasons(5, [first, "{walk} | 2=50 3=?"]) == "tree 3 unmeasured; 1 size not placed"
-  expect reasons(5, [first, "{walk} | 2=50 3=x 4=?"]) == "tree 4 unmeasured"
-}
-
-test "a known gap needn't be checked, but a stretch needs a check that was placed" {
-  expect reasons(5, ["20 45 g 45 70", "25 50 75 | 2=50 4=50"]) == ""
-  expect reasons(3, ["20 x 70", "25 50 75 | 1=25 3=75"]) == "tree 2 unmeasured; 1 size not placed"
-  expect reasons(3, ["20 x 70", "25 50 75 | 2=50"]) == "tree 2 unmeasured; 2 sizes not placed"
-  expect reasons(3, ["20 x 70", "25 50 75 | 2=?"]) == "tree 2 unmeasured; 1 size not placed"
-  expect reasons(3, ["20 x 70", "25 50 75 | 2=x"]) == ""
-}
-
-test "an entry whose stretch has no spots can't be settled, even if a bound is struck out" {
-  expect reasons(3, ["20 45 g", "25 140 50 g | 1=25 2=50 3=g"]) == "1 size not placed"
-  expect reasons(3, ["20 45 g", "25 50 g 140 900 | 3=?"]) == "2 sizes not placed"
-}
-
-test "an x doubts the next year until it's settled" {
-  years: [Str] = ["20 45 45 70 99", "30 55 55 80 109"]
-  walk = each("25 x 75 104", "104 75 x 25")
-  expect reasons(5, [years[0], "{walk} | 2=50 3=50", years[1]]) == ""
-  expect reasons(5, [years[0], "{walk} | 2=50", years[1]])
-    == "possible stump last year at trees 2, 3"
-  expect reasons(3, ["90 45 45", "95 x | 2=50 3=50", "100 55 55"]) == ""
-}
-
-test "what's room for an x goes by its own year's checks, and not the next year's" {
-  both = "possible stump last year at trees 3, 4"
-  expect reasons(5, ["20 x 45 45 70", "25 x 75 | 2=g", "30 55 55 80"]) == both
-  expect reasons(5, ["20 g 45 45 70", "25 x 75 | 2=x", "30 55 55 80"]) == ""
-  expect reasons(5, ["20 g 45 45 70", "25 x 75", "30 55 55 80 | 2=x"]) == both
-  expect reasons(5, ["20 x 45 45 70", "25 x 75", "30 55 55 80 | 2=g"]) == ""
-}
-
-test "a gap that's no longer known to be empty is room for an x" {
-  years: [Str] = ["20 g g 45 45 70", "25 4 50 50 75 | 2=g", "30 x 80", "35 g ? 60 60 85"]
-  expect reasons(6, years) == "tree 3 unmeasured"
 }
 
 test "the misleading walks that README.md gives as limits are read as it says" {

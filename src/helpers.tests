@@ -6,6 +6,8 @@ import ./pasts { Past }
 import ./report
 import ./tally { Mark }
 
+pub const key = "Girths are in cm. x stump, g gap, ? unmeasured, ! doubtful\n"
+
 // Returns the past of a spot that has had one entry. A ? leaves nothing known.
 pub fn seen(mark: Mark, years_ago: YearsAgo = 1) -> Past {
   if mark == :unmeasured { return Past {} }

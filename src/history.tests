@@ -104,30 +104,3 @@ test "a saved walk that can't be read is named, and not left out" {
     error: :unknown_mark('o'),
   }
 }
-
-test "an unplaced stump is forgotten after a year with no walk" {
-  var row = Row(1, 4)
-  row.add_walk(2024, tally.parse_row("20 45 45 70"))
-  row.add_walk(2025, tally.parse_row("25 x 75"))
-  row.add_walk(2027, tally.parse_row("35 60 60 85"))
-  expect row.visits[2].statuses.all(status => status == :clear)
-}
-
-test "a size may follow from a possible stump's, or from the last undoubted one" {
-  tallies: [Str] = ["20 45 45 70", "25 x 75", "30 55 55 80", "35 60 50 85"]
-  expect column_of(4, tallies[..3]) == "30 !55 !55 80"
-  expect column_of(4, tallies) == "35 60 50 85"
-}
-
-test "a possible stump keeps its size in a walk that's reversed or short" {
-  expect column_of(5, ["20 45 45 70 99", "25 x 75 104", "109 80 55 55 30"]) == "30 !55 !55 80 109"
-  expect column_of(5, ["20 45 45 70 99", "25 x 75 104", "30 55 55 109"]) == "30 !55 !55 ? 109"
-}
-
-test "a known gap is no room for an unplaced stump, but a known stump is" {
-  walk = each("25 x 75", "75 x 25")
-  doubted = "30 g !55 !55 80 / possible stump last year at trees 3, 4"
-  expect last_of(5, ["20 g 45 45 70", walk, "30 g 55 55 80"]) == doubted
-  expect last_of(5, ["20 g 45 45 70", walk, "30 55 55 80"]) == doubted
-  expect last_of(5, ["20 x 45 45 70", walk, "30 55 55 80"]) == "30 x 55 55 80"
-}

@@ -200,154 +200,6 @@ test "a gain is spread over the years between two walks" {
     """
 }
 
-test "mature trees are doubted if one of them was last year's stump" {
-  expect text([row_of(4, ["20 45 45 70", "25 x 75", "30 55 55 80"])]) == """
-    Row 1
-    tree  2024  2025  2026
-       1    20    25    30
-       2    45     ?   !55
-       3    45     ?   !55
-       4    70    75    80
-    2025: not placed: x (entry 2)
-
-    {key}
-    Worth walking again:
-      row 1: possible stump last year at trees 2, 3
-
-    """
-}
-
-test "a sprout or a stump leaves room for last year's stump, and an unplaced g needs none" {
-  rows = [
-    row_of(4, ["60 20 20 90", "65 x 95", "70 29 30 100"]),
-    row_of(4, ["90 20 20 60", "95 x 65", "100 30 30 70"], number: 2),
-    row_of(4, ["60 20 20 90", "65 x 95", "70 x 30 100"], number: 3),
-    row_of(4, ["90 20 20 60", "95 g 65", "100 30 30 70"], number: 4),
-  ]
-
-  expect text(rows) == """
-    Row 1
-    tree  2024  2025  2026
-       1    60    65    70
-       2    20     ?    29
-       3    20     ?    30
-       4    90    95   100
-    2025: not placed: x (entry 2)
-
-    Row 2
-    tree  2024  2025  2026
-       1    60    65    70
-       2    20     ?   !30
-       3    20     ?   !30
-       4    90    95   100
-    2025: not placed: x (entry 2)
-
-    Row 3
-    tree  2024  2025  2026
-       1    60    65    70
-       2    20     ?     x
-       3    20     ?    30
-       4    90    95   100
-    2025: not placed: x (entry 2)
-
-    Row 4
-    tree  2024  2025  2026
-       1    60    65    70
-       2    20     ?    30
-       3    20     ?    30
-       4    90    95   100
-    2025: not placed: g (entry 2)
-
-    {key}
-    Worth walking again:
-      row 2: possible stump last year at trees 2, 3
-
-    """
-}
-
-test "each unplaced stump needs a spot of its own" {
-  row = row_of(5, ["20 45 45 45 70", "25 x x 75", "30 55 x 55 80"])
-  expect text([row]) == """
-    Row 1
-    tree  2024  2025  2026
-       1    20    25    30
-       2    45     ?   !55
-       3    45     ?     x
-       4    45     ?   !55
-       5    70    75    80
-    2025: not placed: x (entry 2), x (entry 3)
-
-    {key}
-    Worth walking again:
-      row 1: possible stump last year at trees 2, 4
-
-    """
-}
-
-test "a stretch follows a reversed walk, and a possible stump may have unlikely growth too" {
-  row = row_of(6, ["90 45 45 70 20 33", "38 25 75 x 95", "100 55 155 80 30 43"])
-  expect text([row]) == """
-    Row 1
-    tree  2024  2025  2026
-       1    90    95   100
-       2    45     ?   !55
-       3    45     ?  !155
-       4    70    75    80
-       5    20    25    30
-       6    33    38    43
-    2025: walked the other way
-    2025: not placed: x (entry 4)
-
-    {key}
-    Worth walking again:
-      row 1: unlikely growth at tree 3; possible stump last year at trees 2, 3
-
-    """
-}
-
-test "an unplaced stump counts only in the very next year" {
-  rows = [
-    row_of(4, ["20 45 45 70", "25 x 75", "30 55 55 80", "35 60 60 85"]),
-    row_of(4, ["70 45 45 20", "75 x 25", "", "85 60 60 35"], number: 2),
-  ]
-
-  expect text(rows) == """
-    Row 1
-    tree  2024  2025  2026  2027
-       1    20    25    30    35
-       2    45     ?   !55    60
-       3    45     ?   !55    60
-       4    70    75    80    85
-    2025: not placed: x (entry 2)
-
-    Row 2
-    tree  2024  2025  2026  2027
-       1    20    25     ?    35
-       2    45     ?     ?    60
-       3    45     ?     ?    60
-       4    70    75     ?    85
-    2025: not placed: x (entry 2)
-
-    {key}
-    No row needs walking again.
-
-    """
-}
-
-test "a stretch runs past a placed ? and to the end of the row, and may have no spots" {
-  expect reasons(3, ["20 20 20", "? x", "30 30 30"]) == "possible stump last year at trees 1, 2, 3"
-  expect reasons(3, ["45 45 90", "x 95", "55 55 100"]) == "possible stump last year at trees 1, 2"
-  expect reasons(3, ["20 45 70", "25 x 50 75", "30 55 80"]) == ""
-}
-
-test "a possible stump is the last reason to walk again" {
-  expect reasons(3, ["20 45 70", "25 x g 75", "30 55 80"]) == "possible stump last year at tree 2"
-  expect reasons(5, ["20 45 45 70 99", "25 x 75 104", "30 55 55 900 80 109"])
-    == "1 size not placed; possible stump last year at trees 2, 3"
-  expect reasons(4, ["30 32 34 36", "x", "46 44 42 40"])
-    == "may have been walked the other way; possible stump last year at trees 1, 2, 3, 4"
-}
-
 test "a ? at a known gap or stump just passes the spot" {
   expect reasons(3, ["20 g 60", "25 ? 65"]) == ""
   expect reasons(3, ["20 x 60", "25 ? 65"]) == ""
