@@ -1,9 +1,15 @@
-import ./helpers { seen }
+import ./helpers { column_of, key, row_of, seen }
+import ./report
 
 // Places a walk of a row that's usually walked up, and returns its marks from the bottom.
 fn placed(last_year: Str, walk: Str) -> Text {
   pasts = tally.parse_row(last_year).map(mark => seen(mark))
   read(pasts, tally.parse_row(walk), :up).marks().map(mark => "{mark}").join(" ")
+}
+
+test "a first walk is read by position if it has an entry for every spot" {
+  expect column_of(4, ["31 x g ?"]) == "31 x g ?"
+  expect column_of(4, ["31 x g"]) == "? ? ? ?"
 }
 
 test "a skipped tree is unmeasured, and the others keep their places" {
@@ -24,6 +30,12 @@ test "a ? says which tree was passed, in a walk that leaves out a gap too" {
   expect placed("30 g 30 30", "35 ? 36") == "35 ? ? 36"
 }
 
+test "a ? at a known gap or stump moves no size, and doubts none" {
+  expect column_of(3, ["20 40 g", "25 58 ?"]) == "25 !58 ?"
+  expect column_of(4, ["18 g 25 28", "21 ? 32 310"]) == "21 ? 32 !310"
+  expect column_of(5, ["22 20 27 x x", "28 27 42 ? ?"]) == "28 27 42 ? ?"
+}
+
 test "a new stump takes the place of the tree that's missing" {
   expect placed("20 45 31 60 38", "25 x 36 43") == "25 x 36 ? 43"
 }
@@ -40,6 +52,23 @@ test "skips and reversals are lined up at any pace up to 24 cm a year" {
   expect placed("20 45 31 60 38", "{a} {b} {d} {e}") == "{a} {b} ? {d} {e}"
   expect placed("20 45 31 60 38", "{e} {d} {c} {b} {a}") == "{a} {b} {c} {d} {e}"
   expect placed("20 45 31 60 38", "{e} {d} {b} {a}") == "{a} {b} ? {d} {e}"
+}
+
+test "a skipped tree is found in a fast row" {
+  expect report.text([row_of(5, ["20 45 31 60 38", "38 63 78 56"])]) == """
+    Row 1
+    tree  2024  2025
+       1    20    38
+       2    45    63
+       3    31     ?
+       4    60    78
+       5    38    56
+
+    {key}
+    Worth walking again:
+      row 1: tree 3 unmeasured
+
+    """
 }
 
 test "one size can't show that a row is fast" {

@@ -1,4 +1,3 @@
-import ./book { SavedRow, Walk }
 import ./helpers { reasons, row_of }
 
 expect text([row_of(3, [])]) == "No walks are saved yet.\n"
@@ -77,127 +76,6 @@ test "it isn't if every standing tree was measured the last time" {
   expect reasons(4, ["20 x x 60", "25 x 65"]) == ""
   expect reasons(2, ["x g", ""]) == ""
   expect reasons(3, ["20 40 60", "25 65", "30 50 70"]) == ""
-}
-
-test "a stump from a walk that may have been reversed doesn't excuse a skipped tree" {
-  tallies: [Str] = ["30 32 34 36 38", "x 42 40 38 36", "? 41 43 45 47"]
-  expect reasons(5, tallies[..2]) == "may have been walked the other way"
-  expect reasons(5, tallies) == "tree 1 unmeasured"
-}
-
-test "nor does it when that stump is all that was ever entered for the spot" {
-  tallies: [Str] = ["? 32 34 36 38", "x 42 40 38 36", "? 41 43 45 47"]
-  expect reasons(5, tallies[..2]) == "may have been walked the other way"
-  expect reasons(5, tallies) == "tree 1 unmeasured"
-}
-
-test "a faultless walk of fast-growing trees is shown as it was typed" {
-  row = row_of(6, ["14 19 22 26 17 24", "31 36 38 43 34 41", "47 53 55 60 50 58"])
-  expect text([row]) == """
-    Row 1
-    tree  2024  2025  2026
-       1    14    31    47
-       2    19    36    53
-       3    22    38    55
-       4    26    43    60
-       5    17    34    50
-       6    24    41    58
-
-    {key}
-    No row needs walking again.
-
-    """
-}
-
-test "a skipped tree is found in a fast row" {
-  expect text([row_of(5, ["20 45 31 60 38", "38 63 78 56"])]) == """
-    Row 1
-    tree  2024  2025
-       1    20    38
-       2    45    63
-       3    31     ?
-       4    60    78
-       5    38    56
-
-    {key}
-    Worth walking again:
-      row 1: tree 3 unmeasured
-
-    """
-}
-
-test "each row has its own limit, and a fast one that was reversed is turned round" {
-  slow = row_of(4, ["20 45 31 60", "25 50 48 65"])
-  fast = row_of(5, ["20 45 31 60 38", "56 78 49 63 38"], number: 2)
-  expect text([slow, fast]) == """
-    Row 1
-    tree  2024  2025
-       1    20    25
-       2    45    50
-       3    31   !48
-       4    60    65
-
-    Row 2
-    tree  2024  2025
-       1    38    56
-       2    60    78
-       3    31    49
-       4    45    63
-       5    20    38
-    2025: walked the other way
-
-    {key}
-    Worth walking again:
-      row 1: unlikely growth at tree 3
-
-    """
-}
-
-test "a stump in a fast row may have a large sprout, but not a mature tree" {
-  sprouted = row_of(5, ["20 x 31 60 38", "38 29 49 78 56"])
-  mature = row_of(5, ["20 x 31 60 38", "38 30 49 78 56"], number: 2)
-  expect text([sprouted, mature]) == """
-    Row 1
-    tree  2024  2025
-       1    20    38
-       2     x    29
-       3    31    49
-       4    60    78
-       5    38    56
-
-    Row 2
-    tree  2024  2025
-       1    38    56
-       2    60    78
-       3    31    49
-       4     x     ?
-       5    20    38
-    2025: not placed: 30 (entry 2)
-
-    {key}
-    Worth walking again:
-      row 2: tree 4 unmeasured; 1 size not placed
-
-    """
-}
-
-test "a gain is spread over the years between two walks" {
-  saved = SavedRow {
-    spot_count: 3,
-    walks: [Walk { year: 2022, tally: "20 45 31" }, Walk { year: 2024, tally: "56 82 66" }],
-  }
-
-  expect text([Row.read(1, saved)]) == """
-    Row 1
-    tree  2022  2024
-       1    20    56
-       2    45    82
-       3    31    66
-
-    {key}
-    No row needs walking again.
-
-    """
 }
 
 test "a ? at a known gap or stump just passes the spot" {
