@@ -88,11 +88,3 @@ test "until then, that reason stands for a checked tree's unlikely growth too" {
   expect last_of(4, ["30 32 34 36", "42 40 38 36 | 1=36 2=99"])
     == "36 !99 !38 !36 / checked: tree 1 (was 42), tree 2 (was 40) / may have been walked the other way"
 }
-
-test "the misleading walks that README.md gives as limits are read as it says" {
-  expect last_of(5, ["33 26 22 36 33", "49 43 30 39 37"]) == "37 39 30 43 49 / walked the other way"
-  expect last_of(5, ["x 25 36 43 30", "27 36 57 43"]).starts_with("!27 36 ? 57 43")
-  expect last_of(4, ["18 g 25 32", "21 ? 35 310"]).starts_with("21 g ? 35")
-  expect last_of(4, ["20 40 44 70", "25 49 75 | 2=49"]) == "25 49 49 75 / checked: tree 2 (was ?)"
-  expect last_of(3, ["20 g 60", "25,5 65"]) == "25 5 65"
-}

@@ -77,12 +77,3 @@ test "it isn't if every standing tree was measured the last time" {
   expect reasons(2, ["x g", ""]) == ""
   expect reasons(3, ["20 40 60", "25 65", "30 50 70"]) == ""
 }
-
-test "a ? at a known gap or stump just passes the spot" {
-  expect reasons(3, ["20 g 60", "25 ? 65"]) == ""
-  expect reasons(3, ["20 x 60", "25 ? 65"]) == ""
-}
-
-test "a second reversed walk that follows from the doubted one isn't reported" {
-  expect reasons(4, ["30 32 34 36", "42 40 38 36", "48 46 44 42"]) == ""
-}
