@@ -20,7 +20,7 @@ test "a ? that was typed, and a row that wasn't walked, keep their ? for that ye
   expect line_of(row_of(3, ["20 g 60", year, "30 70"]), 2) == "g ? g"
 }
 
-test "so does the stretch of a size that wasn't placed, settled or not" {
+test "nothing is carried over in the stretch of a size that wasn't placed, settled or not" {
   first = "20 g g 60 x 90"
   why = "trees 2, 3 unmeasured; 1 size not placed"
   expect last_of(6, [first, "25 4 65 95"]) == "25 ? ? 65 x 95 / not placed: 4 (entry 2) / {why}"
@@ -64,13 +64,13 @@ test "growth from a gap counts from the last year in which it was carried over" 
   expect last_of(4, years + ["40 60 60 80 | 2=60"]) == "40 60 60 80 / checked: tree 2 (was 60)"
 }
 
-test "a year in which it kept its ? is still a year to grow in" {
+test "a year in which a gap kept its ? is still a year for a seedling to grow in" {
   years: [Str] = ["70 g 110", "75 115", each("80 ? 120", "", "80 120 | 2=?")]
   expect last_of(3, years + ["85 30 125"]) == "85 30 125"
   expect last_of(3, years + ["85 31 125"]) == "85 !31 125 / unlikely growth at tree 2"
 }
 
-test "a later size may follow from that doubted one, or from the last carried gap" {
+test "a size may follow from a sudden one that was doubted, or from the last carried gap" {
   years: [Str] = ["70 g 110", "75 115", "80 120", "85 40 125"]
   girth = each(30, 31, 37, 38)
   expect line_of(row_of(3, years + ["90 {girth} 130"]), 2)

@@ -58,7 +58,7 @@ test "a size is confirmed within 2 cm of the walk's, or of the check that it rep
   expect is_doubted("25 ? 95 | 2=50 2={girth}") == (girth is 47 | 53)
 }
 
-test "only the check that it replaced counts, and only that tree's" {
+test "a check isn't confirmed by another tree's, or by one before the check that it replaced" {
   expect is_doubted("25 ? 95 | 2=50 2={each("40", "?", "x")} 2=50")
   expect is_doubted("25 ? 95 | 1=50 2=50 1=25")
   expect not is_doubted("25 50 95 | 2=40 2=50")
@@ -84,7 +84,7 @@ test "a walk may have been reversed only while one of its doubted entries is unc
     .ends_with("/ unlikely growth at tree 5")
 }
 
-test "until then, that reason stands for a checked tree's unlikely growth too" {
+test "while a walk may have been reversed, that reason covers a checked tree's unlikely growth" {
   expect last_of(4, ["30 32 34 36", "42 40 38 36 | 1=36 2=99"])
     == "36 !99 !38 !36 / checked: tree 1 (was 42), tree 2 (was 40) / may have been walked the other way"
 }

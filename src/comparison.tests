@@ -15,7 +15,7 @@ test "the readers agree on complete walks, even one with a mistyped size" {
     == "The old reader agrees on every tree.\n"
 }
 
-test "they agree on a faultless walk of fast-growing trees" {
+test "the readers agree on a faultless walk of fast-growing trees" {
   row = SavedRow {
     spot_count: 6,
     walks: [
@@ -28,7 +28,7 @@ test "they agree on a faultless walk of fast-growing trees" {
   expect text([row]) == "The old reader agrees on every tree.\n"
 }
 
-test "each tree on which they differ has a line" {
+test "each tree on which the readers differ has a line" {
   expect text([saved("20 40 60", "25 65"), saved("20 40 60", "65 45 25")]) == """
     row  year  tree  old  new
       1  2025     2   65    ?
@@ -50,11 +50,11 @@ test "a stump or a gap that's carried over is given as new, whatever the old rea
       """
 }
 
-test "it lists just the trees that don't have the entry at their position" (lot: Woodlot) {
+test "compare lists just the trees that don't have the entry at their position" (lot: Woodlot) {
   expect_differences_listed(lot.saved())
 }
 
-test "it gives a checked tree's check as new" (lot: Woodlot, rechecks: Rechecks) {
+test "compare gives a checked tree's check as new" (lot: Woodlot, rechecks: Rechecks) {
   expect_differences_listed(rechecks.added_to(lot.saved()))
 }
 

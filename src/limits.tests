@@ -31,7 +31,7 @@ test "beside a mistyped size, a ? that was typed for a gap can go to the next tr
   expect last_of(4, ["18 g 25 32", "21 ? 35 310"]).starts_with("21 g ? 35")
 }
 
-test "a missed tree can have its neighbour's size, and keeps it when that one is checked" {
+test "a missed tree can have its neighbour's size, and keeps it when the neighbour is checked" {
   expect last_of(4, ["20 40 44 70", "25 49 75 | 2=49"]) == "25 49 49 75 / checked: tree 2 (was ?)"
 }
 

@@ -165,7 +165,7 @@ test "the report shows each entry once, in order, and nothing that wasn't typed"
   expect_faithful_report(lot.saved())
 }
 
-test "it does so for a long row with many years and many strays" {
+test "the report shows each entry of a long row with many years and many strays" {
   walks = List.filled_by(40, age => {
     girths = List.filled_by(120, stop => "{stop * 37 % 101 + 5 * age}")
     strays: List<Text> = List.filled(age, "9000")
@@ -263,14 +263,14 @@ test "the rows to walk again are just those whose tables show a reason" (lot: Wo
   expect_rows_listed(lot.saved())
 }
 
-test "the report is as faithful and lists the right rows among stumps that can't be placed" (
+test "among unplaced stumps, the report shows all that was typed and lists the right rows" (
   coppice: Coppice,
 ) {
   expect_faithful_report(coppice.saved())
   expect_rows_listed(coppice.saved())
 }
 
-test "with checks too, the report shows all that was typed and lists the right rows" (
+test "with checks, the report shows all that was typed and lists the right rows" (
   lot: Woodlot,
   coppice: Coppice,
   rechecks: Rechecks,

@@ -70,7 +70,7 @@ test "a row is worth walking again if a tree has no size that can be trusted" {
   expect reasons(4, ["30 32 34 36", "42 40 38 36"]) == "may have been walked the other way"
 }
 
-test "it isn't if every standing tree was measured the last time" {
+test "a row isn't worth walking again if every standing tree was measured the last time" {
   expect reasons(3, ["20 40 60", "65 45 25"]) == ""
   expect reasons(4, ["20 x g 60", "25 65"]) == ""
   expect reasons(4, ["20 x x 60", "25 x 65"]) == ""

@@ -21,7 +21,7 @@ test "a complete walk that fits better reversed is doubted, and doesn't spoil th
   expect column_of(4, ["30 32 34 36", "42 40 38 36", "39 41 43 45"]) == "39 41 43 45"
 }
 
-test "it isn't doubted if it fits only a little better reversed" {
+test "a complete walk isn't doubted if it fits only a little better reversed" {
   expect column_of(3, ["30 32 34", "40 38 36"]) == "40 38 36"
   expect column_of(3, ["30 32 35", "41 38 36"]) == "!41 !38 !36"
 }
@@ -32,7 +32,7 @@ test "a stump from a walk that may have been reversed doesn't excuse a skipped t
   expect reasons(5, tallies) == "tree 1 unmeasured"
 }
 
-test "nor does it when that stump is all that was ever entered for the spot" {
+test "a doubted stump doesn't excuse a skipped tree, even as the spot's only entry" {
   tallies: [Str] = ["? 32 34 36 38", "x 42 40 38 36", "? 41 43 45 47"]
   expect reasons(5, tallies[..2]) == "may have been walked the other way"
   expect reasons(5, tallies) == "tree 1 unmeasured"

@@ -33,14 +33,14 @@ test "a stump where a size wasn't placed is a missed tree until it gets an entry
   expect last_of(3, years + [each("35 x 75", "35 75 | 2=x"), "40 80"]) == "40 x 80"
 }
 
-test "so is each spot of a stretch with more such sizes than spots that may have a tree" {
+test "a stretch with more unplaced sizes than possible trees makes a missed tree of each spot" {
   first = "20 45 g 45 70"
   expect last_of(5, [first, "25 50 75", "30 55 55 80"]) == "30 55 g 55 80"
   expect last_of(4, ["20 g g 60", "25 4 65", "30 70"]) == "30 ? ? 70 / trees 2, 3 unmeasured"
   expect last_of(4, ["20 g g 60", "25 4 65 | 2=g", "30 70"]) == "30 g ? 70 / tree 3 unmeasured"
 }
 
-test "a spot that's missed for that is room for the next year's size" {
+test "a gap that an unplaced size made a missed tree of is room for the next year's size" {
   years: [Str] = ["50 g g g 90", "55 4 95 | 4=g", "60 9 100", "65 105"]
   expect last_of(5, years[..3]).ends_with("trees 2, 3 unmeasured; 1 size not placed")
   expect last_of(5, years) == "65 ? ? g 105 / trees 2, 3 unmeasured"

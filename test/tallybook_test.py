@@ -22,7 +22,7 @@ class Reading(unittest.TestCase):
     def test_marks_need_no_spaces(self):
         self.assertEqual(tallybook.parse_row("31,28X35 g?0"), [31, 28, "x", 35, "g", "?", 0])
 
-    def test_anything_else_is_refused(self):
+    def test_anything_but_a_size_or_a_mark_is_refused(self):
         for text in ["31.5", "-3", "tree", "\u0663"]:
             self.assertRaises(TallyError, tallybook.parse_row, text)
 
@@ -210,7 +210,7 @@ class Storing(unittest.TestCase):
         self.file.write_text("rows 2 2\r\n\r\n2024 31 28/40 38\r\n")
         self.assertRaisesRegex(TallyError, "line 3", tallybook.load, self.folder)
 
-    def test_so_is_a_bad_check_though_it_was_cancelled(self):
+    def test_a_bad_check_line_is_named_though_it_was_cancelled(self):
         for line in [
             "2025 row 1 check: 1=30",
             "2024 row 3 check: 1=30",
