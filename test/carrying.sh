@@ -1,7 +1,7 @@
 #!/bin/sh
 # Shows stumps and gaps that were walked past, through the built program and the real Python module.
 set -eu
-. "$(dirname "$0")/checks.sh"
+. "$(dirname "$0")/helpers.sh"
 
 mkdir plot
 

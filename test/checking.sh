@@ -1,7 +1,7 @@
 #!/bin/sh
 # Checks single trees through the built program and the real Python module.
 set -eu
-. "$(dirname "$0")/checks.sh"
+. "$(dirname "$0")/helpers.sh"
 
 woodlot --help
 grep -q '^  check YEAR ROW PAIRS ' out

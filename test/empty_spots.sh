@@ -1,7 +1,7 @@
 #!/bin/sh
 # Reads what's typed at and beside known stumps and gaps, through the built program.
 set -eu
-. "$(dirname "$0")/checks.sh"
+. "$(dirname "$0")/helpers.sh"
 
 mkdir plot
 

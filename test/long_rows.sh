@@ -1,7 +1,7 @@
 #!/bin/sh
 # A row may have 5000 spots and no more, wherever it is in the book and whatever the command.
 set -eu
-. "$(dirname "$0")/checks.sh"
+. "$(dirname "$0")/helpers.sh"
 
 for spots in 1 999 4999 5000; do
   woodlot "lot$spots" init 2 $spots

@@ -1,7 +1,7 @@
 #!/bin/sh
 # Reads a saved book through the built program and the real Python module.
 set -eu
-. "$(dirname "$0")/checks.sh"
+. "$(dirname "$0")/helpers.sh"
 
 # Years may be added in any order, and a row that's walked again takes the place of the first try.
 woodlot lot init 3 2

@@ -1,7 +1,7 @@
 #!/bin/sh
 # Saves walks through the built program and the real Python module.
 set -eu
-. "$(dirname "$0")/checks.sh"
+. "$(dirname "$0")/helpers.sh"
 
 woodlot lot init 3 2
 woodlot lot add 2024 '31 28 x/40'

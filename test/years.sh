@@ -1,7 +1,7 @@
 #!/bin/sh
 # A walk can't be added for a year that hasn't come, by this computer's calendar.
 set -eu
-. "$(dirname "$0")/checks.sh"
+. "$(dirname "$0")/helpers.sh"
 
 this_year=$(date +%Y)
 next_year=$((this_year + 1))
