@@ -54,7 +54,7 @@ Worth walking again:
   row 1: tree 4 unmeasured
 END
 
-# So do a ? that was typed, in a walk or a check, and a row that wasn't walked.
+# Nothing is carried over a ? that was typed, in a walk or a check, or in a row that wasn't walked.
 cat > plot/tallies.txt <<'END'
 rows 3 3 3
 2024: 20 g 60/20 x 60/20 g 60
@@ -88,7 +88,7 @@ Girths are in cm. x stump, g gap, ? unmeasured, ! doubtful
 No row needs walking again.
 END
 
-# So does the stretch of a size that wasn't placed.
+# Nothing is carried over in the stretch of a size that wasn't placed.
 cat > plot/tallies.txt <<'END'
 rows 6
 2024: 20 g g 60 x 90
@@ -134,7 +134,7 @@ Girths are in cm. x stump, g gap, ? unmeasured, ! doubtful
 No row needs walking again.
 END
 
-# It isn't an entry for the remarks, though growth counts from it.
+# What's carried over isn't an entry for the remarks, though growth counts from it.
 cat > plot/tallies.txt <<'END'
 rows 4
 2024: 50 x g 90
@@ -158,7 +158,79 @@ Worth walking again:
   row 1: unlikely growth at tree 2
 END
 
-# What the table shows is given as new.
+# Growth from a gap counts from the last year in which it was carried over.
+cat > plot/tallies.txt <<'END'
+rows 4
+2022: 20 g 40 60
+2023: 25 45 65
+2024: 30 50 70
+2025: 35 55 75
+2026: 40 60 60 80
+END
+woodlot plot report
+diff - out <<'END'
+Row 1
+tree  2022  2023  2024  2025  2026
+   1    20    25    30    35    40
+   2     g     g     g     g   !60
+   3    40    45    50    55    60
+   4    60    65    70    75    80
+
+Girths are in cm. x stump, g gap, ? unmeasured, ! doubtful
+
+Worth walking again:
+  row 1: unlikely growth at tree 2
+END
+
+# Growth doesn't count from a ? that was typed, but does from one that stands for a passed stump.
+cat > plot/tallies.txt <<'END'
+rows 3 3 3 3 3
+2024: 50 g 90/90 g 50/50 g 90/90 x 50/50 g 90
+2025: 55 95/95 55/55 ? 95/95 55/55 95
+2026: 60 15 100/100 16 60/60 16 100/100 30 60/60 16 100
+2026 row 5 check: 2=17
+END
+woodlot plot report
+diff - out <<'END'
+Row 1
+tree  2024  2025  2026
+   1    50    55    60
+   2     g     g    15
+   3    90    95   100
+
+Row 2
+tree  2024  2025  2026
+   1    50    55    60
+   2     g     g   !16
+   3    90    95   100
+
+Row 3
+tree  2024  2025  2026
+   1    50    55    60
+   2     g     ?    16
+   3    90    95   100
+
+Row 4
+tree  2024  2025  2026
+   1    50    55    60
+   2     x     ?   !30
+   3    90    95   100
+
+Row 5
+tree  2024  2025  2026
+   1    50    55    60
+   2     g     g    17
+   3    90    95   100
+2026: checked: tree 2 (was 16)
+
+Girths are in cm. x stump, g gap, ? unmeasured, ! doubtful
+
+Worth walking again:
+  row 2: unlikely growth at tree 2
+  row 4: unlikely growth at tree 2
+END
+
+# compare gives what was carried over as new.
 cat > plot/tallies.txt <<'END'
 rows 3
 2024: 20 g 60

@@ -170,59 +170,6 @@ Worth walking again:
   row 5: may have been walked the other way
 END
 
-# An entry that wasn't placed is settled only by checks in its stretch.
-cat > plot/tallies.txt <<'END'
-rows 4 4 3 3
-2024: 20 45 45 70/70 45 45 20/20 45 70/70 45 20
-2025: 25 50 75/75 50 25/25 50 75 140/
-2025 row 1 check: 3=51 2=50
-2025 row 2 check: 2=50
-2025 row 3 check: 3=75
-2025 row 4 check: 2=50
-END
-woodlot plot report
-diff - out <<'END'
-Row 1
-tree  2024  2025
-   1    20    25
-   2    45    50
-   3    45    51
-   4    70    75
-2025: not placed: 50 (entry 2)
-2025: checked: tree 2 (was ?), tree 3 (was ?)
-
-Row 2
-tree  2024  2025
-   1    20    25
-   2    45    50
-   3    45     ?
-   4    70    75
-2025: not placed: 50 (entry 2)
-2025: checked: tree 2 (was ?)
-
-Row 3
-tree  2024  2025
-   1    20    25
-   2    45    50
-   3    70    75
-2025: not placed: 140 (entry 4)
-2025: checked: tree 3 (was 75)
-
-Row 4
-tree  2024  2025
-   1    20     ?
-   2    45    50
-   3    70     ?
-2025: checked: tree 2 (was ?)
-
-Girths are in cm. x stump, g gap, ? unmeasured, ! doubtful
-
-Worth walking again:
-  row 2: tree 3 unmeasured; 1 size not placed
-  row 3: 1 size not placed
-  row 4: trees 1, 3 unmeasured
-END
-
 # No check puts a mature tree on a stump, but checks can make or unmake a stump.
 cat > plot/tallies.txt <<'END'
 rows 3 3 3 4 4

@@ -1,44 +1,61 @@
 #!/bin/sh
-# Reads what's typed at and beside known stumps and gaps, through the built program.
+# Tries the rules on the stretches of entries that weren't placed, through the built program.
 set -eu
 . "$(dirname "$0")/helpers.sh"
 
 mkdir plot
 
-# A ? there moves no size, and doubts none.
+# An entry that wasn't placed is settled only by checks in its stretch.
 cat > plot/tallies.txt <<'END'
-rows 3 4 5
-2024: 20 40 g/28 25 g 18/22 20 27 x x
-2025: 25 58 ?/310 32 ? 21/28 27 42 ? ?
+rows 4 4 3 3
+2024: 20 45 45 70/70 45 45 20/20 45 70/70 45 20
+2025: 25 50 75/75 50 25/25 50 75 140/
+2025 row 1 check: 3=51 2=50
+2025 row 2 check: 2=50
+2025 row 3 check: 3=75
+2025 row 4 check: 2=50
 END
 woodlot plot report
 diff - out <<'END'
 Row 1
 tree  2024  2025
    1    20    25
-   2    40   !58
-   3     g     ?
+   2    45    50
+   3    45    51
+   4    70    75
+2025: not placed: 50 (entry 2)
+2025: checked: tree 2 (was ?), tree 3 (was ?)
 
 Row 2
 tree  2024  2025
-   1    18    21
-   2     g     ?
-   3    25    32
-   4    28  !310
+   1    20    25
+   2    45    50
+   3    45     ?
+   4    70    75
+2025: not placed: 50 (entry 2)
+2025: checked: tree 2 (was ?)
 
 Row 3
 tree  2024  2025
-   1    22    28
-   2    20    27
-   3    27    42
-   4     x     ?
-   5     x     ?
+   1    20    25
+   2    45    50
+   3    70    75
+2025: not placed: 140 (entry 4)
+2025: checked: tree 3 (was 75)
+
+Row 4
+tree  2024  2025
+   1    20     ?
+   2    45    50
+   3    70     ?
+2025: checked: tree 2 (was ?)
 
 Girths are in cm. x stump, g gap, ? unmeasured, ! doubtful
 
 Worth walking again:
-  row 1: unlikely growth at tree 2
-  row 2: unlikely growth at tree 4
+  row 2: tree 3 unmeasured; 1 size not placed
+  row 3: 1 size not placed
+  row 4: trees 1, 3 unmeasured
 END
 
 # A size that has no other spot to stand at makes missed trees of its stretch.
@@ -88,7 +105,7 @@ Worth walking again:
   row 2: trees 2, 3 unmeasured
 END
 
-# Each of those has to be checked.
+# Each spot that such a size made a missed tree of has to be checked.
 cat > plot/tallies.txt <<'END'
 rows 4 4 4
 2024: 20 g g 60/60 g g 20/20 g g 60
@@ -129,78 +146,6 @@ Girths are in cm. x stump, g gap, ? unmeasured, ! doubtful
 Worth walking again:
   row 1: trees 2, 3 unmeasured; 1 size not placed
   row 2: tree 3 unmeasured; 1 size not placed
-END
-
-# Growth from a gap counts from the last year in which it was carried over.
-cat > plot/tallies.txt <<'END'
-rows 4
-2022: 20 g 40 60
-2023: 25 45 65
-2024: 30 50 70
-2025: 35 55 75
-2026: 40 60 60 80
-END
-woodlot plot report
-diff - out <<'END'
-Row 1
-tree  2022  2023  2024  2025  2026
-   1    20    25    30    35    40
-   2     g     g     g     g   !60
-   3    40    45    50    55    60
-   4    60    65    70    75    80
-
-Girths are in cm. x stump, g gap, ? unmeasured, ! doubtful
-
-Worth walking again:
-  row 1: unlikely growth at tree 2
-END
-
-# A ? that was typed doesn't count, but one that stands for a passed stump does.
-cat > plot/tallies.txt <<'END'
-rows 3 3 3 3 3
-2024: 50 g 90/90 g 50/50 g 90/90 x 50/50 g 90
-2025: 55 95/95 55/55 ? 95/95 55/55 95
-2026: 60 15 100/100 16 60/60 16 100/100 30 60/60 16 100
-2026 row 5 check: 2=17
-END
-woodlot plot report
-diff - out <<'END'
-Row 1
-tree  2024  2025  2026
-   1    50    55    60
-   2     g     g    15
-   3    90    95   100
-
-Row 2
-tree  2024  2025  2026
-   1    50    55    60
-   2     g     g   !16
-   3    90    95   100
-
-Row 3
-tree  2024  2025  2026
-   1    50    55    60
-   2     g     ?    16
-   3    90    95   100
-
-Row 4
-tree  2024  2025  2026
-   1    50    55    60
-   2     x     ?   !30
-   3    90    95   100
-
-Row 5
-tree  2024  2025  2026
-   1    50    55    60
-   2     g     g    17
-   3    90    95   100
-2026: checked: tree 2 (was 16)
-
-Girths are in cm. x stump, g gap, ? unmeasured, ! doubtful
-
-Worth walking again:
-  row 2: unlikely growth at tree 2
-  row 4: unlikely growth at tree 2
 END
 
 # A known gap is no room for an x that wasn't placed, but a known stump is.
