@@ -76,6 +76,7 @@ proof fn entry_agrees(reading: Reading, first: Int, last: Int, entry: Int) {
   }
 }
 
+// A spot may have an unplaced size just when its stretch has a size.
 proof fn sizes_agree(reading: Reading, spot: Size) {
   require spot < reading.spot_count()
 
@@ -89,6 +90,7 @@ proof fn sizes_agree(reading: Reading, spot: Size) {
   if not rules.is_bound(reading, stop) {
     prove are_bounds(reading, first, last)
     if between.first_where(entry => reading.entries.get(entry) is some(:girth(_))) is some(entry) {
+      // That size wasn't placed, and could have been made at this stop.
       entry_agrees(reading, first, last, entry)
     } else {
       prove every entry, mark in reading.entries {
@@ -118,14 +120,13 @@ proof fn settling_agrees(visit: Visit, stretch: Stretch) {
       == (reading.entries.get(entry) is some(:girth(_))
         and not rules.settles(visit, first, stretch.end))
   } by {
+    // The stops where the entry could have been made are just the stretch's.
     entry_agrees(reading, first, stretch.end, entry)
   }
 
   prove entries_between(reading, first, stretch.end)
       .count(entry => rules.is_unsettled_size(visit, entry))
     == added
-  prove not rules.is_unsettled_size(visit, start)
-  prove rules.unsettled_sizes(visit, start + 1) == rules.unsettled_sizes(visit, start)
   prove range_list(0, end)
     == range_list(0, start + 1) + entries_between(reading, first, stretch.end)
 }
